@@ -1,16 +1,22 @@
 // Takes reports from the network to the store. Workers all report at the same moment, and the
 // system drops datagrams that aren't read in time, so `receive` has a core to itself and never
 // waits for `save_reports`.
+import backoff
 import net
 import queue
 import tasks
 import server/rules
-import ./report { Report }
+import ./report { Report, StepKey }
 import ./state { database }
 
 const max_datagram_size = 65_536
 const max_waiting_reports = 200_000
-const max_batch_size = 20_000
+
+// A change rewrites each step that it touches, so a step's reports get a moment to arrive together.
+const gathering_time = 50ms
+
+// The largest step takes under 2 MB, and the store lets one change write 64 MB.
+const max_steps_per_change = 32
 
 pub locked port Inbox = queue.Queue<Report> { handle }
 
@@ -51,11 +57,18 @@ fn accept(datagram: [u8]) {
 
 // Returns once the inbox is closed and empty.
 pub fn save_reports() {
-  while queue.pop_many(inbox, max_batch_size) is :ok(batch) {
-    database.change(rules.no_caller(), (state, _) => {
-      for each in batch { _ = state.record(each) }
-    }) catch e {
-      Log.line("couldn't save {batch.size} reports: {e}")
-    }
+  while queue.wait_for_item(inbox) {
+    _ = tasks.sleep(gathering_time)
+    by_step = queue.drain(inbox).group_by(each => each.key).entry_list()
+    for batch in by_step.chunks(max_steps_per_change) { save(batch) }
+  }
+}
+
+// Saving a report twice changes nothing, so it's safe to try again when the outcome is unknown.
+fn save(batch: [MapEntry<StepKey, List<Report>>]) {
+  backoff.retry_any_failure(() => database.change(rules.no_caller(), (state, _) => {
+    for step in batch { _ = state.record(step.key, step.value) }
+  })) catch e {
+    Log.line("couldn't save the reports of {batch.size} steps: {e}")
   }
 }

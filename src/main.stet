@@ -9,6 +9,7 @@ import system
 import tasks
 import server/listener
 import server/saved_state
+import server/saved_state_disk
 import ./intake { Inbox }
 import ./state { database }
 import ./talk
@@ -48,8 +49,7 @@ fn main() {
   system.private_file_modes()
   options = cli.read<Options>("stragglers")
   folder: Path = options.data?.path() else "data"
-  with saved_state.Store = database.open_in(folder, saved_state.Options {}),
-      Inbox = intake.new_inbox() {
+  with saved_state.Store = saved_state_disk.open_in(database, folder), Inbox = intake.new_inbox() {
     database.upkeep().run(() => cores.each(2, core => run_core(core, options)))
   }
 }

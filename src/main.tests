@@ -1,5 +1,8 @@
 // These tests run the real main on a simulated network, disk and clock.
-import server/scenarios { checkpoint, send_sigterm, start, udp_connect_to, wait, write_bytes }
+import tasks
+import server/scenarios {
+  checkpoint, power_loss, send_sigterm, set_disk_fault, start, udp_connect_to, wait, write_bytes,
+}
 
 with scenarios
 
@@ -25,7 +28,7 @@ test "runs are listed with the steps that they've reported" {
   with_server(() => {
     send("report m31 1 9 0 1 n1 core 100 900 5")
     send("report m31 1 7 0 1 n1 core 100 900 5\nnonsense\nreport m33 4 0 0 1 n1 core 100 900 5\n")
-    expect ask("runs") == ["run attempt steps", "m31 1 7-9", "m33 4 0-0"]
+    expect ask("runs") == ["run attempt steps", "m31 1 7-9", "m33 4 0"]
   })
 }
 
@@ -43,5 +46,73 @@ test "a shutdown doesn't wait for an idle reader" {
     since = checkpoint()
     send_sigterm()
     expect since.exit_codes() == [0] and checkpoint().at - since.at < 1000
+  })
+}
+
+// A report from one of three workers that all keep the same pace.
+fn even_report(attempt: Int, step: Int, rank: Int) -> Text {
+  "report m31 {attempt} {step} {rank} 3 n{rank} r{rank} 100 900 5\n"
+}
+
+fn even_step(attempt: Int, step: Int) -> Text {
+  [0, 1, 2].map(rank => even_report(attempt, step, rank)).join("")
+}
+
+test "a step is incomplete until its last report arrives, however late" {
+  with_server(() => {
+    send(even_report(1, 1, 0) + even_report(1, 1, 2) + even_report(1, 1, 2))
+    send(even_step(1, 4))
+    expect ask("steps m31 attempt 1") == [
+      "step attempt reports label",
+      "1 1 2/3 incomplete",
+      "2-3 1 none incomplete",
+      "4 1 3/3 complete",
+    ]
+
+    wait(10m)
+    send(even_report(1, 1, 1))
+    expect ask("steps m31 attempt 1 to 2")[1..] == ["1 1 3/3 complete", "2 1 none incomplete"]
+  })
+}
+
+test "no report is lost when workers send at once, while someone reads" {
+  with_server(() => {
+    _ = simulate(
+      only: [],
+      () => tasks.all(
+        () => tasks.map_index(3, rank => send(even_report(1, 1, rank), worker: "worker-{rank}")),
+        () => ask("runs"),
+      ),
+    )
+    expect ask("steps m31 attempt 1")[1..] == ["1 1 3/3 complete"]
+  })
+}
+
+test "whatever fails, what a reader was shown is still there" {
+  with_server(() => {
+    send(even_step(1, 1))
+    expect ask("steps m31 attempt 1", reader: "before")[1..] == ["1 1 3/3 complete"]
+    shown = simulate(() => {
+      send(even_step(1, 2))
+      write_bytes("during", "steps m31 attempt 1 from 2\n", 10s).bytes()
+    })
+
+    power_loss()
+    start([])
+    kept = ask("steps m31 attempt 1", reader: "after")
+    expect kept[1] == "1 1 3/3 complete"
+    if shown.contains("3/3") { expect kept[2..] == ["2 1 3/3 complete"] }
+  })
+}
+
+test "a shutdown saves the reports that are waiting" {
+  with_server(() => {
+    set_disk_fault(:slow(2s))
+    send(even_step(1, 1))
+    send(even_step(1, 2))
+    send_sigterm()
+    set_disk_fault(:ok)
+    start([])
+    expect ask("steps m31 attempt 1")[1..] == ["1 1 3/3 complete", "2 1 3/3 complete"]
   })
 }

@@ -1,7 +1,8 @@
 // The saved data.
 import server/saved_state
 import server/store
-import ./report { Name, Number, Report }
+import ./report { Name, Number, Report, StepKey }
+import ./steps { Step }
 
 const max_attempts = 100_000  // for all runs together
 
@@ -10,6 +11,7 @@ pub data Span { first: Number, last: Number } where first <= last
 
 pub type State {
   pub readonly attempts: store.Table<(Name, Number), Span> = store.Table(max_rows: max_attempts),
+  pub readonly steps: store.Table<StepKey, Step, store.OnDisk> = store.Table(),
 }
 
 pub State is store.Tables
@@ -20,13 +22,23 @@ pub State is saved_state.Stored {
 
 pub const database = saved_state.Database<State>.new()
 
-// Returns false if the report begins an attempt, and there's no room for another.
-pub fn State.record(edit self, report: Report) -> Bool {
-  (run, attempt, step) = report.key
+// Records reports that are all for the step `key`. Returns false if they begin an attempt, and
+// there's no room for another.
+pub fn State.record(edit self, key: StepKey, reports: [Report]) -> Bool {
+  require not reports.is_empty(), reports.all(each => each.key == key)
+
+  (run, attempt, number) = key
   known = @attempts.get((run, attempt))
   if known is none and @attempts.size() >= max_attempts { return false }
 
-  span = known else Span { first: step, last: step }
-  @attempts.put((run, attempt), Span { first: min(span.first, step), last: max(span.last, step) })
+  span = known else Span { first: number, last: number }
+  @attempts.put((run, attempt), Span {
+    first: min(span.first, number),
+    last: max(span.last, number),
+  })
+
+  var step = @steps.get(key) else Step(reports[0].workers)
+  for each in reports { step.add(each) }
+  @steps.put(key, step)
   true
 }

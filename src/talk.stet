@@ -1,9 +1,12 @@
 // Handles one reader's connection. Each line is a question, and each reply ends with a line that
 // holds only a period.
+import error
 import net
-import unicode
 import server/listener
-import ./state { database }
+import server/store
+import ./listings
+import ./questions { NotFound, Question }
+import ./state { database, State }
 
 const max_line_size = 512
 
@@ -18,19 +21,39 @@ pub fn handle_connection(edit connection: listener.Connection) {
     connection.mark_idle()
     line = connection.read_line(max_line_size)
 
-    // The client may be speaking another protocol, so its later lines aren't read.
-    if line.trim() != "runs" { return connection.send("error: unknown command\n.\n") }
-    connection.send("{list_runs()}.\n")
+    if line.trim().is_empty() { continue }
+
+    question = questions.parse(line) catch mistake {
+      connection.send("error: {mistake.explanation()}\n.\n")
+
+      // The client may be speaking another protocol, so its later lines aren't read.
+      if mistake is :unknown_command { return }
+      continue
+    }
+
+    connection.send("{answer(question)}.\n")
   }
 }
 
-fn list_runs() -> Text {
-  var rows: List<List<Text>> = [["run", "attempt", "steps"]]
-  for ((run, attempt), span) in database.state().attempts.all().to_list() {
-    rows.push([run, "{attempt}", "{span.first}-{span.last}"])
+fn answer(question: Question) -> Text {
+  match question {
+    :help => questions.help
+    :runs => look_up(state => listings.runs(state))
+    :steps(scope) => look_up(state => listings.steps(state, scope))
   }
+}
 
-  unicode.format_table(rows, [:left, :right])
+// The whole reply comes from one version of the saved data, while later reports go on being saved.
+fn look_up(write_reply: fn(State) -> Text fails NotFound) -> Text {
+  store.read_state(database.state(), state => write_reply(state)) catch e {
+    match e {
+      NotFound(missing) => "error: there's no such {missing.name}\n"
+      error.Error(failure) => {
+        Log.line("couldn't read the saved reports: {failure}")
+        "error: the saved reports couldn't be read\n"
+      }
+    }
+  }
 }
 
 pub fn send_goodbye(socket: net.Conn, reason: listener.EndReason) {
