@@ -28,14 +28,14 @@ test "runs are listed with the steps that they've reported" {
   with_server(() => {
     send("report m31 1 9 0 1 n1 core 100 900 5")
     send("report m31 1 7 0 1 n1 core 100 900 5\nnonsense\nreport m33 4 0 0 1 n1 core 100 900 5\n")
-    expect ask("runs") == ["run attempt steps", "m31 1 7-9", "m33 4 0"]
+    expect ask("runs") == ["run attempt kept abandoned", "m31 1 7-9 -", "m33 4 0 -"]
   })
 }
 
 test "a line that isn't a command closes the connection" {
   with_server(() => {
     reply = write_bytes("stranger", "hello\nruns\n", 1s)
-    expect reply.bytes().starts_with("error: ") and not reply.bytes().contains("attempt steps")
+    expect reply.bytes().starts_with("error: ") and not reply.bytes().contains("abandoned")
     expect reply.is_closed()
   })
 }
@@ -62,16 +62,16 @@ test "a step is incomplete until its last report arrives, however late" {
   with_server(() => {
     send(even_report(1, 1, 0) + even_report(1, 1, 2) + even_report(1, 1, 2))
     send(even_step(1, 4))
-    expect ask("steps m31 attempt 1") == [
+    expect ask("steps m31") == [
       "step attempt reports label",
       "1 1 2/3 incomplete",
-      "2-3 1 none incomplete",
+      "2-3 - none incomplete",
       "4 1 3/3 complete",
     ]
 
     wait(10m)
     send(even_report(1, 1, 1))
-    expect ask("steps m31 attempt 1 to 2")[1..] == ["1 1 3/3 complete", "2 1 none incomplete"]
+    expect ask("steps m31 to 2")[1..] == ["1 1 3/3 complete", "2 - none incomplete"]
   })
 }
 
@@ -84,22 +84,22 @@ test "no report is lost when workers send at once, while someone reads" {
         () => ask("runs"),
       ),
     )
-    expect ask("steps m31 attempt 1")[1..] == ["1 1 3/3 complete"]
+    expect ask("steps m31")[1..] == ["1 1 3/3 complete"]
   })
 }
 
 test "whatever fails, what a reader was shown is still there" {
   with_server(() => {
     send(even_step(1, 1))
-    expect ask("steps m31 attempt 1", reader: "before")[1..] == ["1 1 3/3 complete"]
+    expect ask("steps m31", reader: "before")[1..] == ["1 1 3/3 complete"]
     shown = simulate(() => {
       send(even_step(1, 2))
-      write_bytes("during", "steps m31 attempt 1 from 2\n", 10s).bytes()
+      write_bytes("during", "steps m31 from 2\n", 10s).bytes()
     })
 
     power_loss()
     start([])
-    kept = ask("steps m31 attempt 1", reader: "after")
+    kept = ask("steps m31", reader: "after")
     expect kept[1] == "1 1 3/3 complete"
     if shown.contains("3/3") { expect kept[2..] == ["2 1 3/3 complete"] }
   })
@@ -113,6 +113,29 @@ test "a shutdown saves the reports that are waiting" {
     send_sigterm()
     set_disk_fault(:ok)
     start([])
-    expect ask("steps m31 attempt 1")[1..] == ["1 1 3/3 complete", "2 1 3/3 complete"]
+    expect ask("steps m31")[1..] == ["1 1 3/3 complete", "2 1 3/3 complete"]
+  })
+}
+
+test "steps that are repeated after a restart are kept apart from the abandoned attempt" {
+  with_server(() => {
+    send(even_step(1, 1) + even_step(1, 2) + even_report(1, 3, 0) + even_step(1, 4))
+    send(even_step(2, 2) + even_report(2, 3, 1) + even_report(2, 3, 2))
+    send(even_report(1, 3, 1))  // This one was held up on the way.
+
+    expect ask("runs")[1..] == ["m31 1 1 2-4", "m31 2 2-3 -"]
+    expect ask("steps m31")[1..] == ["1 1 3/3 complete", "2 2 3/3 complete", "3 2 2/3 incomplete"]
+    expect ask("steps m31 attempt 1 from 2 to 3")[1..]
+      == ["2 1 3/3 complete, abandoned", "3 1 2/3 incomplete, abandoned"]
+  })
+}
+
+test "a question about something unknown is refused, and the connection stays open" {
+  with_server(() => {
+    send(even_step(1, 1))
+    expect ask("steps m33") == ["error: there's no such run"]
+    expect ask("steps m31 attempt 2") == ["error: there's no such attempt"]
+    expect ask("steps m31 from") == ["error: bad arguments (help lists them)"]
+    expect ask("steps m31 from 2") == ["step attempt reports label"]
   })
 }

@@ -3,11 +3,12 @@ import ./report { Name, Number, parse_name, parse_number }
 
 pub const help = """
   runs                                    every run and its attempts
-  steps RUN attempt N [from N] [to N]     each step's label
+  steps RUN [attempt N] [from N] [to N]   each step's label
 
   """
 
-// The steps that a question is about. Both ends are included.
+// The steps that a question is about. Both ends are included. With no attempt, they're the steps
+// that still stand, and with one they're all of that attempt's, abandoned or not.
 pub data Scope { run: Name, attempt: Number? = none, from: Number? = none, to: Number? = none }
 
 pub type Question = help | runs | steps(Scope)

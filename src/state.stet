@@ -1,13 +1,11 @@
 // The saved data.
 import server/saved_state
 import server/store
+import ./history { Attempt, Span }
 import ./report { Name, Number, Report, StepKey }
 import ./steps { Step }
 
 const max_attempts = 100_000  // for all runs together
-
-// The lowest and the highest step that an attempt has reported.
-pub data Span { first: Number, last: Number } where first <= last
 
 pub type State {
   pub readonly attempts: store.Table<(Name, Number), Span> = store.Table(max_rows: max_attempts),
@@ -21,6 +19,13 @@ pub State is saved_state.Stored {
 }
 
 pub const database = saved_state.Database<State>.new()
+
+pub fn State.new() -> State { State {} }
+
+// Returns a run's attempts, from the earliest to the latest.
+pub fn State.attempts_at(self, run: Name) -> List<Attempt> {
+  history.settle(@attempts.all().under(run).map(row => (row.key().1, row.value())))
+}
 
 // Records reports that are all for the step `key`. Returns false if they begin an attempt, and
 // there's no room for another.
