@@ -1,13 +1,16 @@
 // The replies that list what has been reported.
 import unicode
+import ./fit { Fit }
 import ./history { Attempt }
 import ./questions { NotFound, Scope }
 import ./report { Number }
 import ./selection { abandoned_steps, kept_steps, Range }
 import ./state { State }
 import ./steps { Step }
+import ./units
 
 const max_listed_steps = 1_000
+const max_listed_workers = 10
 
 pub fn runs(state: State) -> Text {
   var names = state.attempts.all().map(row => row.key().0)
@@ -57,4 +60,51 @@ fn add_lost_steps(edit rows: List<List<Text>>, lost: Range) {
 
 fn label(attempt: Attempt, number: Number, step: Step) -> Text {
   "{step.label().name}{if attempt.has_abandoned(number) { ", abandoned" } else { "" }}"
+}
+
+// `scope` covers just one step.
+pub fn step(state: State, scope: Scope) -> Text fails NotFound {
+  selected = selection.select(state, scope)
+  if selected.range.size() == 0 { fail :step }
+
+  var reply = "Step {selected.range.text()} is incomplete. None of its reports arrived.\n"
+  selected.walk(state, (attempt, number, saved) => {
+    reply = "Step {number} of attempt {attempt.number} is {label(attempt, number, saved)}.\n"
+    reply.add(details(saved))
+    false
+  })
+
+  reply
+}
+
+fn details(saved: Step) -> Text {
+  if saved.has_conflict {
+    return "Its reports disagree. Was the run restarted with the same attempt number?\n"
+  }
+
+  timings = saved.complete_timings()
+    else return "Missing ranks: {saved.missing_ranks().map(rank => "{rank}").join(" ")}\n"
+
+  fitted = Fit.of(timings)
+  var ranks = List.filled_by(timings.size, rank => rank)
+  ranks.sort_by_int(rank => -timings[rank].compute)
+
+  var rows: List<List<Text>> = [
+    ["rank", "machine", "region", "particles", "computed", "usual", "pace"],
+  ]
+  for rank in ranks.first_items(max_listed_workers) {
+    timing = timings[rank]
+    rows.push([
+      "{rank}",
+      timing.machine,
+      timing.region,
+      "{timing.particles}",
+      units.micros(timing.compute),
+      units.micros(fitted.usual_cost(timing.particles)),
+      fitted.pace(timing).name,
+    ])
+  }
+
+  workers = unicode.format_table(rows, [:left, :left, :left, :right, :right, :right])
+  "Usual cost: {units.cost_line(fitted.base, fitted.slope)}\n{workers}"
 }

@@ -139,3 +139,30 @@ test "a question about something unknown is refused, and the connection stays op
     expect ask("steps m31 from 2") == ["step attempt reports label"]
   })
 }
+
+test "one step shows how its workers compare with the usual cost, or why it can't" {
+  with_server(() => {
+    send("""
+      report m31 1 1 0 4 n0 halo 100 1000 2000
+      report m31 1 1 1 4 n1 core 300 3000 0
+      report m31 1 1 2 4 n2 disk 200 2800 200
+      report m31 1 1 3 4 n3 arm 150 1500 1500
+      """)
+    expect ask("step m31 1") == [
+      "Step 1 of attempt 1 is complete.",
+      "Usual cost: 10.00 us per particle + 0 s",
+      "rank machine region particles computed usual pace",
+      "1 n1 core 300 3.00 ms 3.00 ms usual",
+      "2 n2 disk 200 2.80 ms 2.00 ms lagging",
+      "3 n3 arm 150 1.50 ms 1.50 ms usual",
+      "0 n0 halo 100 1.00 ms 1.00 ms usual",
+    ]
+
+    send(even_report(1, 3, 1) + even_step(1, 4) + "report m31 1 4 0 3 n0 r0 100 901 5")
+    expect ask("step m31 2") == ["Step 2 is incomplete. None of its reports arrived."]
+    expect ask("step m31 3 attempt 1")
+      == ["Step 3 of attempt 1 is incomplete.", "Missing ranks: 0 2"]
+    expect ask("step m31 4")[0] == "Step 4 of attempt 1 is conflicting."
+    expect ask("step m31 5") == ["error: there's no such step"]
+  })
+}

@@ -35,3 +35,13 @@ pub fn Step.label(self) -> Label {
     :complete
   }
 }
+
+pub fn Step.missing_ranks(self) -> List<Int> {
+  List.filled_by(@workers, rank => rank).filter(rank => not @timings.has(rank))
+}
+
+// Returns the timings in the order of their ranks, or none unless the step is complete.
+pub fn Step.complete_timings(self) -> List<Timing>? {
+  if @label() is not :complete { return none }
+  List.filled_by(@workers, rank => @timings.get(rank) else panic("every rank has reported"))
+}

@@ -40,6 +40,7 @@ fn answer(question: Question) -> Text {
     :help => questions.help
     :runs => look_up(state => listings.runs(state))
     :steps(scope) => look_up(state => listings.steps(state, scope))
+    :step(scope) => look_up(state => listings.step(state, scope))
   }
 }
 

@@ -1,0 +1,99 @@
+// The usual cost of a workload, and how each worker compares with it. Each step has its own fit,
+// because some steps cost everyone more. It's made of medians, so a few slow workers don't move it.
+import sorted
+import ./report { Particles, Timing }
+
+const picos_per_micro = 1_000_000
+
+// How far over its usual cost a worker has to be, in percent.
+const lagging_margin = 7
+const slow_margin = 15
+
+// Only a slow worker raises suspicion. One that's lagging can support it.
+pub type Pace = usual | lagging | slow
+
+pub data Fit {
+  // A line through the workers' times, in microseconds and in picoseconds per particle. `base` is
+  // negative if cost grows faster than load.
+  base: i128,
+  slope: i128,
+  median_rate: i128,     // picoseconds per particle
+  median_compute: i128,  // microseconds
+}
+
+pub fn Fit.of(timings: [Timing]) -> Fit {
+  require not timings.is_empty()
+
+  var rates = List<i128>()
+  for timing in timings {
+    if timing.particles > 0 { rates.push(rate(timing)) }
+  }
+
+  median_rate = if rates.is_empty() { i128(0) } else { upper_median(rates) }
+
+  // Among nearly equal loads a slope is mostly noise, so it's held between flat and quadratic.
+  slope = (median_slope(timings) else median_rate).clamp(0, 2 * median_rate)
+  Fit {
+    base: upper_median(timings.map(each => each.compute - cost_at(slope, each.particles))),
+    slope,
+    median_rate,
+    median_compute: upper_median(timings.map(each => i128(each.compute))),
+  }
+}
+
+// Returns microseconds. However the line came out, a worker is allowed time in proportion to its
+// load.
+pub fn Fit.usual_cost(self, particles: Particles) -> i128 {
+  max(@base + cost_at(@slope, particles), cost_at(@median_rate, particles))
+}
+
+pub fn Fit.pace(self, timing: Timing) -> Pace {
+  usual = @usual_cost(timing.particles)
+  if not exceeds(timing.compute, usual, lagging_margin) { return :usual }
+
+  // A lightly loaded worker that finishes with the rest may only be paying a fixed overhead.
+  if exceeds(timing.compute, max(usual, @median_compute), slow_margin) { :slow } else { :lagging }
+}
+
+fn exceeds(time: i128, limit: i128, percent: Int) -> Bool { time * 100 > limit * (100 + percent) }
+
+// These two round up, so that rounding never counts against a worker.
+fn rate(timing: Timing) -> i128 {
+  (timing.compute * picos_per_micro).ceil_div(timing.particles)
+}
+
+fn cost_at(picos_each: i128, particles: Particles) -> i128 {
+  (picos_each * particles + picos_per_micro - 1) / picos_per_micro
+}
+
+// Theil's estimate, which pairs each of the lighter workers with one of the heavier. Returns none
+// if no pair differs in load.
+fn median_slope(timings: [Timing]) -> i128? {
+  var points = timings.map(each => (Int(each.particles), Int(each.compute)))
+  points.sort()
+
+  half = points.size / 2
+  var slopes = List<i128>()
+  for at in half..points.size {
+    (light, heavy) = (points[at - half], points[at])
+    if heavy.0 > light.0 {
+      slopes.push((heavy.1 - light.1) * picos_per_micro / (heavy.0 - light.0))
+    }
+  }
+
+  if slopes.is_empty() { none } else { nth_least(slopes, (slopes.size - 1) / 2) }
+}
+
+pub fn upper_median(take values: List<i128>) -> i128 {
+  require not values.is_empty()
+
+  middle = values.size / 2
+  nth_least(values, middle)
+}
+
+fn nth_least(take values: List<i128>, n: Int) -> i128 {
+  require 0 <= n < values.size
+
+  sorted.select_nth(edit values, n, (a, b) => a < b)
+  values[n]
+}

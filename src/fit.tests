@@ -1,0 +1,61 @@
+import random
+
+// Each worker is a number of particles, and the microseconds that they took.
+fn timings_of(workers: [(Int, Int)]) -> List<Timing> {
+  workers.map(((particles, compute)) => Timing {
+    machine: "n",
+    region: "r",
+    particles,
+    compute,
+    wait: 0,
+  })
+}
+
+fn paces(workers: [(Int, Int)]) -> List<Pace> {
+  timings = timings_of(workers)
+  fit = Fit.of(timings)
+  timings.map(each => fit.pace(each))
+}
+
+test "the fit finds the overhead and the cost of a particle, despite a slow worker" {
+  var workers = List.filled_by(20, i => (1_000 + 100 * i, 500 + 3 * (1_000 + 100 * i)))
+  workers[each(0..20)].1 *= 5
+  fit = Fit.of(timings_of(workers))
+  expect fit.base == 500 and fit.slope == 3 * picos_per_micro
+}
+
+expect paces([(100, 1000)]) == [:usual]
+expect paces([(100, 1000), (100, 1000), (100, 1070)]) == [:usual, :usual, :usual]
+expect paces([(100, 1000), (100, 1000), (100, 1071)]) == [:usual, :usual, :lagging]
+expect paces([(100, 1000), (100, 1000), (100, 1150)]) == [:usual, :usual, :lagging]
+expect paces([(100, 1000), (100, 1000), (100, 1151)]) == [:usual, :usual, :slow]
+
+// The heaviest worker can't bend the line up to itself.
+expect paces([(100, 100), (200, 200), (300, 300), (400, 600)]) == [:usual, :usual, :usual, :slow]
+
+// Workers with nothing to do say nothing about the cost of a particle.
+expect paces([(0, 0), (0, 0), (0, 0), (100, 900)]) == [:usual, :usual, :usual, :usual]
+expect paces([(0, 10), (0, 10), (0, 90)]) == [:usual, :usual, :slow]
+
+test "time in exact proportion to load is usual, whatever the loads" (
+  loads: List<u32>,
+  micros_each: u8,
+) {
+  if loads.is_empty() { return }
+  workers = loads.map(load => (Int(load / 2), Int(load / 2) * micros_each))
+  expect paces(workers).all(pace => pace is :usual)
+}
+
+test "nobody is slow in a noisy step whose cost has an overhead, or grows as n log n" (seed: u32) {
+  var rng = random.new(seed)
+  overhead = each(0.0, 2e5, 2e6)
+  spread = each(1, 1_000, 90_000)
+  var loads = List.filled_by(60, _ => 100_000 + rng.below(spread))
+  loads.extend([0, 5_000, 20_000, 300_000, 400_000])
+  workers = loads.map(load => {
+    cost = overhead + F64(load) * F64(load + 1).ln()
+    (load, (cost * (0.99 + 0.02 * rng.float())).to_int() else panic("it's finite"))
+  })
+
+  expect not paces(workers).has(:slow)
+}
