@@ -32,7 +32,7 @@ pub fn Fit.of(timings: [Timing]) -> Fit {
   median_rate = if rates.is_empty() { i128(0) } else { upper_median(rates) }
 
   // Among nearly equal loads a slope is mostly noise, so it's held between flat and quadratic.
-  slope = (median_slope(timings) else median_rate).clamp(0, 2 * median_rate)
+  slope = median_slope(timings, median_rate).clamp(0, 2 * median_rate)
   Fit {
     base: upper_median(timings.map(each => each.compute - cost_at(slope, each.particles))),
     slope,
@@ -66,22 +66,21 @@ fn cost_at(picos_each: i128, particles: Particles) -> i128 {
   (picos_each * particles + picos_per_micro - 1) / picos_per_micro
 }
 
-// Theil's estimate, which pairs each of the lighter workers with one of the heavier. Returns none
-// if no pair differs in load.
-fn median_slope(timings: [Timing]) -> i128? {
+// Theil's estimate, which pairs each of the lighter workers with one of the heavier. A pair with
+// equal loads counts as `proportional`, or else one odd worker among equals would set the slope.
+fn median_slope(timings: [Timing], proportional: i128) -> i128 {
   var points = timings.map(each => (Int(each.particles), Int(each.compute)))
   points.sort()
 
   half = points.size / 2
-  var slopes = List<i128>()
-  for at in half..points.size {
-    (light, heavy) = (points[at - half], points[at])
-    if heavy.0 > light.0 {
-      slopes.push((heavy.1 - light.1) * picos_per_micro / (heavy.0 - light.0))
-    }
-  }
+  slopes = List.filled_by(points.size - half, at => {
+    (light, heavy) = (points[at], points[at + half])
+    if heavy.0 == light.0 { return proportional }
+    i128(heavy.1 - light.1) * picos_per_micro / (heavy.0 - light.0)
+  })
 
-  if slopes.is_empty() { none } else { nth_least(slopes, (slopes.size - 1) / 2) }
+  lower_middle = (slopes.size - 1) / 2
+  nth_least(slopes, lower_middle)
 }
 
 pub fn upper_median(take values: List<i128>) -> i128 {

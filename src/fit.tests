@@ -32,6 +32,7 @@ expect paces([(100, 1000), (100, 1000), (100, 1151)]) == [:usual, :usual, :slow]
 
 // The heaviest worker can't bend the line up to itself.
 expect paces([(100, 100), (200, 200), (300, 300), (400, 600)]) == [:usual, :usual, :usual, :slow]
+expect paces([(100, 100), (100, 100), (150, 200)]) == [:usual, :usual, :slow]
 
 // Workers with nothing to do say nothing about the cost of a particle.
 expect paces([(0, 0), (0, 0), (0, 0), (100, 900)]) == [:usual, :usual, :usual, :usual]
