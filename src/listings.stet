@@ -8,6 +8,7 @@ import ./selection { abandoned_steps, kept_steps, Range }
 import ./state { State }
 import ./steps { Step }
 import ./units
+import ./waiting
 
 const max_listed_steps = 1_000
 const max_listed_workers = 10
@@ -86,11 +87,12 @@ fn details(saved: Step) -> Text {
     else return "Missing ranks: {saved.missing_ranks().map(rank => "{rank}").join(" ")}\n"
 
   fitted = Fit.of(timings)
+  shares = waiting.split(timings, fitted).shares
   var ranks = List.filled_by(timings.size, rank => rank)
   ranks.sort_by_int(rank => -timings[rank].compute)
 
   var rows: List<List<Text>> = [
-    ["rank", "machine", "region", "particles", "computed", "usual", "pace"],
+    ["rank", "machine", "region", "particles", "computed", "usual", "caused", "pace"],
   ]
   for rank in ranks.first_items(max_listed_workers) {
     timing = timings[rank]
@@ -101,10 +103,11 @@ fn details(saved: Step) -> Text {
       "{timing.particles}",
       units.micros(timing.compute),
       units.micros(fitted.usual_cost(timing.particles)),
+      units.micros(shares[rank].load + shares[rank].overrun),
       fitted.pace(timing).name,
     ])
   }
 
-  workers = unicode.format_table(rows, [:left, :left, :left, :right, :right, :right])
+  workers = unicode.format_table(rows, [:left, :left, :left, :right, :right, :right, :right])
   "Usual cost: {units.cost_line(fitted.base, fitted.slope)}\n{workers}"
 }

@@ -151,11 +151,11 @@ test "one step shows how its workers compare with the usual cost, or why it can'
     expect ask("step m31 1") == [
       "Step 1 of attempt 1 is complete.",
       "Usual cost: 10.00 us per particle + 0 s",
-      "rank machine region particles computed usual pace",
-      "1 n1 core 300 3.00 ms 3.00 ms usual",
-      "2 n2 disk 200 2.80 ms 2.00 ms lagging",
-      "3 n3 arm 150 1.50 ms 1.50 ms usual",
-      "0 n0 halo 100 1.00 ms 1.00 ms usual",
+      "rank machine region particles computed usual caused pace",
+      "1 n1 core 300 3.00 ms 3.00 ms 2.07 ms usual",
+      "2 n2 disk 200 2.80 ms 2.00 ms 1.47 ms lagging",
+      "3 n3 arm 150 1.50 ms 1.50 ms 167.00 us usual",
+      "0 n0 halo 100 1.00 ms 1.00 ms 0 s usual",
     ]
 
     send(even_report(1, 3, 1) + even_step(1, 4) + "report m31 1 4 0 3 n0 r0 100 901 5")
