@@ -17,16 +17,19 @@ pub data Fit {
   // negative if cost grows faster than load.
   base: i128,
   slope: i128,
-  median_rate: i128,     // picoseconds per particle
-  median_compute: i128,  // microseconds
+  // These two are among the workers that have particles. The rate is in picoseconds per particle.
+  median_rate: i128,
+  median_load: Particles,
 }
 
 pub fn Fit.of(timings: [Timing]) -> Fit {
   require not timings.is_empty()
 
-  var rates = List<i128>()
+  var rates = List<i128>(), loads = List<i128>()
   for timing in timings {
-    if timing.particles > 0 { rates.push(rate(timing)) }
+    if timing.particles == 0 { continue }
+    rates.push(rate(timing))
+    loads.push(timing.particles)
   }
 
   median_rate = if rates.is_empty() { i128(0) } else { upper_median(rates) }
@@ -37,7 +40,7 @@ pub fn Fit.of(timings: [Timing]) -> Fit {
     base: upper_median(timings.map(each => each.compute - cost_at(slope, each.particles))),
     slope,
     median_rate,
-    median_compute: upper_median(timings.map(each => i128(each.compute))),
+    median_load: if loads.is_empty() { 0 } else { Int(upper_median(loads)) },
   }
 }
 
@@ -51,8 +54,10 @@ pub fn Fit.pace(self, timing: Timing) -> Pace {
   usual = @usual_cost(timing.particles)
   if not exceeds(timing.compute, usual, lagging_margin) { return :usual }
 
-  // A lightly loaded worker that finishes with the rest may only be paying a fixed overhead.
-  if exceeds(timing.compute, max(usual, @median_compute), slow_margin) { :slow } else { :lagging }
+  // A lightly loaded worker may only be paying a fixed overhead that the line has missed, so it's
+  // allowed as long as a typical load takes.
+  allowed = @usual_cost(max(timing.particles, @median_load))
+  if exceeds(timing.compute, allowed, slow_margin) { :slow } else { :lagging }
 }
 
 fn exceeds(time: i128, limit: i128, percent: Int) -> Bool { time * 100 > limit * (100 + percent) }

@@ -153,7 +153,7 @@ test "one step shows how its workers compare with the usual cost, or why it can'
       "Usual cost: 10.00 us per particle + 0 s",
       "rank machine region particles computed usual caused pace",
       "1 n1 core 300 3.00 ms 3.00 ms 2.07 ms usual",
-      "2 n2 disk 200 2.80 ms 2.00 ms 1.47 ms lagging",
+      "2 n2 disk 200 2.80 ms 2.00 ms 1.47 ms slow",
       "3 n3 arm 150 1.50 ms 1.50 ms 167.00 us usual",
       "0 n0 halo 100 1.00 ms 1.00 ms 0 s usual",
     ]
