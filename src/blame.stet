@@ -1,0 +1,68 @@
+// Decides why a worker took longer than the usual cost of its load.
+import ./fit { Fit }
+import ./report { Name, Timing }
+import ./spells { Sighting, Spell, Trails }
+
+// `undecided` is for slowness that fits a machine and its region equally well, and `noise` is for
+// an overrun that's small or doesn't last.
+pub type Cause = machine | region | undecided | noise
+
+// How strong the case is against one of a worker's machine and region.
+table Case     | strength: Int {
+  no_spell     | 0
+  tied         | 1  // It was only slow together with the other one.
+  intermittent | 2  // It was also slow without the other one, now and then.
+  steady       | 3  // The same, but in most steps.
+}
+
+fn case_against(spell: read Spell?, partner: Name, partners_spell: read Spell?) -> Case {
+  own = spell else return :no_spell
+  stands_alone = own.goes_beyond(partner) or (partners_spell is some(other) and own.outlasts(other))
+  if not stands_alone { :tied } else if own.is_steady() { :steady } else { :intermittent }
+}
+
+fn weigh(machine: Case, region: Case) -> Cause {
+  if machine.strength > region.strength { return :machine }
+  if region.strength > machine.strength { return :region }
+  if machine is :no_spell { :noise } else { :undecided }
+}
+
+// Observe every step first, since a later one can explain an earlier one.
+pub type Evidence { pub readonly machines: Trails, pub readonly regions: Trails }
+
+pub fn Evidence.new() -> Evidence { Evidence { machines: Trails(), regions: Trails() } }
+
+pub fn Evidence.observe(edit self, position: Int, timings: [Timing]) {
+  fit = Fit.of(timings)
+  on_machines =
+    timings.map(each => Sighting { name: each.machine, partner: each.region, pace: fit.pace(each) })
+  @machines.observe(position, on_machines)
+  @regions.observe(position, on_machines.map(each => Sighting {
+    ..each,
+    name: each.partner,
+    partner: each.name,
+  }))
+}
+
+// `causes` is in the order of the timings.
+pub data Verdict { fit: Fit, causes: List<Cause> }
+
+pub fn Evidence.judge(self, position: Int, timings: [Timing]) -> Verdict {
+  fit = Fit.of(timings)
+  causes = timings.map(each => if fit.pace(each) is :usual {
+    Cause.noise
+  } else {
+    @explain(position, each)
+  })
+
+  Verdict { fit, causes }
+}
+
+fn Evidence.explain(self, position: Int, timing: Timing) -> Cause {
+  on_machine = @machines.spell_at(timing.machine, position)
+  in_region = @regions.spell_at(timing.region, position)
+  weigh(
+    case_against(on_machine, timing.region, in_region),
+    case_against(in_region, timing.machine, on_machine),
+  )
+}

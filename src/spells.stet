@@ -1,0 +1,117 @@
+// Follows slowness through time. The same code follows machines and regions: a machine's *partners*
+// are the regions that it hosts, and a region's are the machines that it runs on. A *position*
+// counts only the steps that are analyzed.
+import ./fit { Pace }
+import ./report { Name }
+
+// A spell is at least `min_steps` slow steps, each within `max_gap` positions of the one before.
+pub const min_steps = 5
+const max_gap = 5
+
+// One worker in one step.
+pub data Sighting { name: Str, partner: Str, pace: Pace }
+
+// Counts reports, and those of them that weren't at the usual pace.
+data Tally { behind: Int = 0, total: Int = 0 }
+
+fn Tally.count(edit self, pace: Pace) {
+  @total += 1
+  if pace is not :usual { @behind += 1 }
+}
+
+// Three quarters, so that a few dense regions on a machine don't implicate the whole of it.
+fn is_most(part: Int, whole: Int) -> Bool { 4 * part >= 3 * whole }
+
+// How each partner has fared, and all of them together.
+type Partners { each: Map<Text, Tally> = Map(), all: Tally = Tally {} }
+
+fn Partners.count(edit self, sighting: Sighting) {
+  @each.get_or_insert(sighting.partner, Tally {}).count(sighting.pace)
+  @all.count(sighting.pace)
+}
+
+fn Partners.other_than(self, partner: Str) -> Tally {
+  left_out = @each.get(partner) else Tally {}
+  Tally { behind: @all.behind - left_out.behind, total: @all.total - left_out.total }
+}
+
+// A time in which a machine or a region was slow again and again. It covers only the slow steps.
+pub type Spell { positions: List<Int>, partners: Partners = Partners {} }
+  where not positions.is_empty()
+
+fn Spell.first(self) -> Int { @positions[0] }
+
+fn Spell.last(self) -> Int { @positions[@positions.size - 1] }
+
+fn Spell.steps_before(self, position: Int) -> Int {
+  @positions.partition_point(each => each < position)
+}
+
+// Whether the slowness was there with other partners too.
+pub fn Spell.goes_beyond(self, partner: Str) -> Bool {
+  others = @partners.other_than(partner)
+  others.behind >= min_steps and is_most(others.behind, others.total)
+}
+
+// Whether enough of this spell to count as one came before or after the other.
+pub fn Spell.outlasts(self, other: Spell) -> Bool {
+  during = @steps_before(other.last() + 1) - @steps_before(other.first())
+  @positions.size - during >= min_steps
+}
+
+pub fn Spell.is_steady(self) -> Bool { is_most(@positions.size, @last() - @first() + 1) }
+
+// The last of the spells may still be too short to count.
+type Trail { spells: List<Spell> = [], partners: Partners = Partners {} }
+
+fn Trail.add_slow_step(edit self, position: Int, sightings: [Sighting]) {
+  if edit @spells.last() is some(spell) and position - spell.last() <= max_gap {
+    spell.positions.push(position)
+  } else {
+    if @spells.last() is some(ended) and ended.positions.size < min_steps { _ = @spells.pop() }
+    @spells.push(Spell { positions: [position] })
+  }
+
+  for sighting in sightings { @spells[@spells.size - 1].partners.count(sighting) }
+}
+
+// What has been seen of every machine, or of every region.
+pub type Trails { by_name: Map<Text, Trail> = Map() }
+
+pub fn Trails.new() -> Trails { Trails {} }
+
+// Call this once for each step, in order. A step is slow for a name if one of its workers is slow,
+// and most of them are behind.
+pub fn Trails.observe(edit self, position: Int, sightings: [Sighting]) {
+  var suspects = Map<Text, List<Sighting>>()
+  for sighting in sightings {
+    @by_name.get_or_insert_by(sighting.name, () => Trail {}).partners.count(sighting)
+    if sighting.pace is :slow { suspects[sighting.name] = [] }
+  }
+
+  for sighting in sightings {
+    if edit suspects.get(sighting.name) is some(workers) { workers.push(sighting) }
+  }
+
+  for name, workers in suspects {
+    if not is_most(workers.count(each => each.pace is not :usual), workers.size) { continue }
+    edit trail = @by_name.get(name) else panic("every name was added above")
+    trail.add_slow_step(position, workers)
+  }
+}
+
+// Returns the spell that has this step among its slow ones.
+pub fn Trails.spell_at(self, name: Name, position: Int) -> read Spell? {
+  trail = try @by_name.get(name)
+  spell = try trail.spells.get(trail.spells.partition_point(each => each.last() < position))
+  if spell.positions.size < min_steps { return none }
+  if spell.positions[spell.steps_before(position)] != position { return none }
+  spell
+}
+
+// Whether `name` has mostly kept the usual pace when it was with any partner but this one.
+pub fn Trails.is_usual_without(self, name: Name, partner: Name) -> Bool {
+  trail = @by_name.get(name) else return false
+  others = trail.partners.other_than(partner)
+  others.total > 0 and is_most(others.total - others.behind, others.total)
+}
