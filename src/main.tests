@@ -125,6 +125,7 @@ test "steps that are repeated after a restart are kept apart from the abandoned 
 
     expect ask("runs")[1..] == ["m31 1 1 2-4", "m31 2 2-3 -"]
     expect ask("steps m31")[1..] == ["1 1 3/3 complete", "2 2 3/3 complete", "3 2 2/3 incomplete"]
+    expect ask("summary m31")[0].starts_with("Run m31, steps 1-3: 2 complete, 1 incomplete.")
     expect ask("steps m31 attempt 1 from 2 to 3")[1..]
       == ["2 1 3/3 complete, abandoned", "3 1 2/3 incomplete, abandoned"]
   })

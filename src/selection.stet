@@ -31,6 +31,9 @@ data Part { attempt: Attempt, range: Range }
 pub type Selection {
   pub readonly run: Name,
   pub readonly range: Range,  // A step in here that wasn't saved has lost all of its reports.
+  // How many of the steps that were asked about a restart has abandoned. They're among the parts
+  // only if their attempt was asked for.
+  pub readonly abandoned: i128,
   parts: List<Part>,
 }
 
@@ -54,7 +57,10 @@ pub fn select(state: State, scope: Scope) -> Selection fails NotFound {
   whole = Range { first: parts[0].range.first, last: parts[parts.size - 1].range.last }
   for edit part in parts { part.range = part.range.narrowed_to(scope) }
   parts.retain(part => part.range.size() > 0)
-  Selection { run: scope.run, range: whole.narrowed_to(scope), parts }
+
+  asked_about = attempts.filter(each => scope.attempt is none or scope.attempt == each.number)
+  abandoned = asked_about.sum(each => i128(abandoned_steps(each).narrowed_to(scope).size()))
+  Selection { run: scope.run, range: whole.narrowed_to(scope), abandoned, parts }
 }
 
 // Visits the saved steps in order, until `visit` returns false.

@@ -7,6 +7,7 @@ import server/store
 import ./listings
 import ./questions { NotFound, Question }
 import ./state { database, State }
+import ./summary
 
 const max_line_size = 512
 
@@ -39,6 +40,7 @@ fn answer(question: Question) -> Text {
   match question {
     :help => questions.help
     :runs => look_up(state => listings.runs(state))
+    :summary(scope) => look_up(state => summary.summarize(state, scope))
     :steps(scope) => look_up(state => listings.steps(state, scope))
     :step(scope) => look_up(state => listings.step(state, scope))
   }

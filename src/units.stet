@@ -1,4 +1,4 @@
-// How amounts of time are shown.
+// How amounts of time, and shares of them, are shown.
 
 // From the largest unit, each with its size in picoseconds.
 const units: List<(Text, F64)> = [
@@ -17,6 +17,10 @@ pub fn picos(amount: i128) -> Text {
 }
 
 pub fn micros(amount: i128) -> Text { picos(amount * 1_000_000) }
+
+pub fn percent(part: i128, whole: i128) -> Text {
+  if whole == 0 { "-" } else { "{(100.0 * F64(part) / F64(whole)).to_fixed(1)}%" }
+}
 
 // Describes the line that was fitted to the workers' times.
 pub fn cost_line(base_micros: i128, picos_each: i128) -> Text {

@@ -1,0 +1,73 @@
+// Works out everything in a summary from the saved steps. Nothing is cached, so a late report or a
+// restart needs no special handling. The steps are read twice, and only one is in memory at a time.
+import ./blame { Evidence }
+import ./fit { upper_median }
+import ./ledger { Culprit, Ledger }
+import ./report { Name, Timing }
+import ./selection { Selection }
+import ./state { State }
+
+// The times are in microseconds, and cover only the complete steps.
+pub data Analysis {
+  complete: Int = 0,
+  conflicting: Int = 0,
+  elapsed: i128 = 0,
+  computing: i128 = 0,
+  waiting: i128 = 0,
+  lines: List<(i128, i128)> = [],  // each step's base and slope
+  evidence: Evidence,
+  ledger: Ledger = Ledger(),
+}
+
+pub fn analyze(state: State, selected: Selection) -> Analysis {
+  var analysis = Analysis { evidence: gather_evidence(state, selected) }
+  selected.walk(state, (_, _, step) => {
+    if step.has_conflict { analysis.conflicting += 1 }
+    if step.complete_timings() is some(timings) { analysis.add_step(timings) }
+    true
+  })
+
+  analysis
+}
+
+fn gather_evidence(state: State, selected: Selection) -> Evidence {
+  var evidence = Evidence(), position = 0
+  selected.walk(state, (_, _, step) => {
+    if step.complete_timings() is some(timings) {
+      evidence.observe(position, timings)
+      position += 1
+    }
+
+    true
+  })
+
+  evidence
+}
+
+fn Analysis.add_step(edit self, timings: [Timing]) {
+  position = @complete
+  verdict = @evidence.judge(position, timings)
+  @ledger.add_step(position, timings, verdict)
+  @lines.push((verdict.fit.base, verdict.fit.slope))
+  @elapsed += (timings.map(each => each.compute + each.wait).max() else panic("a step has workers"))
+  @computing += timings.sum(each => i128(each.compute))
+  @waiting += timings.sum(each => i128(each.wait))
+  @complete += 1
+}
+
+// Returns the median base and the median slope.
+pub fn Analysis.usual_line(self) -> (i128, i128) {
+  require not @lines.is_empty()
+
+  (upper_median(@lines.map(line => line.0)), upper_median(@lines.map(line => line.1)))
+}
+
+// Blame is confirmed if the slowness showed with several partners, and one of them has kept the
+// usual pace elsewhere. Until then, a machine may just have been given all of a dense core.
+pub fn Analysis.is_confirmed(self, culprit: Culprit, partners: [Name]) -> Bool {
+  partners.size > 1 and match culprit {
+    :machine(name) => partners.any(region => @evidence.regions.is_usual_without(region, name))
+    :region(name) => partners.any(machine => @evidence.machines.is_usual_without(machine, name))
+    :load(_) | :undecided(_, _) => false
+  }
+}

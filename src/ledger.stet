@@ -1,0 +1,89 @@
+// Adds up the waiting that each straggler causes. All times are in microseconds.
+import ./blame { Cause, Verdict }
+import ./report { Name, Timing }
+import ./waiting
+
+pub type Culprit =
+  | machine(Name)
+  | region(Name)  // Its particles take longer than other regions' do.
+  | load(Name)    // A region whose workers have more than their share of the particles.
+  | undecided(machine: Name, region: Name)
+
+pub data Charge {
+  waiting: i128 = 0,
+  steps: Int = 0,
+  last_position: Int? = none,
+  // Totals over the reports that were charged, of time or for a load of particles. Their ratio
+  // says how far out of line the culprit was.
+  actual: i128 = 0,
+  expected: i128 = 0,
+  partners: Set<Name> = Set(),  // a machine's regions, or a region's machines
+}
+
+// One report's part in a charge.
+data Entry { position: Int, waiting: Int, actual: i128, expected: i128, partner: Name? }
+
+fn Charge.add(edit self, entry: Entry) {
+  @waiting += entry.waiting
+  if @last_position != entry.position { @steps += 1 }
+  @last_position = entry.position
+  @actual += entry.actual
+  @expected += entry.expected
+  if entry.partner is some(name) { @partners.add(name) }
+}
+
+pub type Ledger {
+  pub readonly charges: Map<Culprit, Charge> = Map(),
+  pub readonly noise: i128 = 0,  // waiting for workers with no lasting reason to be late
+  pub readonly other: i128 = 0,  // waiting that no worker's lateness explains
+}
+
+pub fn Ledger.new() -> Ledger { Ledger {} }
+
+pub fn Ledger.add_step(edit self, position: Int, timings: [Timing], verdict: Verdict) {
+  split = waiting.split(timings, verdict.fit)
+  all_particles = timings.sum(each => i128(each.particles))
+  @other += split.other
+
+  for at, timing in timings {
+    share = split.shares[at]
+
+    // Scaling up the worker's particles keeps the mean exact.
+    scaled = i128(timing.particles) * timings.size
+    @charge(if scaled > all_particles { :load(timing.region) } else { none }, Entry {
+      position,
+      waiting: share.load,
+      actual: scaled,
+      expected: all_particles,
+      partner: none,
+    })
+
+    (culprit, partner) = accused(timing, verdict.causes[at])
+    usual = verdict.fit.usual_cost(timing.particles)
+    @charge(culprit, Entry {
+      position,
+      waiting: share.overrun,
+      actual: timing.compute,
+      expected: usual,
+      partner,
+    })
+  }
+}
+
+// Returns who pays for a worker's overrun, and their partner.
+fn accused(timing: Timing, cause: Cause) -> (Culprit?, Name?) {
+  match cause {
+    :machine => (:machine(timing.machine), timing.region)
+    :region => (:region(timing.region), timing.machine)
+    :undecided => (:undecided(timing.machine, timing.region), none)
+    :noise => (none, none)
+  }
+}
+
+fn Ledger.charge(edit self, culprit: Culprit?, entry: Entry) {
+  if culprit is some(payer) and entry.waiting > 0 {
+    @charges.get_or_insert_by(payer, () => Charge {}).add(entry)
+  } else {
+    @noise += entry.waiting
+  }
+}

@@ -1,0 +1,144 @@
+// The reply that names the costliest stragglers.
+import unicode
+import ./analysis { Analysis, analyze }
+import ./ledger { Charge, Culprit }
+import ./questions { NotFound, Scope }
+import ./selection { Selection }
+import ./state { State }
+import ./units { micros, percent }
+
+const max_listed_stragglers = 20
+
+pub fn summarize(state: State, scope: Scope) -> Text fails NotFound {
+  selected = selection.select(state, scope)
+  if selected.range.size() == 0 { fail :step }
+
+  found = analyze(state, selected)
+  if found.complete == 0 {
+    return "{coverage(scope, selected, found)}There's no complete step to analyze.\n"
+  }
+
+  sections = [
+    coverage(scope, selected, found) + overview(found),
+    stragglers(found),
+    by_cause(found),
+  ]
+  sections.join("\n")
+}
+
+fn coverage(scope: Scope, selected: Selection, found: Analysis) -> Text {
+  incomplete = selected.range.size() - found.complete - found.conflicting
+  var text = "Run {scope.run}, steps {selected.range.text()}: "
+  text.add("{found.complete} complete, {incomplete} incomplete")
+  if found.conflicting > 0 { text.add(", {found.conflicting} conflicting") }
+  text.add(". Only complete steps count below.\n")
+
+  if selected.abandoned > 0 {
+    treatment = if scope.attempt is none { "left out" } else { "included" }
+    text.add("Steps abandoned by a restart, and {treatment}: {selected.abandoned}\n")
+  }
+
+  text
+}
+
+fn overview(found: Analysis) -> Text {
+  (base, slope) = found.usual_line()
+  idle_share = percent(found.waiting, found.computing + found.waiting)
+  """
+    Usual cost: {units.cost_line(base, slope)}
+    The steps took {micros(found.elapsed)}. Between them, the workers waited {micros(found.waiting)}, or {idle_share} of their time.
+
+    """
+}
+
+fn stragglers(found: Analysis) -> Text {
+  var charges = found.ledger.charges.entry_list()
+  if charges.is_empty() { return "There are no stragglers.\n" }
+  charges.sort_by(each => -each.value.waiting)
+
+  var rows: List<List<Text>> = [["straggler", "cause", "waiting", "share", "steps", "evidence"]]
+  for each in charges.first_items(max_listed_stragglers) {
+    (culprit, charge) = (each.key, each.value)
+    rows.push([
+      name_of(culprit),
+      kind_of(culprit).title,
+      micros(charge.waiting),
+      percent(charge.waiting, found.waiting),
+      "{charge.steps}",
+      evidence(found, culprit, charge),
+    ])
+  }
+
+  var text = unicode.format_table(rows, [:left, :left, :right, :right, :right])
+  if charges.size > max_listed_stragglers {
+    text.add("and {charges.size - max_listed_stragglers} more\n")
+  }
+
+  text
+}
+
+fn name_of(culprit: Culprit) -> Text {
+  match culprit {
+    :machine(name) | :region(name) | :load(name) => name
+    :undecided(machine, region) => "{machine} or {region}"
+  }
+}
+
+table Kind  | title: Str {
+  machine   | "slow machine"
+  load      | "uneven load"
+  region    | "costly region"
+  undecided | "undecided"
+}
+
+fn kind_of(culprit: Culprit) -> Kind {
+  match culprit {
+    :machine(_) => :machine
+    :load(_) => :load
+    :region(_) => :region
+    :undecided(_, _) => :undecided
+  }
+}
+
+fn evidence(found: Analysis, culprit: Culprit, charge: Charge) -> Text {
+  // Some work can have a usual cost of nothing at all.
+  times = if charge.expected == 0 {
+    "over"
+  } else {
+    "{(F64(charge.actual) / F64(charge.expected)).to_fixed(2)}x"
+  }
+
+  count = charge.partners.size
+  certainty = if found.is_confirmed(culprit, charge.partners.keys()) {
+    "confirmed"
+  } else {
+    "unconfirmed"
+  }
+
+  match culprit {
+    :machine(_) => "{times} usual time in {count.with_noun("region", "regions")}, {certainty}"
+    :region(_) => "{times} usual time on {count.with_noun("machine", "machines")}, {certainty}"
+    :load(_) => "{times} mean particles"
+    :undecided(_, _) => "{times} usual time; separate them to find out"
+  }
+}
+
+fn by_cause(found: Analysis) -> Text {
+  charges = found.ledger.charges.entry_list()
+  var totals = Kind.all.map(kind => {
+    (
+      Text(kind.title),
+      charges.filter(each => kind_of(each.key) == kind).sum(each => each.value.waiting),
+    )
+  })
+
+  totals.push(("noise", found.ledger.noise))
+  totals.push(("communication", found.ledger.other))
+
+  var rows: List<List<Text>> = [["all waiting, by cause", "waiting", "share"]]
+  for (title, waiting) in totals {
+    rows.push([title, micros(waiting), percent(waiting, found.waiting)])
+  }
+
+  unicode.format_table(rows, [:left, :right, :right])
+}

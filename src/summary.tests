@@ -1,0 +1,130 @@
+import random
+import ./galaxy { Fault, Galaxy }
+import ./report { Report }
+
+fn reports_of(galaxy: Galaxy, attempt: Int = 1, first_step: Int = 0) -> List<Report> {
+  var reports = List<Report>()
+  for at, timings in galaxy.run() {
+    for rank, timing in timings {
+      reports.push(Report {
+        key: ("m31", attempt, first_step + at),
+        rank,
+        workers: timings.size,
+        timing,
+      })
+    }
+  }
+
+  reports
+}
+
+fn state_with(reports: [Report]) -> State {
+  var state = State()
+  for each in reports { expect state.record(each.key, [each]) }
+
+  state
+}
+
+// Returns the summary's lines, with one space between columns.
+fn summary_of(reports: [Report], attempt: report.Number? = none) -> List<Text> {
+  text = summarize(state_with(reports), Scope { run: "m31", attempt })
+  text.lines().map(line => line.words().list().join(" "))
+}
+
+fn straggler_rows(galaxy: Galaxy) -> List<Text> {
+  copy summary_of(reports_of(galaxy)).split_where(line => line.is_empty()).list()[1][1..]
+}
+
+const slow_n5: List<Fault> = [Fault { name: "n5", percent: 150 }]
+
+// In each step, 11 workers wait 50 ms for n5.
+test "a summary names a slow machine, and the waiting that it caused" {
+  expect summary_of(reports_of(Galaxy { moves_every: 10, faults: slow_n5 })) == [
+    "Run m31, steps 0-39: 40 complete, 0 incomplete. Only complete steps count below.",
+    "Usual cost: 10.00 us per particle + 0 s",
+    "The steps took 6.00 s. Between them, the workers waited 22.00 s, or 30.6% of their time.",
+    "",
+    "straggler cause waiting share steps evidence",
+    "n5 slow machine 22.00 s 100.0% 40 1.50x usual time in 4 regions, confirmed",
+    "",
+    "all waiting, by cause waiting share",
+    "slow machine 22.00 s 100.0%",
+    "uneven load 0 s 0.0%",
+    "costly region 0 s 0.0%",
+    "undecided 0 s 0.0%",
+    "noise 0 s 0.0%",
+    "communication 0 s 0.0%",
+  ]
+}
+
+test "each kind of straggler has its own evidence" {
+  expect straggler_rows(Galaxy { heavy_regions: ["r3"] })
+    == ["r3 uneven load 1.47 min 100.0% 40 2.57x mean particles"]
+  expect straggler_rows(Galaxy { moves_every: 10, faults: [Fault { name: "r5", percent: 150 }] })
+    == ["r5 costly region 22.00 s 100.0% 40 1.50x usual time on 4 machines, confirmed"]
+  expect straggler_rows(Galaxy { faults: slow_n5 })
+    == ["n5 or r5 undecided 22.00 s 100.0% 40 1.50x usual time; separate them to find out"]
+  expect straggler_rows(Galaxy { workers_per_machine: 2, faults: slow_n5 })
+    == ["n5 slow machine 44.00 s 100.0% 40 1.50x usual time in 2 regions, unconfirmed"]
+}
+
+// Machine n1 hosts r2 and r3. In each step, 22 workers wait 40 ms for both, and then 23 wait for r3
+// alone: 160 ms for its load, and 120 ms for its machine.
+test "an overloaded worker on a slow machine is charged to both, costliest first" {
+  faults = [Fault { name: "n1", percent: 140 }]
+  expect straggler_rows(Galaxy { workers_per_machine: 2, heavy_regions: ["r3"], faults }) == [
+    "r3 uneven load 2.75 min 56.3% 40 2.77x mean particles",
+    "n1 slow machine 2.13 min 43.7% 40 1.40x usual time in 2 regions, unconfirmed",
+  ]
+}
+
+test "an incomplete or conflicting step adds nothing, however slow its workers were" {
+  good = reports_of(Galaxy { steps: 10 })
+  slow = reports_of(Galaxy { steps: 20, moves_every: 1, faults: slow_n5 }, first_step: 11)
+  contradictions = slow.filter(each => each.key.2 >= 21).map(each => Report { ..each, workers: 13 })
+  lines =
+    summary_of(good + slow.filter(each => each.key.2 >= 21 or each.rank != 0) + contradictions)
+  expect lines[0].starts_with("Run m31, steps 0-30: 10 complete, 11 incomplete, 10 conflicting.")
+  expect lines[1..] == summary_of(good)[1..]
+  expect summary_of(good[..1])[1] == "There's no complete step to analyze."
+}
+
+test "an abandoned attempt's stragglers are only shown to someone who asks for it" {
+  faults = [Fault { name: "n5", percent: 150, from: 20 }]
+  reports = reports_of(Galaxy { moves_every: 5, faults })
+    + reports_of(Galaxy { steps: 5 }, attempt: 2, first_step: 20)
+  lines = summary_of(reports)
+  expect lines[0].starts_with("Run m31, steps 0-24: 25 complete, 0 incomplete.")
+  expect lines[1] == "Steps abandoned by a restart, and left out: 20"
+    and lines.has("There are no stragglers.")
+
+  abandoned = summary_of(reports, attempt: 1)
+  expect abandoned[1] == "Steps abandoned by a restart, and included: 20"
+  expect abandoned.any(line => line.starts_with("n5 slow machine 11.00 s"))
+}
+
+test "the order of the reports, and repeats of them, make no difference" (seed: u32) {
+  galaxy = Galaxy { steps: 8, machines: 6, moves_every: 2, faults: slow_n5, noise_percent: 9, seed }
+  reports = reports_of(galaxy) + reports_of(galaxy, attempt: 2, first_step: 5)
+  var rng = random.new(seed), jumbled = reports + reports[..30]
+  rng.shuffle(edit jumbled)
+  expect summary_of(jumbled) == summary_of(reports)
+}
+
+test "any timings can be summarized, and the causes add up to all the waiting" (
+  timings: List<report.Timing>,
+) {
+  if timings.is_empty() { return }
+  var reports = List<Report>()
+  for step in 0..6 {
+    for rank, timing in timings {
+      reports.push(Report { key: ("m31", 1, step), rank, workers: timings.size, timing })
+    }
+  }
+
+  state = state_with(reports)
+  expect summarize(state, Scope { run: "m31" }).starts_with("Run m31, steps 0-5: 6 complete")
+  totals = analyze(state, selection.select(state, Scope { run: "m31" })).ledger
+  expect totals.charges.values().sum(charge => charge.waiting) + totals.noise + totals.other
+    == reports.sum(each => i128(each.timing.wait))
+}
