@@ -14,6 +14,6 @@ SPEC.md is a short brief, so these are decisions that its owner may want to chan
 2. A step with a missing report is labeled incomplete, and never counts toward blame or savings.
 3. Steps that are repeated after a restart are kept apart from the abandoned attempt, and no step counts twice.
 4. Each microsecond of reported waiting is counted exactly once.
-5. The estimate never promises more than would be saved if all the workers finished together.
+5. The estimate for rebalancing never promises more than would be saved if all the workers finished together.
 6. Datagrams that arrive twice or out of order don't change what I'm told.
 7. Whatever I've been shown is still there after the collector crashes.

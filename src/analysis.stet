@@ -4,6 +4,7 @@ import ./blame { Evidence }
 import ./fit { upper_median }
 import ./ledger { Culprit, Ledger }
 import ./report { Name, Timing }
+import ./savings { Savings }
 import ./selection { Selection }
 import ./state { State }
 
@@ -17,6 +18,7 @@ pub data Analysis {
   lines: List<(i128, i128)> = [],  // each step's base and slope
   evidence: Evidence,
   ledger: Ledger = Ledger(),
+  savings: Savings = Savings {},
 }
 
 pub fn analyze(state: State, selected: Selection) -> Analysis {
@@ -48,6 +50,7 @@ fn Analysis.add_step(edit self, timings: [Timing]) {
   position = @complete
   verdict = @evidence.judge(position, timings)
   @ledger.add_step(position, timings, verdict)
+  @savings.add(savings.estimate(timings, verdict))
   @lines.push((verdict.fit.base, verdict.fit.slope))
   @elapsed += (timings.map(each => each.compute + each.wait).max() else panic("a step has workers"))
   @computing += timings.sum(each => i128(each.compute))

@@ -3,7 +3,7 @@ import ./report { Name, Number, parse_name, parse_number }
 
 pub const help = """
   runs                                      every run and its attempts
-  summary RUN [attempt N] [from N] [to N]   the costliest stragglers
+  summary RUN [attempt N] [from N] [to N]   the costliest stragglers, and savings
   steps RUN [attempt N] [from N] [to N]     each step's label
   step RUN STEP [attempt N]                 one step's slowest workers
 

@@ -1,4 +1,4 @@
-// The reply that names the costliest stragglers.
+// The reply that names the costliest stragglers, and says what could be saved.
 import unicode
 import ./analysis { Analysis, analyze }
 import ./ledger { Charge, Culprit }
@@ -22,6 +22,7 @@ pub fn summarize(state: State, scope: Scope) -> Text fails NotFound {
     coverage(scope, selected, found) + overview(found),
     stragglers(found),
     by_cause(found),
+    remedies(found),
   ]
   sections.join("\n")
 }
@@ -138,6 +139,21 @@ fn by_cause(found: Analysis) -> Text {
   var rows: List<List<Text>> = [["all waiting, by cause", "waiting", "share"]]
   for (title, waiting) in totals {
     rows.push([title, micros(waiting), percent(waiting, found.waiting)])
+  }
+
+  unicode.format_table(rows, [:left, :right, :right])
+}
+
+fn remedies(found: Analysis) -> Text {
+  estimates = [
+    ("rebalancing the work", found.savings.rebalancing),
+    ("replacing the slow machines", found.savings.replacing),
+    ("making all finish together", found.savings.limit),
+  ]
+
+  var rows: List<List<Text>> = [["estimated saving from", "run time", "share"]]
+  for (remedy, saved) in estimates {
+    rows.push([remedy, micros(saved), percent(saved, found.elapsed)])
   }
 
   unicode.format_table(rows, [:left, :right, :right])

@@ -54,6 +54,11 @@ test "a summary names a slow machine, and the waiting that it caused" {
     "undecided 0 s 0.0%",
     "noise 0 s 0.0%",
     "communication 0 s 0.0%",
+    "",
+    "estimated saving from run time share",
+    "rebalancing the work 0 s 0.0%",
+    "replacing the slow machines 2.00 s 33.3%",
+    "making all finish together 1.83 s 30.6%",
   ]
 }
 

@@ -1,0 +1,39 @@
+import ./blame { Evidence }
+import ./galaxy { Fault, Galaxy }
+
+// Returns the savings in the run's last step, in which a usual worker takes 100 ms.
+fn savings_in(galaxy: Galaxy) -> Savings {
+  steps = galaxy.run()
+  var evidence = Evidence()
+  for position, timings in steps { evidence.observe(position, timings) }
+
+  last = steps.size - 1
+  estimate(steps[last], evidence.judge(last, steps[last]))
+}
+
+fn ten_workers(faults: List<Fault>, heavy_regions: List<Text> = []) -> Galaxy {
+  Galaxy { machines: 10, moves_every: 10, faults, heavy_regions }
+}
+
+test "rebalancing cures a heavy load or a costly region" {
+  cured = Savings { rebalancing: 180_000, replacing: 0, limit: 180_000 }
+  expect savings_in(ten_workers([], heavy_regions: ["r0"])) == cured
+  expect savings_in(ten_workers([Fault { name: "r0", percent: 300 }])) == cured
+}
+
+test "even work doesn't cure a slow machine, and replacing it does" {
+  expect savings_in(ten_workers([Fault { name: "n0", percent: 150 }]))
+    == Savings { rebalancing: 0, replacing: 50_000, limit: 45_000 }
+}
+
+// After rebalancing, everyone has 120 ms of work, which takes the slow machine 180 ms.
+test "a slow machine that's hidden behind a heavy load limits what rebalancing saves" {
+  expect savings_in(ten_workers([Fault { name: "n0", percent: 150 }], heavy_regions: ["r0"]))
+    == Savings { rebalancing: 120_000, replacing: 0, limit: 175_000 }
+}
+
+test "nothing is promised for slowness that's undecided, or for noise" (seed: u32) {
+  undecided = Galaxy { faults: [Fault { name: "n0", percent: 150 }] }
+  found = savings_in(each(undecided, Galaxy { noise_percent: 3, seed }))
+  expect found.rebalancing == 0 and found.replacing == 0
+}
