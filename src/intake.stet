@@ -6,6 +6,7 @@ import net
 import queue
 import tasks
 import server/rules
+import ./counters { Counters }
 import ./report { Report, StepKey }
 import ./state { database }
 
@@ -50,8 +51,14 @@ fn receive_datagrams(socket: net.Socket) {
 
 fn accept(datagram: [u8]) {
   for line in datagram.split('\n') {
-    parsed = report.parse(line) catch _ { continue }
-    _ = queue.try_put(inbox, parsed)
+    if line.trim().is_empty() { continue }
+    parsed = report.parse(line) catch flaw {
+      Counters.note(:malformed(flaw))
+      continue
+    }
+
+    Counters.note(:received)
+    if not queue.try_put(inbox, parsed) { Counters.note(:dropped(1)) }
   }
 }
 
@@ -66,9 +73,22 @@ pub fn save_reports() {
 
 // Saving a report twice changes nothing, so it's safe to try again when the outcome is unknown.
 fn save(batch: [MapEntry<StepKey, List<Report>>]) {
-  backoff.retry_any_failure(() => database.change(rules.no_caller(), (state, _) => {
-    for step in batch { _ = state.record(step.key, step.value) }
+  count = batch.sum(step => step.value.size)
+  saved = backoff.retry_any_failure(() => database.change(rules.no_caller(), (state, _) => {
+    var recorded = 0
+    for step in batch {
+      if state.record(step.key, step.value) { recorded += step.value.size }
+    }
+
+    recorded
   })) catch e {
-    Log.line("couldn't save the reports of {batch.size} steps: {e}")
+    Log.line("couldn't save {count} reports: {e}")
+    return Counters.note(:dropped(count))
+  }
+
+  Counters.note(:saved(saved))
+  if saved < count {
+    Log.line("dropped {count - saved} reports, as there's no room for another attempt")
+    Counters.note(:dropped(count - saved))
   }
 }

@@ -10,6 +10,7 @@ import tasks
 import server/listener
 import server/saved_state
 import server/saved_state_disk
+import ./counters { Counters, Counts }
 import ./intake { Inbox }
 import ./state { database }
 import ./talk
@@ -49,7 +50,9 @@ fn main() {
   system.private_file_modes()
   options = cli.read<Options>("stragglers")
   folder: Path = options.data?.path() else "data"
-  with saved_state.Store = saved_state_disk.open_in(database, folder), Inbox = intake.new_inbox() {
+  with saved_state.Store = saved_state_disk.open_in(database, folder),
+      Inbox = intake.new_inbox(),
+      Counters = Counts {} {
     database.upkeep().run(() => cores.each(2, core => run_core(core, options)))
   }
 }

@@ -167,3 +167,23 @@ test "one step shows how its workers compare with the usual cost, or why it can'
     expect ask("step m31 5") == ["error: there's no such step"]
   })
 }
+
+test "status accounts for every line, and a full disk only loses the reports that meet it" {
+  with_server(() => {
+    send(even_step(1, 1) + "\nreport m31 1 2 3 3 n0 r0 100 900 5\n")
+    set_disk_fault(:full)
+    send(even_step(1, 2))
+    wait(1m)
+    set_disk_fault(:ok)
+    wait(1m)
+    send(even_step(1, 3))
+
+    expect ask("status") == [
+      "received 9",
+      "saved 6",
+      "dropped 3",
+      "malformed 1 (latest: bad RANK, which has to be less than WORKERS)",
+    ]
+    expect ask("steps m31")[1..] == ["1 1 3/3 complete", "2 - none incomplete", "3 1 3/3 complete"]
+  })
+}

@@ -6,6 +6,7 @@ pub const help = """
   summary RUN [attempt N] [from N] [to N]   the costliest stragglers, and savings
   steps RUN [attempt N] [from N] [to N]     each step's label
   step RUN STEP [attempt N]                 one step's slowest workers
+  status                                    how many reports were saved or lost
 
   """
 
@@ -13,7 +14,7 @@ pub const help = """
 // that still stand, and with one they're all of that attempt's, abandoned or not.
 pub data Scope { run: Name, attempt: Number? = none, from: Number? = none, to: Number? = none }
 
-pub type Question = help | runs | summary(Scope) | steps(Scope) | step(Scope)
+pub type Question = help | status | runs | summary(Scope) | steps(Scope) | step(Scope)
 
 pub type Mistake = unknown_command | bad_arguments
 
@@ -31,6 +32,7 @@ pub fn parse(line: [u8]) -> Question fails Mistake {
   words = (line.utf8() else fail :unknown_command).words().list()
   match words {
     ["help"] => :help
+    ["status"] => :status
     ["runs"] => :runs
     ["summary", run, ..] => :summary(parse_scope(run, words[2..]) else fail :bad_arguments)
     ["steps", run, ..] => :steps(parse_scope(run, words[2..]) else fail :bad_arguments)
@@ -38,7 +40,7 @@ pub fn parse(line: [u8]) -> Question fails Mistake {
       only_that_step: List<Str> = ["from", number, "to", number]
       :step(parse_scope(run, only_that_step + words[3..]) else fail :bad_arguments)
     }
-    ["help" | "runs" | "summary" | "steps" | "step", ..] => fail :bad_arguments
+    ["help" | "status" | "runs" | "summary" | "steps" | "step", ..] => fail :bad_arguments
     else => fail :unknown_command
   }
 }

@@ -4,6 +4,7 @@ import error
 import net
 import server/listener
 import server/store
+import ./counters
 import ./listings
 import ./questions { NotFound, Question }
 import ./state { database, State }
@@ -39,6 +40,7 @@ pub fn handle_connection(edit connection: listener.Connection) {
 fn answer(question: Question) -> Text {
   match question {
     :help => questions.help
+    :status => counters.status()
     :runs => look_up(state => listings.runs(state))
     :summary(scope) => look_up(state => summary.summarize(state, scope))
     :steps(scope) => look_up(state => listings.steps(state, scope))
