@@ -4,16 +4,18 @@ import ./blame { Cause, Verdict }
 import ./fit { Fit }
 import ./report { Timing }
 
-// Microseconds of elapsed time. Each is for one remedy by itself, so they don't add up.
+// Microseconds of elapsed time. One straggler can hide another, so they don't add up.
 pub data Savings {
   rebalancing: i128 = 0,  // if the work were spread evenly over the same machines
   replacing: i128 = 0,    // if the slow machines kept the usual pace
-  limit: i128 = 0,        // if the same computing were shared so that all finished together
+  both: i128 = 0,
+  limit: i128 = 0,  // if the same computing were shared so that all finished together
 }
 
 pub fn Savings.add(edit self, step: Savings) {
   @rebalancing += step.rebalancing
   @replacing += step.replacing
+  @both += step.both
   @limit += step.limit
 }
 
@@ -28,21 +30,27 @@ pub fn estimate(timings: [Timing], verdict: Verdict) -> Savings {
   }
 
   fair_share = all_work / timings.size
-  var rebalanced = i128(0), replaced = i128(0)
+  var repaired_computing = i128(0)
+  var rebalanced = i128(0), replaced = i128(0), with_both = i128(0)
   for at, timing in timings {
     cause = verdict.causes[at]
     own_work = work(timing, cause, verdict.fit)
     rebalanced = max(rebalanced, time_for(fair_share, own_work, timing.compute, cause))
-    replaced = max(replaced, if cause is :machine { own_work } else { timing.compute })
+    repaired = if cause is :machine { own_work } else { i128(timing.compute) }
+    replaced = max(replaced, repaired)
+    with_both = max(with_both, time_for(fair_share, own_work, repaired, cause))
+    repaired_computing += repaired
   }
 
   // Rebalancing only moves work around, so it's never credited with beating the mean. Nor would
-  // anyone keep a remedy that made the step longer.
-  limit = (slowest * timings.size - computing) / timings.size
+  // anyone keep it if it made the step longer.
+  mean = (computing + timings.size - 1) / timings.size
+  repaired_mean = (repaired_computing + timings.size - 1) / timings.size
   Savings {
-    rebalancing: min(max(slowest - rebalanced, 0), limit),
-    replacing: max(slowest - replaced, 0),
-    limit,
+    rebalancing: slowest - min(max(rebalanced, mean), slowest),
+    replacing: slowest - replaced,
+    both: slowest - min(max(with_both, repaired_mean), replaced),
+    limit: slowest - mean,
   }
 }
 

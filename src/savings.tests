@@ -16,24 +16,24 @@ fn ten_workers(faults: List<Fault>, heavy_regions: List<Text> = []) -> Galaxy {
 }
 
 test "rebalancing cures a heavy load or a costly region" {
-  cured = Savings { rebalancing: 180_000, replacing: 0, limit: 180_000 }
+  cured = Savings { rebalancing: 180_000, replacing: 0, both: 180_000, limit: 180_000 }
   expect savings_in(ten_workers([], heavy_regions: ["r0"])) == cured
   expect savings_in(ten_workers([Fault { name: "r0", percent: 300 }])) == cured
 }
 
 test "even work doesn't cure a slow machine, and replacing it does" {
   expect savings_in(ten_workers([Fault { name: "n0", percent: 150 }]))
-    == Savings { rebalancing: 0, replacing: 50_000, limit: 45_000 }
+    == Savings { rebalancing: 0, replacing: 50_000, both: 50_000, limit: 45_000 }
 }
 
 // After rebalancing, everyone has 120 ms of work, which takes the slow machine 180 ms.
 test "a slow machine that's hidden behind a heavy load limits what rebalancing saves" {
   expect savings_in(ten_workers([Fault { name: "n0", percent: 150 }], heavy_regions: ["r0"]))
-    == Savings { rebalancing: 120_000, replacing: 0, limit: 175_000 }
+    == Savings { rebalancing: 120_000, replacing: 0, both: 180_000, limit: 175_000 }
 }
 
 test "nothing is promised for slowness that's undecided, or for noise" (seed: u32) {
   undecided = Galaxy { faults: [Fault { name: "n0", percent: 150 }] }
   found = savings_in(each(undecided, Galaxy { noise_percent: 3, seed }))
-  expect found.rebalancing == 0 and found.replacing == 0
+  expect found.rebalancing == 0 and found.replacing == 0 and found.both == 0
 }

@@ -9,6 +9,10 @@ import ./units { micros, percent }
 
 const max_listed_stragglers = 20
 
+// Nearly every region is a little over its share at times, so a load is only listed if it caused
+// at least this many thousandths of the waiting.
+const min_listed_load = 5
+
 pub fn summarize(state: State, scope: Scope) -> Text fails NotFound {
   selected = selection.select(state, scope)
   if selected.range.size() == 0 { fail :step }
@@ -54,7 +58,10 @@ fn overview(found: Analysis) -> Text {
 
 fn stragglers(found: Analysis) -> Text {
   var charges = found.ledger.charges.entry_list()
-  if charges.is_empty() { return "There are no stragglers.\n" }
+  charges.retain(
+    each => each.key is not :load(_) or each.value.waiting * 1000 >= found.waiting * min_listed_load
+  )
+  if charges.is_empty() { return "No straggler stands out.\n" }
   charges.sort_by(each => -each.value.waiting)
 
   var rows: List<List<Text>> = [["straggler", "cause", "waiting", "share", "steps", "evidence"]]
@@ -70,12 +77,9 @@ fn stragglers(found: Analysis) -> Text {
     ])
   }
 
-  var text = unicode.format_table(rows, [:left, :left, :right, :right, :right])
-  if charges.size > max_listed_stragglers {
-    text.add("and {charges.size - max_listed_stragglers} more\n")
-  }
-
-  text
+  listed = unicode.format_table(rows, [:left, :left, :right, :right, :right])
+  unlisted = found.ledger.charges.size - (rows.size - 1)
+  if unlisted == 0 { listed } else { "{listed}and {unlisted} more\n" }
 }
 
 fn name_of(culprit: Culprit) -> Text {
@@ -120,7 +124,7 @@ fn evidence(found: Analysis, culprit: Culprit, charge: Charge) -> Text {
     :machine(_) => "{times} usual time in {count.with_noun("region", "regions")}, {certainty}"
     :region(_) => "{times} usual time on {count.with_noun("machine", "machines")}, {certainty}"
     :load(_) => "{times} mean particles"
-    :undecided(_, _) => "{times} usual time; separate them to find out"
+    :undecided(_, _) => "{times} usual time, from either or both"
   }
 }
 
@@ -148,7 +152,8 @@ fn remedies(found: Analysis) -> Text {
   estimates = [
     ("rebalancing the work", found.savings.rebalancing),
     ("replacing the slow machines", found.savings.replacing),
-    ("making all finish together", found.savings.limit),
+    ("doing both", found.savings.both),
+    ("a perfect balance, slow machines and all", found.savings.limit),
   ]
 
   var rows: List<List<Text>> = [["estimated saving from", "run time", "share"]]

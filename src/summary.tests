@@ -58,7 +58,8 @@ test "a summary names a slow machine, and the waiting that it caused" {
     "estimated saving from run time share",
     "rebalancing the work 0 s 0.0%",
     "replacing the slow machines 2.00 s 33.3%",
-    "making all finish together 1.83 s 30.6%",
+    "doing both 2.00 s 33.3%",
+    "a perfect balance, slow machines and all 1.83 s 30.6%",
   ]
 }
 
@@ -68,7 +69,7 @@ test "each kind of straggler has its own evidence" {
   expect straggler_rows(Galaxy { moves_every: 10, faults: [Fault { name: "r5", percent: 150 }] })
     == ["r5 costly region 22.00 s 100.0% 40 1.50x usual time on 4 machines, confirmed"]
   expect straggler_rows(Galaxy { faults: slow_n5 })
-    == ["n5 or r5 undecided 22.00 s 100.0% 40 1.50x usual time; separate them to find out"]
+    == ["n5 or r5 undecided 22.00 s 100.0% 40 1.50x usual time, from either or both"]
   expect straggler_rows(Galaxy { workers_per_machine: 2, faults: slow_n5 })
     == ["n5 slow machine 44.00 s 100.0% 40 1.50x usual time in 2 regions, unconfirmed"]
 }
@@ -81,6 +82,17 @@ test "an overloaded worker on a slow machine is charged to both, costliest first
     "r3 uneven load 2.75 min 56.3% 40 2.77x mean particles",
     "n1 slow machine 2.13 min 43.7% 40 1.40x usual time in 2 regions, unconfirmed",
   ]
+}
+
+fn with_heavy_regions(count: Size) -> Galaxy {
+  Galaxy { steps: 1, machines: 500, heavy_regions: List.filled_by(count, i => "r{i}") }
+}
+
+test "the list leaves out trifling loads, and stops at twenty" {
+  expect summary_of(reports_of(with_heavy_regions(201))).has("No straggler stands out.")
+
+  rows = straggler_rows(with_heavy_regions(22))
+  expect rows.size == 21 and rows[20] == "and 2 more"
 }
 
 test "an incomplete or conflicting step adds nothing, however slow its workers were" {
@@ -101,7 +113,7 @@ test "an abandoned attempt's stragglers are only shown to someone who asks for i
   lines = summary_of(reports)
   expect lines[0].starts_with("Run m31, steps 0-24: 25 complete, 0 incomplete.")
   expect lines[1] == "Steps abandoned by a restart, and left out: 20"
-    and lines.has("There are no stragglers.")
+    and lines.has("No straggler stands out.")
 
   abandoned = summary_of(reports, attempt: 1)
   expect abandoned[1] == "Steps abandoned by a restart, and included: 20"
