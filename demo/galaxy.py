@@ -36,24 +36,25 @@ def simulate(step, rng):
     return workers
 
 
-def main():
-    if len(sys.argv) != 3:
-        sys.exit(__doc__)
-    collector = (sys.argv[1], int(sys.argv[2]))
-    sender = socket.socket(socket.AF_INET, socket.SOCK_DGRAM)
+def steps():
+    """Yields the reports of each step in turn."""
     rng = random.Random(31)
-
-    for attempt, steps in [(1, range(1, 121)), (2, range(101, 201))]:
-        for step in steps:
+    for attempt, numbers in [(1, range(1, 121)), (2, range(101, 201))]:
+        for step in numbers:
             workers = simulate(step, rng)
-            step_end = max(compute for *_, compute in workers) + 8_000
-            for rank, (machine, region, particles, compute) in enumerate(workers):
-                if (step, rank) in LOST:
-                    continue
-                fields = [attempt, step, rank, WORKERS, machine, region, particles, compute, step_end - compute]
-                sender.sendto(f"report m31 {' '.join(map(str, fields))}".encode(), collector)
-            time.sleep(0.01)
+            end = max(compute for *_, compute in workers) + 8_000
+            yield [
+                f"report m31 {attempt} {step} {rank} {WORKERS} {machine} {region} {particles} {compute} {end - compute}"
+                for rank, (machine, region, particles, compute) in enumerate(workers)
+                if (step, rank) not in LOST
+            ]
 
 
 if __name__ == "__main__":
-    main()
+    if len(sys.argv) != 3:
+        sys.exit(__doc__)
+    sender = socket.socket(socket.AF_INET, socket.SOCK_DGRAM)
+    for reports in steps():
+        for report in reports:
+            sender.sendto(report.encode(), (sys.argv[1], int(sys.argv[2])))
+        time.sleep(0.01)

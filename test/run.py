@@ -1,0 +1,117 @@
+#!/usr/bin/env python3
+"""Tries the built server on real sockets: the demo, a kill, and the largest inputs.
+
+The test runner sets PROGRAM and PORT, and starts this in an empty folder. LONG_STEPS sets the
+length of the long run, to measure a larger one by hand.
+"""
+import os
+import random
+import socket
+import subprocess
+import sys
+import time
+from pathlib import Path
+
+sys.dont_write_bytecode = True
+sys.path.insert(0, str(Path(__file__).resolve().parent.parent / "demo"))
+import galaxy
+from ask import ask
+
+HOST = "127.0.0.1"
+PORT = int(os.environ["PORT"])
+
+
+class Server:
+    def __enter__(self):
+        addresses = ["--queries", f"{HOST}:{PORT}", "--reports", f"{HOST}:{PORT + 1}"]
+        self.process = subprocess.Popen([os.environ["PROGRAM"], *addresses], stdout=subprocess.PIPE)
+        self.socket = socket.socket(socket.AF_INET, socket.SOCK_DGRAM)
+        self.sent = 0
+        for _ in range(2):
+            assert self.process.stdout.readline(), "the server didn't start"
+        return self
+
+    def __exit__(self, *_):
+        self.process.kill()
+        self.process.wait()
+
+    def ask(self, question):
+        return [" ".join(line.split()) for line in ask(HOST, PORT, question)]
+
+    def wait_until(self, counter, goal):
+        deadline = time.monotonic() + 60
+        while True:
+            counts = {line.split()[0]: int(line.split()[1]) for line in self.ask("status")}
+            if counts[counter] >= goal:
+                return
+            assert time.monotonic() < deadline, f"sent {self.sent}, but {counts}"
+            time.sleep(0.001)
+
+    def send(self, reports, per_datagram=1, per_burst=128):
+        """Waits after each burst, so that even a busy machine has no reason to drop anything."""
+        for start in range(0, len(reports), per_burst):
+            burst = reports[start : start + per_burst]
+            for at in range(0, len(burst), per_datagram):
+                self.socket.sendto("\n".join(burst[at : at + per_datagram]).encode(), (HOST, PORT + 1))
+            self.sent += len(burst)
+            self.wait_until("received", self.sent)
+        self.wait_until("saved", self.sent - 100_000)
+
+    def summary(self, run):
+        self.wait_until("saved", self.sent)
+        began = time.monotonic()
+        lines = self.ask(f"summary {run}")
+        print(f"{lines[0][-90:]} ({time.monotonic() - began:.2f} s)")
+        return lines
+
+
+def stragglers(summary):
+    """Returns the name and the cause in each row."""
+    first = summary.index("straggler cause waiting share steps evidence") + 1
+    return [" ".join(row.split()[:3]) for row in summary[first : summary.index("", first)]]
+
+
+def check_demo(server):
+    for reports in galaxy.steps():
+        server.send(reports)
+    summary = server.summary("m31")
+    assert summary[0].startswith("Run m31, steps 1-200: 198 complete, 2 incomplete."), summary
+    expected = ["bulge uneven load", "node07 slow machine", "node07 or bar", "bar costly region"]
+    assert stragglers(summary)[:-1] == expected, summary
+    return summary
+
+
+def check_largest_steps(server):
+    run, rng = "r" * 64, random.Random(1)
+    for step in range(10**15 - 5, 10**15 + 1):
+        numbers = lambda: " ".join(str(rng.choice([0, 1, 10**12, rng.randrange(10**12)])) for _ in range(3))
+        reports = [f"report {run} {10**15} {step} {rank} 10000 {rank:064} {rank:064} {numbers()}" for rank in range(10_000)]
+        server.send(reports, per_datagram=200, per_burst=200)
+    assert "6 complete, 0 incomplete" in server.summary(run)[0]
+    assert len(server.ask(f"step {run} {10**15}")) == 13
+
+
+def check_long_run(server, steps):
+    rng = random.Random(2)
+    for step in range(steps):
+        reports = []
+        for rank in range(512):
+            particles = rng.randrange(90_000, 110_000)
+            compute = particles * (15 if rank // 16 == 3 else 10) + rng.randrange(20_000)
+            place = f"n{rank // 16} r{(rank + step // 100) % 512}"
+            reports.append(f"report long 1 {step} {rank} 512 {place} {particles} {compute} {1_700_000 - compute}")
+        server.send(reports, per_datagram=512, per_burst=512)
+    summary = server.summary("long")
+    assert f"{steps} complete, 0 incomplete" in summary[0], summary
+    assert stragglers(summary)[:-1] == ["n3 slow machine"], summary
+
+
+with Server() as server:
+    shown = check_demo(server)
+
+with Server() as server:
+    assert server.summary("m31") == shown, "a kill changed the summary"
+    check_largest_steps(server)
+    check_long_run(server, int(os.environ.get("LONG_STEPS", 1_000)))
+    server.process.terminate()
+    assert server.process.wait(20) == 0, "the server didn't stop cleanly"
