@@ -1,7 +1,7 @@
 // Works out everything in a summary from the saved steps. Nothing is cached, so a late report or a
 // restart needs no special handling. The steps are read twice, and only one is in memory at a time.
 import ./blame { Evidence }
-import ./fit { upper_median }
+import ./fit { is_in_proportion, upper_median }
 import ./ledger { Culprit, Ledger }
 import ./report { Name, Timing }
 import ./savings { Savings }
@@ -47,6 +47,18 @@ fn gather_evidence(state: State, selected: Selection) -> Evidence {
 }
 
 fn Analysis.add_step(edit self, timings: [Timing]) {
+  // **Load is never a machine's fault.** A step adds nothing to a machine's charge if each of its
+  // workers is slow only in proportion to its load.
+  claim every name: Name {
+    if every worker in timings { worker.machine != name or is_in_proportion(worker, timings) } {
+      @ledger.owed_by(:machine(name)) == old @ledger.owed_by(:machine(name))
+    }
+  }
+
+  // **Waiting is counted once.** The causes grow by just what the workers say that they waited.
+  claim @ledger.total() == old @ledger.total() + timings.sum(each => each.wait)
+  claim @waiting == old @waiting + timings.sum(each => each.wait)
+
   position = @complete
   verdict = @evidence.judge(position, timings)
   @ledger.add_step(position, timings, verdict)

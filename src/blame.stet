@@ -1,5 +1,5 @@
 // Decides why a worker took longer than the usual cost of its load.
-import ./fit { Fit }
+import ./fit { Fit, is_in_proportion }
 import ./report { Name, Timing }
 import ./spells { Sighting, Spell, Trails }
 
@@ -48,6 +48,11 @@ pub fn Evidence.observe(edit self, position: Int, timings: [Timing]) {
 pub data Verdict { fit: Fit, causes: List<Cause> }
 
 pub fn Evidence.judge(self, position: Int, timings: [Timing]) -> Verdict {
+  claim result.causes.size == timings.size
+  claim every at, worker in timings {
+    if is_in_proportion(worker, timings) { result.causes[at] is :noise }
+  }
+
   fit = Fit.of(timings)
   causes = timings.map(each => if fit.pace(each) is :usual {
     Cause.noise

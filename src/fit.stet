@@ -22,17 +22,26 @@ pub data Fit {
   median_load: Particles,
 }
 
+// Whether a worker is slow only in proportion to its load: at least half of the workers that have
+// particles take as long as it does for each one, or longer.
+pub spec fn is_in_proportion(worker: Timing, timings: [Timing]) -> Bool {
+  no_faster = timings.count(
+    other => other.particles > 0
+      and other.compute * worker.particles >= worker.compute * other.particles
+  )
+  worker.particles > 0 and 2 * no_faster >= timings.count(other => other.particles > 0)
+}
+
 pub fn Fit.of(timings: [Timing]) -> Fit {
   require not timings.is_empty()
-
-  var rates = List<i128>(), loads = List<i128>()
-  for timing in timings {
-    if timing.particles == 0 { continue }
-    rates.push(rate(timing))
-    loads.push(timing.particles)
+  claim every worker in timings {
+    if is_in_proportion(worker, timings) {
+      worker.compute * picos_per_micro <= result.median_rate * worker.particles
+    }
   }
 
-  median_rate = if rates.is_empty() { i128(0) } else { upper_median(rates) }
+  median_rate = i128(median_rate_of(timings))
+  loads = timings.map(each => i128(each.particles)).filter(load => load > 0)
 
   // Among nearly equal loads a slope is mostly noise, so it's held between flat and quadratic.
   slope = median_slope(timings, median_rate).clamp(0, 2 * median_rate)
@@ -51,6 +60,8 @@ pub fn Fit.usual_cost(self, particles: Particles) -> i128 {
 }
 
 pub fn Fit.pace(self, timing: Timing) -> Pace {
+  claim if timing.compute * picos_per_micro <= @median_rate * timing.particles { result is :usual }
+
   usual = @usual_cost(timing.particles)
   if not exceeds(timing.compute, usual, lagging_margin) { return :usual }
 
@@ -62,13 +73,71 @@ pub fn Fit.pace(self, timing: Timing) -> Pace {
 
 fn exceeds(time: i128, limit: i128, percent: Int) -> Bool { time * 100 > limit * (100 + percent) }
 
-// These two round up, so that rounding never counts against a worker.
-fn rate(timing: Timing) -> i128 {
+// This rounds up, as `rate` does, so that rounding never counts against a worker.
+fn cost_at(picos_each: i128, particles: Particles) -> i128 {
+  (picos_each * particles + picos_per_micro - 1) / picos_per_micro
+}
+
+fn rate(timing: Timing) -> Int {
   (timing.compute * picos_per_micro).ceil_div(timing.particles)
 }
 
-fn cost_at(picos_each: i128, particles: Particles) -> i128 {
-  (picos_each * particles + picos_per_micro - 1) / picos_per_micro
+// Returns 0 if no worker has particles. This sorts, since `select_nth` promises a proof no order.
+fn median_rate_of(timings: [Timing]) -> Int {
+  claim every worker in timings {
+    if is_in_proportion(worker, timings) {
+      worker.compute * picos_per_micro <= result * worker.particles
+    }
+  }
+
+  rates = timings.filter(each => each.particles > 0).map(each => rate(each))
+  if rates.is_empty() { return 0 }
+  spec unordered = rates
+  ordered = rates.sorted()
+  median = ordered[ordered.size / 2]
+
+  // Fewer than half of the rates are above the median, so one of the workers that are no faster
+  // than a given one has a rate that's at most the median.
+  proof few_are_above_the_middle(ordered)
+  prove 2 * unordered.count(each => each > median) < unordered.size
+  prove 2 * timings.count(each => each.particles > 0 and rate(each) > median)
+    < timings.count(each => each.particles > 0)
+  prove every worker in timings {
+    if is_in_proportion(worker, timings) {
+      worker.compute * picos_per_micro <= median * worker.particles
+    }
+  } by {
+    within_a_rate_that_few_exceed(worker, timings, median)
+  }
+
+  median
+}
+
+proof fn few_are_above_the_middle(ordered: [Int]) {
+  require ordered.size > 0, ordered.is_sorted()
+  claim 2 * ordered.count(each => each > ordered[ordered.size / 2]) < ordered.size
+
+  middle = ordered.size / 2
+  count_join(ordered[..middle + 1], ordered[middle + 1..], each => each > ordered[middle])
+  count_range(ordered[..middle + 1], each => each > ordered[middle])
+  count_range(ordered[middle + 1..], each => each > ordered[middle])
+}
+
+proof fn within_a_rate_that_few_exceed(worker: Timing, timings: [Timing], limit: Int) {
+  require 2 * timings.count(each => each.particles > 0 and rate(each) > limit)
+    < timings.count(each => each.particles > 0)
+  claim if is_in_proportion(worker, timings) {
+    worker.compute * picos_per_micro <= limit * worker.particles
+  }
+
+  if worker.particles > 0 and worker.compute * picos_per_micro > limit * worker.particles {
+    prove every other in timings {
+      if other.particles > 0
+          and other.compute * worker.particles >= worker.compute * other.particles {
+        rate(other) > limit
+      }
+    }
+  }
 }
 
 // Theil's estimate, which pairs each of the lighter workers with one of the heavier. A pair with

@@ -40,12 +40,29 @@ pub type Ledger {
 
 pub fn Ledger.new() -> Ledger { Ledger {} }
 
+pub spec fn Ledger.total(self) -> Int {
+  @charges.values().sum(charge => charge.waiting) + @noise + @other
+}
+
+pub spec fn Ledger.owed_by(self, culprit: Culprit) -> Int { @charges.get(culprit)?.waiting else 0 }
+
 pub fn Ledger.add_step(edit self, position: Int, timings: [Timing], verdict: Verdict) {
+  claim @total() == old @total() + timings.sum(each => each.wait)
+
+  // A machine only pays for a worker whose overrun was blamed on it.
+  claim every name: Name {
+    @owed_by(:machine(name)) == old @owed_by(:machine(name))
+      or any at, timing in timings { timing.machine == name and verdict.causes[at] is :machine }
+  }
+
   split = waiting.split(timings, verdict.fit)
   all_particles = timings.sum(each => i128(each.particles))
   @other += split.other
 
   for at, timing in timings {
+    invariant @total()
+      == old @total() + split.other + split.shares[..at].sum(share => share.load + share.overrun)
+
     share = split.shares[at]
 
     // Scaling up the worker's particles keeps the mean exact.
@@ -81,6 +98,11 @@ fn accused(timing: Timing, cause: Cause) -> (Culprit?, Name?) {
 }
 
 fn Ledger.charge(edit self, culprit: Culprit?, entry: Entry) {
+  claim @total() == old @total() + entry.waiting
+  claim every bystander: Culprit {
+    culprit == bystander or @owed_by(bystander) == old @owed_by(bystander)
+  }
+
   if culprit is some(payer) and entry.waiting > 0 {
     @charges.get_or_insert_by(payer, () => Charge {}).add(entry)
   } else {

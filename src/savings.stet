@@ -22,8 +22,21 @@ pub fn Savings.add(edit self, step: Savings) {
 pub fn estimate(timings: [Timing], verdict: Verdict) -> Savings {
   require not timings.is_empty(), verdict.causes.size == timings.size
 
+  // However the work is spread, a step can't end before the workers' mean time.
+  claim result.rebalancing >= 0
+  claim any slowest in timings {
+    (slowest.compute - result.rebalancing) * timings.size >= timings.sum(each => each.compute)
+  }
+
   var slowest = i128(0), computing = i128(0), all_work = i128(0)
   for at, timing in timings {
+    invariant computing == timings[..at].sum(each => each.compute) and computing <= slowest * at
+    invariant if at == 0 {
+      slowest == 0
+    } else {
+      timings[..at].any(each => each.compute == slowest)
+    }
+
     slowest = max(slowest, timing.compute)
     computing += timing.compute
     all_work += work(timing, verdict.causes[at], verdict.fit)

@@ -11,12 +11,29 @@ pub type Step {
   pub readonly timings: Map<Rank, Timing> = Map(),
   pub readonly has_conflict: Bool = false,
 }
+  claim every rank, _ in @timings { rank < @workers }
 
 pub Step is store.Row
 
 pub fn Step.new(workers: WorkerCount) -> Step { Step { workers } }
 
 pub fn Step.add(edit self, report: Report) {
+  // A report is never replaced, and never stands in for another rank's.
+  claim @workers == old @workers
+  claim every rank: Rank {
+    if rank == report.rank and report.workers == @workers and not (old @timings).has(rank) {
+      @timings.get(rank) == report.timing
+    } else {
+      @timings.get(rank) == (old @timings).get(rank)
+    }
+  }
+
+  // A step has a conflict unless all that it was told is what it holds.
+  claim @has_conflict
+    == (old @has_conflict
+      or report.workers != @workers
+      or @timings.get(report.rank) != report.timing)
+
   if report.workers != @workers {
     @has_conflict = true
   } else if @timings.get(report.rank) is some(earlier) {
@@ -27,6 +44,15 @@ pub fn Step.add(edit self, report: Report) {
 }
 
 pub fn Step.label(self) -> Label {
+  claim (result is :conflicting) == @has_conflict
+  claim (result is :complete)
+    == (not @has_conflict and every rank in 0..@workers { @timings.has(rank) })
+
+  proof pigeonhole_in_range(@timings.keys(), rank => rank, 0, @workers)
+  prove if every rank in 0..@workers { @timings.has(rank) } { @timings.size >= @workers } by {
+    pigeonhole(range_list(0, @workers), rank => rank, @timings.keys().map(rank => Int(rank)))
+  }
+
   if @has_conflict {
     :conflicting
   } else if @timings.size < @workers {
@@ -42,6 +68,11 @@ pub fn Step.missing_ranks(self) -> List<Int> {
 
 // Returns the timings in the order of their ranks, or none unless the step is complete.
 pub fn Step.complete_timings(self) -> List<Timing>? {
+  claim (result is not none) == (@label() is :complete)
+  claim if result is some(found) {
+    found.size == @workers and every rank, timing in found { @timings.get(rank) == timing }
+  }
+
   if @label() is not :complete { return none }
   List.filled_by(@workers, rank => @timings.get(rank) else panic("every rank has reported"))
 }

@@ -13,6 +13,11 @@ pub data Split { shares: List<Share>, other: Int }
 
 pub fn split(timings: [Timing], fit: Fit) -> Split {
   require not timings.is_empty()
+  claim result.shares.size == timings.size
+  claim result.other >= 0
+    and every share in result.shares { share.load >= 0 and share.overrun >= 0 }
+  claim result.shares.sum(share => share.load + share.overrun) + result.other
+    == timings.sum(each => each.wait)
 
   var finishes = timings.map(each => Int(each.compute))
   finishes.sort()
@@ -39,7 +44,8 @@ pub fn split(timings: [Timing], fit: Fit) -> Split {
 
 // Gives `load` the fraction `part / whole` of an amount.
 fn divide(amount: Int, part: Size, whole: Size) -> Share {
-  require part <= whole
+  require amount >= 0, part <= whole
+  claim result.load >= 0 and result.overrun >= 0 and result.load + result.overrun == amount
 
   load = if part == whole { amount } else { Int(i128(amount) * part / whole) }
   Share { load, overrun: amount - load }
@@ -48,9 +54,16 @@ fn divide(amount: Int, part: Size, whole: Size) -> Share {
 // Divides an amount in proportion to the weights. What rounding takes from one part goes to a later
 // one.
 fn apportion(amount: Int, weights: [Size]) -> List<Int> {
+  require amount >= 0, weights.any(weight => weight > 0)
+  claim result.size == weights.size and result.sum() == amount
+  claim every part in result { part >= 0 }
+
   whole = weights.sum(weight => i128(weight))
   var parts = List<Int>(), remainder = i128(0)
-  for weight in weights {
+  for at, weight in weights {
+    invariant 0 <= remainder < whole
+    invariant parts.sum() * whole + remainder == amount * weights[..at].sum()
+
     owed = i128(amount) * weight + remainder
     parts.push(Int(owed / whole))
     remainder = owed % whole
