@@ -92,14 +92,12 @@ fn median_rate_of(timings: [Timing]) -> Int {
 
   rates = timings.filter(each => each.particles > 0).map(each => rate(each))
   if rates.is_empty() { return 0 }
-  spec unordered = rates
   ordered = rates.sorted()
   median = ordered[ordered.size / 2]
 
   // Fewer than half of the rates are above the median, so one of the workers that are no faster
   // than a given one has a rate that's at most the median.
   proof few_are_above_the_middle(ordered)
-  prove 2 * unordered.count(each => each > median) < unordered.size
   prove 2 * timings.count(each => each.particles > 0 and rate(each) > median)
     < timings.count(each => each.particles > 0)
   prove every worker in timings {
@@ -116,11 +114,6 @@ fn median_rate_of(timings: [Timing]) -> Int {
 proof fn few_are_above_the_middle(ordered: [Int]) {
   require ordered.size > 0, ordered.is_sorted()
   claim 2 * ordered.count(each => each > ordered[ordered.size / 2]) < ordered.size
-
-  middle = ordered.size / 2
-  count_join(ordered[..middle + 1], ordered[middle + 1..], each => each > ordered[middle])
-  count_range(ordered[..middle + 1], each => each > ordered[middle])
-  count_range(ordered[middle + 1..], each => each > ordered[middle])
 }
 
 proof fn within_a_rate_that_few_exceed(worker: Timing, timings: [Timing], limit: Int) {

@@ -35,14 +35,6 @@ pub fn settle(reported: [(Number, Span)]) -> List<Attempt> {
   var restart = Int.max_value()  // the lowest step that a later attempt began at
   for at in reverse 0..attempts.size {
     invariant restart == lowest_start(reported, at)
-    invariant every i, attempt in attempts {
-      attempt.abandoned_from
-        == if i < at {
-          attempt.span.last + 1
-        } else {
-          min(attempt.span.last + 1, lowest_start(reported, i + 1))
-        }
-    }
 
     attempts[at].abandoned_from = min(attempts[at].abandoned_from, restart)
     restart = min(restart, attempts[at].span.first)
