@@ -11,3 +11,98 @@ Then, in another terminal:
 
     demo/galaxy.py 127.0.0.1 7700            # sends a made-up run of 256 workers
     demo/ask.py 127.0.0.1 7701 summary m31
+
+```
+Run m31, steps 1-200: 198 complete, 2 incomplete. Only complete steps count below.
+Steps abandoned by a restart, and left out: 20
+Usual cost: 10.01 us per particle + 19.22 ms
+The steps took 8.24 min. Between them, the workers waited 20.03 h, or 57.0% of their time.
+
+straggler      cause          waiting  share  steps  evidence
+bulge          uneven load     9.75 h  48.7%    198  2.21x mean particles
+node07         slow machine    5.75 h  28.7%    198  1.80x usual time in 23 regions, confirmed
+node07 or bar  undecided       1.92 h   9.6%     25  2.69x usual time, from either or both
+bar            costly region   1.26 h   6.3%    173  1.50x usual time on 11 machines, confirmed
+and 63 more
+
+all waiting, by cause    waiting  share
+slow machine              5.75 h  28.7%
+uneven load              10.57 h  52.8%
+costly region             1.26 h   6.3%
+undecided                 1.92 h   9.6%
+noise                  24.50 min   2.0%
+communication           6.76 min   0.6%
+
+estimated saving from                     run time  share
+rebalancing the work                      1.48 min  18.0%
+replacing the slow machines               27.76 ms   0.0%
+doing both                                3.89 min  47.2%
+a perfect balance, slow machines and all  4.67 min  56.7%
+```
+
+Both addresses are required. To collect from a cluster, give `--reports` an address that the workers can reach. There's no sign-in, so use only a network that you trust. SIGTERM stops the server.
+
+## Sending reports
+After each step, every worker sends this line in a UDP datagram. A datagram may hold several lines. Nothing is sent back, and it's safe to send a report twice.
+
+    report RUN ATTEMPT STEP RANK WORKERS MACHINE REGION PARTICLES COMPUTE WAIT
+
+For example, in bash:
+
+    echo "report m33 1 0 0 256 node00 bulge 226517 2360000 8000" > /dev/udp/127.0.0.1/7700
+
+| Field | Meaning |
+|-|-|
+| RUN, MACHINE, REGION | Names of 1 to 64 printable ASCII characters, without spaces. Several workers may share a machine or a region. |
+| ATTEMPT | The same for all workers, and larger after each restart. The launch time in seconds will do. |
+| STEP | Goes up by one with each step. It and ATTEMPT may be up to 10^15. |
+| RANK, WORKERS | This worker's number, from 0, and how many take part in the step (up to 10,000). |
+| PARTICLES | How many it worked on in this step (up to 10^12). |
+| COMPUTE, WAIT | Whole microseconds (up to 10^12). |
+
+## Asking questions
+Connect by TCP, with `nc` or demo/ask.py, and send a line. Each reply ends with a line that holds only a period, and a refusal begins with `error:`.
+
+    runs                                      every run and its attempts
+    summary RUN [attempt N] [from N] [to N]   the costliest stragglers, and savings
+    steps RUN [attempt N] [from N] [to N]     each step's label
+    step RUN STEP [attempt N]                 one step's slowest workers
+    status                                    how many reports were saved or lost
+    help
+
+A step is **complete**, **incomplete**, or **conflicting** if two of its reports disagree, as after a restart that kept its attempt number. A restart **abandons** what earlier attempts did from its first step on. Those steps are left out unless you name their attempt.
+
+## Reading a summary
+Each step gets its own **usual cost**, a line through the workers' times that's fitted by medians. A worker is always allowed the median time per particle. It's slow if it takes 15% longer than usual, and a machine or a region is only blamed after five slow steps close together.
+
+While workers wait, their waiting is shared equally among those that are still computing, and put down to one of these:
+
+| Cause | The worker that they waited for |
+|-|-|
+| uneven load | had more than the mean number of particles, and was within their usual cost |
+| slow machine | was over its usual cost, and the slowness followed its machine |
+| costly region | was over its usual cost, and the slowness followed its region |
+| undecided | was over its usual cost, and the evidence points to both equally |
+| noise | was late for no lasting reason |
+| communication | None. The slowest had already finished. |
+
+Blame is **confirmed** once a machine has been slow in several regions and one of them ran normally elsewhere, and likewise for a region. Until then, an unconfirmed machine may just hold all of a dense core.
+
+Waiting is added up over all the workers, but savings are in elapsed time. Rebalancing means giving each worker the same amount of work, with a costly region's particles counting for more. A perfect balance would also give slow machines less.
+
+Slowness is relative, so it can't be seen if half of the workers or more share it.
+
+## Size
+Reports are saved about 50 ms after they arrive, take about 25 bytes each on disk, and are never removed. A data folder holds up to 100,000 attempts. A summary reads about a million reports a second, so use `from` to look at the end of a long run. With 30 million reports the server used 100 MB of memory, and lost none of 1,000 datagrams every 25 ms while it wrote two summaries. If a burst does overflow the system's buffer, raise `net.core.rmem_max` to 1 MB or more.
+
+## What's proved
+- A step adds nothing to the waiting that's charged to a machine, if each of that machine's workers is slow only in proportion to its load. That means that it has particles, and at least half of the workers with particles took as long for each one, or longer.
+- A step's waiting is divided among the causes exactly, and no worker's share is negative.
+- A step is complete exactly when every rank has reported and no reports disagree. Only then are its timings given out for analysis. A report never replaces another.
+- Given a run's attempts in order, a step is abandoned exactly when a later attempt began at it or before it, so no step stands in two attempts.
+- A step's estimated saving from rebalancing is never negative, and is capped at what would be saved if all its workers had finished at their mean time.
+
+## What's only tested
+- That the right machine or region is blamed, that a fixed overhead or an n log n cost isn't taken for slowness, how large each share is, and the estimates themselves. The tests use made-up runs with known faults, and no real simulation's.
+- Parsing reports, filing them under the right step, finding the steps that a question is about, and printing the replies.
+- That repeated or reordered reports give the same summary, and that a report that has been shown survives a crash or a power failure.
