@@ -31,9 +31,11 @@ fn summary_of(reports: [Report], attempt: report.Number? = none) -> List<Text> {
   text.lines().map(line => line.words().list().join(" "))
 }
 
-fn straggler_rows(galaxy: Galaxy) -> List<Text> {
-  copy summary_of(reports_of(galaxy)).split_where(line => line.is_empty()).list()[1][1..]
+fn stragglers_in(lines: [Text]) -> List<Text> {
+  copy lines.split_where(line => line.is_empty()).list()[1][1..]
 }
+
+fn straggler_rows(galaxy: Galaxy) -> List<Text> { stragglers_in(summary_of(reports_of(galaxy))) }
 
 const slow_n5: List<Fault> = [Fault { name: "n5", percent: 150 }]
 
@@ -144,4 +146,98 @@ test "any timings can be summarized, and the causes add up to all the waiting" (
   totals = analyze(state, selection.select(state, Scope { run: "m31" })).ledger
   expect totals.charges.values().sum(charge => charge.waiting) + totals.noise + totals.other
     == reports.sum(each => i128(each.timing.wait))
+}
+
+// A run of 32 workers, eight to a machine, so that m1 has ranks 8 to 15. The regions move along by
+// one machine at a time. A worker takes 1 s, or 1.6 s if it's slow, heavy or in the costly region.
+data Cluster {
+  slow_ranks: List<Int> = [],
+  heavy_rank: Int? = none,
+  costly_region: Int? = none,
+  moves_every: Int = 10,
+}
+
+fn Cluster.reports(self) -> List<Report> {
+  var reports = List<Report>()
+  for step in 0..40 {
+    regions = List.filled_by(32, rank => (rank + 8 * (step / @moves_every)) % 32)
+    times = List.filled_by(32, rank => {
+      is_late = @slow_ranks.has(rank) or @heavy_rank == rank or @costly_region == regions[rank]
+      if is_late { 1_600_000 } else { 1_000_000 }
+    })
+
+    slowest = times.max() else panic("there are workers")
+    for rank, compute in times {
+      timing = report.Timing {
+        machine: "m{rank / 8}",
+        region: "g{regions[rank]}",
+        particles: if @heavy_rank == rank { 1600 } else { 1000 },
+        compute,
+        wait: slowest - compute,
+      }
+
+      reports.push(Report { key: ("m31", 1, step), rank, workers: 32, timing })
+    }
+  }
+
+  reports
+}
+
+test "a machine is to blame if only some of its workers are slow, however often regions move" {
+  lines = summary_of(Cluster { slow_ranks: [8, 9, 10, 11], moves_every: each(10, 2) }.reports())
+  expect stragglers_in(lines) == [
+    "m1 slow machine 11.20 min 100.0% 40 1.60x usual time on 4 of 8 workers in 16 regions, confirmed",
+  ]
+  expect lines.has("rebalancing the work 0 s 0.0%")
+  expect lines.has("replacing the slow machines 24.00 s 37.5%")
+}
+
+test "a machine is to blame for one slow worker" {
+  lines = summary_of(Cluster { slow_ranks: [8] }.reports())
+  expect stragglers_in(lines) == [
+    "m1 slow machine 12.40 min 100.0% 40 1.60x usual time on 1 of 8 workers in 4 regions, confirmed",
+  ]
+  expect lines.has("rebalancing the work 0 s 0.0%")
+  expect lines.has("replacing the slow machines 24.00 s 37.5%")
+}
+
+test "a costly region that visits a slow worker's machine doesn't add to its slow workers" {
+  expect stragglers_in(summary_of(Cluster { slow_ranks: [8], costly_region: 20 }.reports())) == [
+    "m1 slow machine 6.00 min 50.0% 40 1.60x usual time on 1 of 8 workers in 4 regions, confirmed",
+    "g20 costly region 6.00 min 50.0% 40 1.60x usual time on 4 machines, confirmed",
+  ]
+}
+
+test "a slow worker's machine is named even after a restart has replaced it" {
+  before = Cluster { slow_ranks: [8] }.reports().filter(each => each.key.2 < 20)
+  var after = Cluster {}.reports().filter(each => each.key.2 >= 20)
+  for edit each in after {
+    each.key.1 = 2
+    if each.timing.machine == "m1" { each.timing.machine = "m4" }
+  }
+
+  lines = summary_of(before + after)
+  expect stragglers_in(lines) == [
+    "m1 slow machine 6.20 min 100.0% 20 1.60x usual time on 1 of 8 workers in 2 regions, confirmed",
+  ]
+  expect lines.has("replacing the slow machines 12.00 s 23.1%")
+}
+
+test "slowness that moves from worker to worker with a region is the region's" {
+  lines = summary_of(Cluster { costly_region: 8 }.reports())
+  expect stragglers_in(lines)
+    == ["g8 costly region 12.40 min 100.0% 40 1.60x usual time on 4 machines, confirmed"]
+  expect lines.has("rebalancing the work 23.25 s 36.3%")
+}
+
+test "a worker that's always overloaded isn't blamed on its machine" {
+  lines = summary_of(Cluster { heavy_rank: 8 }.reports())
+  expect stragglers_in(lines)
+    == [8, 16, 24, 0].map(region => "g{region} uneven load 3.10 min 25.0% 10 1.57x mean particles")
+  expect lines.has("slow machine 0 s 0.0%")
+}
+
+test "a slow worker whose region has never moved passes for an unconfirmed costly region" {
+  expect stragglers_in(summary_of(Cluster { slow_ranks: [8], moves_every: 40 }.reports()))
+    == ["g8 costly region 12.40 min 100.0% 40 1.60x usual time on 1 machine, unconfirmed"]
 }
