@@ -1,10 +1,17 @@
 import ./galaxy { Fault, Galaxy }
 
+fn evidence_from(steps: [List<Timing>]) -> Evidence {
+  var evidence = Evidence()
+  for position, timings in steps { evidence.observe(position, timings) }
+
+  evidence
+}
+
 // Returns everything that's blamed in any step.
 fn blamed(galaxy: Galaxy) -> List<Text> {
   steps = galaxy.run()
-  var evidence = Evidence(), found = Set<Text>()
-  for position, timings in steps { evidence.observe(position, timings) }
+  evidence = evidence_from(steps)
+  var found = Set<Text>()
   for position, timings in steps {
     for at, cause in evidence.judge(position, timings).causes {
       match cause {
@@ -91,4 +98,78 @@ test "a hiccup is noise" {
   brief = Fault { name: "n5", percent: 900, from: 10, until: 14 }
   rare = Fault { name: "n5", percent: 900, period: 6 }
   expect blamed(Galaxy { workers_per_machine: each(1, 4), faults: [each(brief, rare)] }) == []
+}
+
+type Index = Int where 0 <= it < 48
+type Few = Int where 1 <= it <= 4
+type Stay = Int where 1 <= it <= 15
+type Shift = Int where 1 <= it <= 8
+
+// Neighboring workers, or neighboring regions, that are slow in every `period`th step.
+data Patch { first: Index, size: Few, period: Few }
+
+type Patches = List<Patch> where it.size <= 2
+
+// Six machines of eight workers. Under half of the workers are ever slow, and all the work moves.
+data Trouble { workers: Patches, regions: Patches, moves_every: Stay, moves_by: Shift, seed: u32 }
+
+fn faults_in(patches: [Patch], prefix: Str) -> List<Fault> {
+  patches.flat_map(patch => List.filled_by(patch.size, at => Fault {
+    name: "{prefix}{(patch.first + at) % 48}",
+    percent: 160,
+    period: patch.period,
+  }))
+}
+
+fn Trouble.galaxy(self) -> Galaxy {
+  Galaxy {
+    steps: 90,
+    machines: 6,
+    workers_per_machine: 8,
+    moves_every: @moves_every,
+    moves_by: @moves_by,
+    faults: faults_in(@workers, "w") + faults_in(@regions, "r"),
+    heavy_regions: ["r0"],
+    noise_percent: 2,
+    seed: @seed,
+  }
+}
+
+fn Galaxy.has_fault(self, name: Str) -> Bool { @faults.any(fault => fault.name == name) }
+
+test "whichever workers and regions are slow, no healthy one is blamed" (trouble: Trouble) {
+  galaxy = trouble.galaxy()
+  steps = galaxy.run()
+  evidence = evidence_from(steps)
+  for position, timings in steps {
+    for rank, cause in evidence.judge(position, timings).causes {
+      expect cause is not :machine or galaxy.has_fault("w{rank}")
+      expect cause is not :region or galaxy.has_fault(timings[rank].region)
+    }
+  }
+}
+
+test "a worker's slowness is its machine's, if its regions run normally elsewhere" (
+  trouble: Trouble,
+) {
+  galaxy = Trouble { ..trouble, regions: [] }.galaxy()
+  steps = galaxy.run()
+  is_slow = List.filled_by(48, rank => galaxy.has_fault("w{rank}"))
+  var seen_elsewhere = Set<Name>()
+  for timings in steps {
+    for rank, timing in timings {
+      if not is_slow[rank] { seen_elsewhere.add(timing.region) }
+    }
+  }
+
+  evidence = evidence_from(steps)
+  for position, timings in steps {
+    verdict = evidence.judge(position, timings)
+    for rank, timing in timings {
+      if verdict.fit.pace(timing) is :slow
+          and steps.any(step => seen_elsewhere.has(step[rank].region)) {
+        expect verdict.causes[rank] is :machine
+      }
+    }
+  }
 }
