@@ -1,14 +1,8 @@
 # Notes
 
 ## Open questions
-SPEC.md is a short brief, so these are decisions that its owner may want to change.
-
-- **How is a restart recognized?** Each report carries an attempt number, which has to be larger after a restart. Guessing from step numbers would take a late datagram for a restart.
-- **What is a region?** It's whatever name the worker sends. A name has to mean the same part of the galaxy from step to step, or slowness can't be seen to follow it.
-- **What if a machine and a region have only ever been slow together?** Neither is blamed. The waiting is listed as undecided, with both names.
-- **Do incomplete steps count toward the totals?** No, because the missing worker may have been the slowest. The summary says how many steps it left out.
-- **Who may send reports or read them?** Anyone who can reach the ports, since the brief has no accounts. The operator has to choose both addresses.
-- **When is old data removed?** Never. The brief doesn't ask for it, and a command that deletes would need a sign-in. Start a new data folder instead.
+- **When is a worker "just as slow" with other regions (rule 8)?** When it's over the same margin, and about as often. How far over isn't compared. So one slow step with another region, within five steps of a spell, can make the whole spell the machine's.
+- **What if costly regions follow one another over the same workers?** Each of those workers is then slow with several regions, but only until they've passed. The explanation that covers more slow steps wins, so the regions stay costly. A healthy region looks the same if each worker turns slow just before it arrives and recovers soon after, and is then called costly too.
 
 ## Rules that must always hold
 1. A worker that is slow only in proportion to its load is never blamed on its machine.
@@ -18,8 +12,12 @@ SPEC.md is a short brief, so these are decisions that its owner may want to chan
 5. The estimate for rebalancing never promises more than would be saved if all the workers finished together.
 6. Datagrams that arrive twice or out of order don't change what I'm told.
 7. Any report that I've been shown is still there after the collector crashes.
+8. A region that was slow only while it passed through a worker that was just as slow with other regions is not called costly.
 
 ## Other rules
+- A restart is recognized only by its larger attempt number, and never guessed from step numbers.
+- A region is whatever name the worker sends, and has to mean the same part of the galaxy from step to step.
+- If a machine and a region have only ever been slow together, the waiting is listed as undecided, with both names.
 - A step number that was skipped, between a run's first step and its last, is incomplete.
 - A step is never closed, so a late report can complete it at any time.
 - An attempt begins at the lowest step that it has reported.
@@ -27,6 +25,8 @@ SPEC.md is a short brief, so these are decisions that its owner may want to chan
 - A step is slow for a machine or a region if one of its workers is slow, and three quarters of them are at least 7% over their usual cost. `step` calls a worker that's over by that much, but isn't slow, `lagging`.
 - A worker with less than the median load is only slow if it also takes 15% longer than the median load usually does.
 - Slow steps are close together if each is within five complete steps of the one before.
+- One worker's slowness is its machine's once it has been slow with at least two regions that run normally elsewhere, at a time when it's still slow. If its regions were only ever on slow workers, or were slow whenever it was, the waiting is undecided.
+- A region whose slowness is partly a slow worker's needs five slow steps of its own to be costly. If both are steadily slow, the steps that they share are undecided.
 - A summary uses only the steps that it was asked about as evidence, so a narrow range can be undecided where the whole run isn't.
 - A summary lists at most 20 stragglers, and leaves out loads that caused under 0.5% of the waiting. Its totals by cause include them all.
 - No saving is estimated for curing slowness that's undecided. An unconfirmed machine does count as one to replace.

@@ -1,6 +1,6 @@
 // Works out everything in a summary from the saved steps. Nothing is cached, so a late report or a
 // restart needs no special handling. The steps are read twice, and only one is in memory at a time.
-import ./blame { Evidence }
+import ./blame { Evidence, Observations }
 import ./fit { is_in_proportion, upper_median }
 import ./ledger { Culprit, Ledger }
 import ./report { Name, Timing }
@@ -33,17 +33,17 @@ pub fn analyze(state: State, selected: Selection) -> Analysis {
 }
 
 fn gather_evidence(state: State, selected: Selection) -> Evidence {
-  var evidence = Evidence(), position = 0
+  var observed = Observations(), position = 0
   selected.walk(state, (_, _, step) => {
     if step.complete_timings() is some(timings) {
-      evidence.observe(position, timings)
+      observed.observe(position, timings)
       position += 1
     }
 
     true
   })
 
-  evidence
+  Evidence.of(observed)
 }
 
 fn Analysis.add_step(edit self, timings: [Timing]) {

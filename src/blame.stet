@@ -1,7 +1,8 @@
 // Decides why a worker took longer than the usual cost of its load.
 import ./fit { Fit, is_in_proportion }
-import ./report { Name, Timing }
+import ./report { Name, Rank, Timing }
 import ./spells { Sighting, Spell, Trails }
+import ./workers { Finding, Findings, SlowReports }
 
 // `undecided` is for slowness that fits a machine and its region equally well, and `noise` is for
 // an overrun that's small or doesn't last.
@@ -21,18 +22,27 @@ fn case_against(spell: read Spell?, partner: Name, partners_spell: read Spell?) 
   if not stands_alone { :tied } else if own.is_steady() { :steady } else { :intermittent }
 }
 
+// A machine answers for any one of its workers.
+fn with_worker(machine: Case, worker: Finding) -> Case {
+  :slow(is_steady) = worker else return machine
+  if is_steady or machine is :steady { :steady } else { :intermittent }
+}
+
 fn weigh(machine: Case, region: Case) -> Cause {
   if machine.strength > region.strength { return :machine }
   if region.strength > machine.strength { return :region }
   if machine is :no_spell { :noise } else { :undecided }
 }
 
-// Observe every step first, since a later one can explain an earlier one.
-pub type Evidence { pub readonly machines: Trails, pub readonly regions: Trails }
+pub type Observations {
+  machines: Trails = Trails(),
+  regions: Trails = Trails(),
+  slow: SlowReports = SlowReports(),
+}
 
-pub fn Evidence.new() -> Evidence { Evidence { machines: Trails(), regions: Trails() } }
+pub fn Observations.new() -> Observations { Observations {} }
 
-pub fn Evidence.observe(edit self, position: Int, timings: [Timing]) {
+pub fn Observations.observe(edit self, position: Int, timings: [Timing]) {
   fit = Fit.of(timings)
   on_machines =
     timings.map(each => Sighting { name: each.machine, partner: each.region, pace: fit.pace(each) })
@@ -42,6 +52,23 @@ pub fn Evidence.observe(edit self, position: Int, timings: [Timing]) {
     name: each.partner,
     partner: each.name,
   }))
+
+  for rank, timing in timings {
+    @slow.observe(position, rank, timing, on_machines[rank].pace)
+  }
+}
+
+pub type Evidence {
+  pub readonly machines: Trails,
+  pub readonly regions: Trails,
+  pub readonly workers: Findings,
+}
+
+// Observe every step first, since a later one can explain an earlier one.
+pub fn Evidence.of(take observed: Observations) -> Evidence {
+  Observations { machines, regions, slow } = take observed
+  findings = Findings.of(slow, regions)
+  Evidence { machines, regions, workers: findings }
 }
 
 // `causes` is in the order of the timings.
@@ -54,20 +81,35 @@ pub fn Evidence.judge(self, position: Int, timings: [Timing]) -> Verdict {
   }
 
   fit = Fit.of(timings)
-  causes = timings.map(each => if fit.pace(each) is :usual {
+  causes = List.filled_by(timings.size, rank => if fit.pace(timings[rank]) is :usual {
     Cause.noise
   } else {
-    @explain(position, each)
+    @explain(position, rank, timings[rank])
   })
 
   Verdict { fit, causes }
 }
 
-fn Evidence.explain(self, position: Int, timing: Timing) -> Cause {
+fn Evidence.explain(self, position: Int, rank: Rank, timing: Timing) -> Cause {
   on_machine = @machines.spell_at(timing.machine, position)
   in_region = @regions.spell_at(timing.region, position)
-  weigh(
-    case_against(on_machine, timing.region, in_region),
+  worker = @workers.about(position, rank)
+  cause = weigh(
+    with_worker(case_against(on_machine, timing.region, in_region), worker),
     case_against(in_region, timing.machine, on_machine),
   )
+
+  if in_region is some(spell) and @workers.is_passing(timing.region, spell) {
+    sparing_region(worker, cause)
+  } else {
+    cause
+  }
+}
+
+// The cause for a report whose region was only passing through slow workers.
+table sparing_region(worker: Finding, cause: Cause) -> Cause {
+  :slow(_)   | _       => :machine
+  :suspected | :region => :undecided
+  :nothing   | :region => :noise
+  _          | _       => cause
 }

@@ -1,10 +1,10 @@
 import ./galaxy { Fault, Galaxy }
 
 fn evidence_from(steps: [List<Timing>]) -> Evidence {
-  var evidence = Evidence()
-  for position, timings in steps { evidence.observe(position, timings) }
+  var observed = Observations()
+  for position, timings in steps { observed.observe(position, timings) }
 
-  evidence
+  Evidence.of(observed)
 }
 
 // Returns everything that's blamed in any step.
@@ -142,34 +142,155 @@ test "whichever workers and regions are slow, no healthy one is blamed" (trouble
   steps = galaxy.run()
   evidence = evidence_from(steps)
   for position, timings in steps {
-    for rank, cause in evidence.judge(position, timings).causes {
-      expect cause is not :machine or galaxy.has_fault("w{rank}")
+    verdict = evidence.judge(position, timings)
+    for rank, cause in verdict.causes {
+      if cause is :machine and not galaxy.has_fault("w{rank}") {
+        // A machine answers for all of its workers when three quarters of them are behind.
+        neighbors = timings.filter(each => each.machine == timings[rank].machine)
+        expect neighbors.count(each => verdict.fit.pace(each) is not :usual) >= 6
+      }
+
       expect cause is not :region or galaxy.has_fault(timings[rank].region)
     }
   }
 }
 
-test "a worker's slowness is its machine's, if its regions run normally elsewhere" (
-  trouble: Trouble,
-) {
-  galaxy = Trouble { ..trouble, regions: [] }.galaxy()
-  steps = galaxy.run()
-  is_slow = List.filled_by(48, rank => galaxy.has_fault("w{rank}"))
-  var seen_elsewhere = Set<Name>()
-  for timings in steps {
-    for rank, timing in timings {
-      if not is_slow[rank] { seen_elsewhere.add(timing.region) }
+// Whether one of the regions that a worker was slow with kept the usual pace while it was slow.
+fn has_control(steps: [List<Timing>], paces: [List<fit.Pace>], rank: Int) -> Bool {
+  slow_steps = List.filled_by(steps.size, step => step).filter(step => paces[step][rank] is :slow)
+  regions = Set.of(slow_steps.map(step => steps[step][rank].region))
+  for step in slow_steps {
+    for other, timing in steps[step] {
+      if paces[step][other] is :usual and regions.has(timing.region) { return true }
     }
   }
 
+  false
+}
+
+test "a worker's slowness is its machine's, if its regions run normally elsewhere" (
+  trouble: Trouble,
+) {
+  steps = Trouble { ..trouble, regions: [] }.galaxy().run()
   evidence = evidence_from(steps)
-  for position, timings in steps {
-    verdict = evidence.judge(position, timings)
-    for rank, timing in timings {
-      if verdict.fit.pace(timing) is :slow
-          and steps.any(step => seen_elsewhere.has(step[rank].region)) {
-        expect verdict.causes[rank] is :machine
-      }
+  verdicts = List.filled_by(steps.size, step => evidence.judge(step, steps[step]))
+  paces = List.filled_by(steps.size, step => steps[step].map(each => verdicts[step].fit.pace(each)))
+  for rank in 0..48 {
+    if not has_control(steps, paces, rank) { continue }
+    for step, verdict in verdicts {
+      expect (verdict.causes[rank] is :machine) == (paces[step][rank] is :slow)
     }
   }
+}
+
+fn slow(names: [Str], percent: Int = 160, from: Int = 0, period: Int = 1) -> List<Fault> {
+  names.map(name => Fault { name, percent, from, period })
+}
+
+// Machine n1 has the workers w8 to w15.
+fn eight_to_a_machine(faults: List<Fault>, moves_by: Int = 8, moves_every: Int = 10) -> Galaxy {
+  Galaxy { machines: 6, workers_per_machine: 8, moves_every, moves_by, faults }
+}
+
+test "a region that goes from one slow worker or machine to another isn't costly" {
+  expect blamed(eight_to_a_machine(slow(["w8", "w9", "w10", "w11"]), moves_by: 1)) == ["n1"]
+  expect blamed(eight_to_a_machine(slow(["w8", each("w16", "n2")]))) == ["n1", "n2"]
+}
+
+test "a worker that's given one costly region after another isn't slow" {
+  from = each(0, 5)
+  expect blamed(eight_to_a_machine(slow(["r8", "r16"], from: from))) == ["r16", "r8"]
+  expect blamed(eight_to_a_machine(slow(["r4", "r5", "r6", "r7"], from: from), moves_by: 1))
+    == ["r4", "r5", "r6", "r7"]
+}
+
+test "a costly region that passes over a slow worker is undecided only while it's there" {
+  expect blamed(eight_to_a_machine(slow(["w8", "r16"]))) == ["n1", "n1 or r16", "r16"]
+}
+
+test "a healthy region isn't costly for passing through slow workers between two costly ones" {
+  faults = slow(["w0", "w1"], period: 2) + slow(["r0", "r2"])
+  found = blamed(Galaxy { ..eight_to_a_machine(faults, moves_by: 1, moves_every: 5), steps: 90 })
+  expect found == ["n0", "n0 or r1", "r0", "r2"]
+}
+
+test "a healthy region isn't costly where costly ones hide most of a worker's slowness" {
+  faults = slow(["w0", "w1"], period: 3) + slow(["r1", "r2"], period: 2) + slow(["r4", "r5", "r6"])
+  found = blamed(Galaxy { ..eight_to_a_machine(faults, moves_by: 1, moves_every: 12), steps: 90 })
+  expect found.filter(name => name.starts_with("r")) == ["r1", "r2", "r4", "r5", "r6"]
+}
+
+test "a region isn't costly if each worker that it was slow on was slow just as often" {
+  faults = slow(["w3", "w4", "w5"], period: 2) + slow(["r3", "r4", "r5", "r8", "r9"])
+  found = blamed(Galaxy { ..eight_to_a_machine(faults, moves_by: 1, moves_every: 15), steps: 90 })
+  expect found.filter(name => name.starts_with("r")) == ["r3", "r4", "r5", "r8", "r9"]
+}
+
+test "steps that one slow worker explains don't help a region to outweigh the others" {
+  faults = slow(["w0", "w1", "w2"], period: 3)
+    + slow(["w0"], period: 2)
+    + slow(["r0", "r1", "r2", "r3", "r4", "r5"])
+  found = blamed(Galaxy { ..eight_to_a_machine(faults, moves_by: 1, moves_every: 12), steps: 90 })
+  expect not found.has("r6")
+}
+
+test "a worker takes five slow steps to blame, however they fall among its regions" {
+  lasting = Fault { name: "w8", percent: 160, from: each(0, 6), until: each(11, 20) }
+  expect blamed(eight_to_a_machine([lasting])) == ["n1"]
+
+  brief = Fault { name: "w8", percent: 900, from: 8, until: 12 }
+  rare = Fault { name: "w8", percent: 900, period: 6 }
+  slight = Fault { name: "w8", percent: 115 }
+  expect blamed(eight_to_a_machine([each(brief, rare, slight)])) == []
+  expect blamed(eight_to_a_machine([rare, slight])) == []
+}
+
+test "a worker that turns slow again with another region is to blame" {
+  faults = [0, 20].map(from => Fault { name: "w8", percent: 160, from, until: from + 10 })
+  expect blamed(eight_to_a_machine(faults)) == ["n1"]
+}
+
+test "a hiccup just after a move doesn't change who is blamed" {
+  hiccups = ["w0", "w8"].map(name => Fault { name, percent: 160, from: 10, until: 12 })
+  expect blamed(eight_to_a_machine(slow(["w8"]) + hiccups)) == ["n1"]
+  expect blamed(eight_to_a_machine(slow(["r8"]) + hiccups)) == ["r8"]
+}
+
+test "regions that only ever move among slow workers are undecided" {
+  expect blamed(eight_to_a_machine(slow(["w0", "w24"], from: each(0, 10)), moves_by: 24))
+    == ["n0 or r0", "n0 or r24", "n3 or r0", "n3 or r24"]
+}
+
+// Whenever w24 is slow it has r0 or r24, and the other one is on w0.
+test "a worker is undecided if its regions were slow whenever it was" {
+  faults = slow(["w0"]) + slow(["w24"], period: 4)
+  expect blamed(eight_to_a_machine(faults, moves_by: 6, moves_every: 1))
+    == ["n0", "n3 or r0", "n3 or r24"]
+}
+
+test "one slow worker doesn't settle a doubt about another on its machine" {
+  faults = slow(["w0"]) + slow(["r1", "r25"], period: 3)
+  expect blamed(eight_to_a_machine(faults, moves_every: 1))
+    == ["n0", "n0 or r1", "n0 or r25", "n3 or r1", "n3 or r25"]
+}
+
+test "a costly region's pauses don't show that its worker is at fault" {
+  (others, moves_every) = each(
+    (slow(["r3", "r4"]) + slow(["r0", "r1", "r2"], period: 2), 14),
+    (slow(["w4"]) + slow(["r4", "r5"], period: 2) + slow(["r2", "r3"], period: 3), 13),
+  )
+  faults = slow(["w1", "w2", "w3"]) + others
+  steps =
+    Galaxy { ..eight_to_a_machine(faults, moves_by: 1, moves_every: moves_every), steps: 90 }.run()
+  evidence = evidence_from(steps)
+  for position, timings in steps {
+    causes = evidence.judge(position, timings).causes
+    expect causes[0] is not :machine and not causes[5..].has(:machine)
+  }
+}
+
+test "workers that hover around the limit don't pass for costly regions" (seed: u32) {
+  galaxy = eight_to_a_machine(slow(["w8", "w9"], percent: 116), moves_by: each(1, 8))
+  found = blamed(Galaxy { ..galaxy, steps: 60, noise_percent: 3, seed })
+  expect found.all(name => name.starts_with("n1"))
 }

@@ -12,7 +12,7 @@ pub data Galaxy {
   workers_per_machine: Int = 1,
   workers_per_region: Int = 1,
   moves_every: Int = 1_000_000,  // After this many steps, all the work moves along.
-  moves_by: Int? = none,  // how many ranks, or none for one machine
+  moves_by: Int? = none,         // how many ranks, or none for one machine
   faults: List<Fault> = [],
   heavy_regions: List<Text> = [],  // These have three times the particles.
   noise_percent: Int = 0,
@@ -35,7 +35,8 @@ pub fn Galaxy.run(self) -> List<List<Timing>> {
       var compute =
         particles * 10 * (100 - @noise_percent + rng.below(2 * @noise_percent + 1)) / 100
       for fault in @faults {
-        if (fault.name == machine or fault.name == region or fault.name == worker) and fault.applies(step) {
+        if (fault.name == machine or fault.name == region or fault.name == worker)
+            and fault.applies(step) {
           compute = compute * fault.percent / 100
         }
       }

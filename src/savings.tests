@@ -1,14 +1,14 @@
-import ./blame { Evidence }
+import ./blame { Evidence, Observations }
 import ./galaxy { Fault, Galaxy }
 
 // Returns the savings in the run's last step, in which a usual worker takes 100 ms.
 fn savings_in(galaxy: Galaxy) -> Savings {
   steps = galaxy.run()
-  var evidence = Evidence()
-  for position, timings in steps { evidence.observe(position, timings) }
+  var observed = Observations()
+  for position, timings in steps { observed.observe(position, timings) }
 
   last = steps.size - 1
-  estimate(steps[last], evidence.judge(last, steps[last]))
+  estimate(steps[last], Evidence.of(observed).judge(last, steps[last]))
 }
 
 fn ten_workers(faults: List<Fault>, heavy_regions: List<Text> = []) -> Galaxy {

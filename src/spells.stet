@@ -8,6 +8,21 @@ import ./report { Name }
 pub const min_steps = 5
 const max_gap = 5
 
+// Returns the spells among some slow reports, which are in order of time. Several may share a step.
+pub fn spells_in(reports: [Int], time: fn(Int) -> Int) -> List<List<Int>> {
+  var found = List<List<Int>>(), start = 0, steps = 0
+  for at, each in reports {
+    gap = reports.get(at + 1).map(next => time(next) - time(each))
+    if gap != 0 { steps += 1 }
+    if gap is some(size) and size <= max_gap { continue }
+    if steps >= min_steps { found.push(copy reports[start..at + 1]) }
+    start = at + 1
+    steps = 0
+  }
+
+  found
+}
+
 // One worker in one step.
 pub data Sighting { name: Str, partner: Str, pace: Pace }
 
@@ -20,7 +35,7 @@ fn Tally.count(edit self, pace: Pace) {
 }
 
 // Three quarters, so that a few dense regions on a machine don't implicate the whole of it.
-fn is_most(part: Int, whole: Int) -> Bool { 4 * part >= 3 * whole }
+pub fn is_most(part: Int, whole: Int) -> Bool { 4 * part >= 3 * whole }
 
 // How each partner has fared, and all of them together.
 type Partners { each: Map<Text, Tally> = Map(), all: Tally = Tally {} }
@@ -39,7 +54,7 @@ fn Partners.other_than(self, partner: Str) -> Tally {
 pub type Spell { positions: List<Int>, partners: Partners = Partners {} }
   where not positions.is_empty()
 
-fn Spell.first(self) -> Int { @positions[0] }
+pub fn Spell.first(self) -> Int { @positions[0] }
 
 fn Spell.last(self) -> Int { @positions[@positions.size - 1] }
 
@@ -57,6 +72,12 @@ pub fn Spell.goes_beyond(self, partner: Str) -> Bool {
 pub fn Spell.outlasts(self, other: Spell) -> Bool {
   during = @steps_before(other.last() + 1) - @steps_before(other.first())
   @positions.size - during >= min_steps
+}
+
+// Whether something else was slow just as often during this spell. `others` is in order.
+pub fn Spell.is_matched_by(self, others: [Int]) -> Bool {
+  before = others.partition_point(each => each < @first())
+  others.partition_point(each => each <= @last()) - before >= @positions.size
 }
 
 pub fn Spell.is_steady(self) -> Bool { is_most(@positions.size, @last() - @first() + 1) }
@@ -100,11 +121,17 @@ pub fn Trails.observe(edit self, position: Int, sightings: [Sighting]) {
   }
 }
 
-// Returns the spell that has this step among its slow ones.
-pub fn Trails.spell_at(self, name: Name, position: Int) -> read Spell? {
+// Returns the spell that had begun by this step, and hadn't yet ended.
+pub fn Trails.spell_around(self, name: Name, position: Int) -> read Spell? {
   trail = try @by_name.get(name)
   spell = try trail.spells.get(trail.spells.partition_point(each => each.last() < position))
-  if spell.positions.size < min_steps { return none }
+  if spell.positions.size < min_steps or position < spell.first() { return none }
+  spell
+}
+
+// Returns the spell that has this step among its slow ones.
+pub fn Trails.spell_at(self, name: Name, position: Int) -> read Spell? {
+  spell = try @spell_around(name, position)
   if spell.positions[spell.steps_before(position)] != position { return none }
   spell
 }
@@ -114,4 +141,11 @@ pub fn Trails.is_usual_without(self, name: Name, partner: Name) -> Bool {
   trail = @by_name.get(name) else return false
   others = trail.partners.other_than(partner)
   others.total > 0 and is_most(others.total - others.behind, others.total)
+}
+
+// Whether `name` has other reports than this many slow ones, and wasn't behind in most of them.
+pub fn Trails.is_usual_apart_from(self, name: Name, slow_reports: Int) -> Bool {
+  trail = @by_name.get(name) else return false
+  all = trail.partners.all
+  not is_most(all.behind - slow_reports, all.total - slow_reports)
 }
