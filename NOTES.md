@@ -27,6 +27,7 @@
 - Slow steps are close together if each is within five complete steps of the one before.
 - One worker's slowness is its machine's once it has been slow with at least two regions that run normally elsewhere, at a time when it's still slow. If its regions were only ever on slow workers, or were slow whenever it was, the waiting is undecided.
 - A region whose slowness is partly a slow worker's needs five slow steps of its own to be costly. If both are steadily slow, the steps that they share are undecided.
+- "4 of 8 workers" counts the ranks that a machine had in the steps where it was blamed. One is slow if it was blamed on its own evidence, or was behind along with three quarters of the machine in at least half of those steps.
 - A summary uses only the steps that it was asked about as evidence, so a narrow range can be undecided where the whole run isn't.
 - A summary lists at most 20 stragglers, and leaves out loads that caused under 0.5% of the waiting. Its totals by cause include them all.
 - No saving is estimated for curing slowness that's undecided. An unconfirmed machine does count as one to replace.

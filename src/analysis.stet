@@ -1,6 +1,7 @@
 // Works out everything in a summary from the saved steps. Nothing is cached, so a late report or a
 // restart needs no special handling. The steps are read twice, and only one is in memory at a time.
 import ./blame { Evidence, Observations }
+import ./crews { Crews }
 import ./fit { is_in_proportion, upper_median }
 import ./ledger { Culprit, Ledger }
 import ./report { Name, Timing }
@@ -18,6 +19,7 @@ pub data Analysis {
   lines: List<(i128, i128)> = [],  // each step's base and slope
   evidence: Evidence,
   ledger: Ledger = Ledger(),
+  crews: Crews = Crews(),
   savings: Savings = Savings {},
 }
 
@@ -62,6 +64,7 @@ fn Analysis.add_step(edit self, timings: [Timing]) {
   position = @complete
   verdict = @evidence.judge(position, timings)
   @ledger.add_step(position, timings, verdict)
+  @crews.add_step(position, timings, verdict, @evidence)
   @savings.add(savings.estimate(timings, verdict))
   @lines.push((verdict.fit.base, verdict.fit.slope))
   @elapsed += (timings.map(each => each.compute + each.wait).max() else panic("a step has workers"))
@@ -81,7 +84,12 @@ pub fn Analysis.usual_line(self) -> (i128, i128) {
 // usual pace elsewhere. Until then, a machine may just have been given all of a dense core.
 pub fn Analysis.is_confirmed(self, culprit: Culprit, partners: [Name]) -> Bool {
   partners.size > 1 and match culprit {
-    :machine(name) => partners.any(region => @evidence.regions.is_usual_without(region, name))
+    :machine(name) => {
+      // A worker isn't found at fault until its regions have run normally on other workers.
+      crew = @crews.of_machine(name)
+      (crew.is_partly_slow() and crew.has_worker_at_fault())
+        or partners.any(region => @evidence.regions.is_usual_without(region, name))
+    }
     :region(name) => partners.any(machine => @evidence.machines.is_usual_without(machine, name))
     :load(_) | :undecided(_, _) => false
   }

@@ -1,6 +1,7 @@
 // The reply that names the costliest stragglers, and says what could be saved.
 import unicode
 import ./analysis { Analysis, analyze }
+import ./crews { Crew }
 import ./ledger { Charge, Culprit }
 import ./questions { NotFound, Scope }
 import ./selection { Selection }
@@ -121,11 +122,18 @@ fn evidence(found: Analysis, culprit: Culprit, charge: Charge) -> Text {
   }
 
   match culprit {
-    :machine(_) => "{times} usual time in {count.with_noun("region", "regions")}, {certainty}"
+    :machine(name) => {
+      workers = slow_part(found.crews.of_machine(name))
+      "{times} usual time{workers} in {count.with_noun("region", "regions")}, {certainty}"
+    }
     :region(_) => "{times} usual time on {count.with_noun("machine", "machines")}, {certainty}"
     :load(_) => "{times} mean particles"
     :undecided(_, _) => "{times} usual time, from either or both"
   }
+}
+
+fn slow_part(crew: Crew) -> Text {
+  if crew.is_partly_slow() { " on {crew.slow_count()} of {crew.size()} workers" } else { "" }
 }
 
 fn by_cause(found: Analysis) -> Text {

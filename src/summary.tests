@@ -241,3 +241,49 @@ test "a slow worker whose region has never moved passes for an unconfirmed costl
   expect stragglers_in(summary_of(Cluster { slow_ranks: [8], moves_every: 40 }.reports()))
     == ["g8 costly region 12.40 min 100.0% 40 1.60x usual time on 1 machine, unconfirmed"]
 }
+
+// Returns the evidence against n1, which has the workers w8 to w15.
+fn evidence_against_n1(galaxy: Galaxy) -> Text {
+  rows = straggler_rows(Galaxy { ..galaxy, machines: 6, workers_per_machine: 8 })
+  row = rows.first_where(each => each.starts_with("n1 slow machine")) else panic("n1 isn't listed")
+  row.cut_text("usual time ").1 else panic("the row has no evidence")
+}
+
+fn slow_workers_of_n1(count: Size) -> List<Fault> {
+  List.filled_by(count, at => Fault { name: "w{8 + at}", percent: 160 })
+}
+
+test "the count of slow workers leaves out one that only lags now and then" {
+  count = each(1..8)
+  faults = slow_workers_of_n1(count) + [Fault { name: "w15", percent: 110, period: 4 }]
+
+  // Its lagging is charged to the machine too, when that makes six workers that are behind.
+  regions = if count >= 5 { 4 * count + 4 } else { 4 * count }
+  expect evidence_against_n1(Galaxy { moves_every: 10, faults })
+    == "on {count} of 8 workers in {regions} regions, confirmed"
+}
+
+test "slow workers are counted even if nothing moves, when they're most of their machine" {
+  expect evidence_against_n1(Galaxy { faults: slow_workers_of_n1(7) })
+    == "on 7 of 8 workers in 7 regions, unconfirmed"
+}
+
+test "a wholly slow machine has no count, even if a costly region hides one of its workers" {
+  faults = [Fault { name: "n1", percent: 160, from: 20 }, Fault { name: "r8", percent: 200 }]
+  expect evidence_against_n1(Galaxy { faults }) == "in 7 regions, unconfirmed"
+}
+
+test "a machine's healthy workers can confirm that another is slow" {
+  faults = [Fault { name: "w12", percent: 160 }]
+  expect evidence_against_n1(Galaxy { moves_every: 10, moves_by: 1, faults })
+    == "on 1 of 8 workers in 4 regions, confirmed"
+}
+
+test "slow workers are found when several workers share a region" {
+  (workers_per_region, regions) = each((2, 8), (4, 4), (8, 4))
+  expect evidence_against_n1(Galaxy {
+    workers_per_region,
+    moves_every: 10,
+    faults: slow_workers_of_n1(4),
+  }) == "on 4 of 8 workers in {regions} regions, confirmed"
+}

@@ -6,7 +6,7 @@ import ./fit { Pace }
 import ./report { Name, Rank, Timing }
 import ./spells { Spell, Trails, is_most, min_steps, spells_in }
 
-pub data Worker { machine: Name, rank: Rank }
+data Worker { machine: Name, rank: Rank }
 
 // What a report shows about its worker.
 pub type Finding =
