@@ -91,6 +91,19 @@ def check_largest_steps(server):
     assert len(server.ask(f"step {run} {10**15}")) == 13
 
 
+def check_partly_slow_machine(server):
+    for step in range(12):
+        reports = []
+        for rank in range(10_000):
+            compute = 1_600_000 if 8 <= rank < 12 else 1_000_000
+            place = f"m{rank // 8} g{(rank + 8 * (step // 6)) % 10_000}"
+            reports.append(f"report part 1 {step} {rank} 10000 {place} 1000 {compute} {1_600_000 - compute}")
+        server.send(reports, per_datagram=500, per_burst=500)
+    summary = server.summary("part")
+    assert stragglers(summary) == ["m1 slow machine"], summary
+    assert any(row.endswith("on 4 of 8 workers in 8 regions, confirmed") for row in summary), summary
+
+
 def check_long_run(server, steps):
     rng = random.Random(2)
     for step in range(steps):
@@ -112,6 +125,7 @@ with Server() as server:
 with Server() as server:
     assert server.summary("m31") == shown, "a kill changed the summary"
     check_largest_steps(server)
+    check_partly_slow_machine(server)
     check_long_run(server, int(os.environ.get("LONG_STEPS", 1_000)))
     server.process.terminate()
     assert server.process.wait(20) == 0, "the server didn't stop cleanly"
