@@ -80,11 +80,15 @@ While workers wait, their waiting is shared equally among those that are still c
 | Cause | The worker that they waited for |
 |-|-|
 | uneven load | had more than the mean number of particles, and was within their usual cost |
-| slow machine | was over its usual cost, and the slowness followed its machine |
+| slow machine | was over its usual cost, and the slowness stayed with its machine, or with that worker |
 | costly region | was over its usual cost, and the slowness followed its region |
 | undecided | was over its usual cost, and the evidence points to both equally |
 | noise | was late for no lasting reason |
 | communication | None. The slowest had already finished. |
+
+A worker is one rank on one machine. Slowness that stays on the same workers while their regions change is their machine's, however few they are, if those regions run normally elsewhere. The regions aren't charged for it, and curing it counts as replacing the machine. If only some of the workers are slow, the evidence says how many, as in `1.60x usual time on 4 of 8 workers in 16 regions, confirmed`.
+
+If one worker is slow and its region has never moved, the reports can't settle which is at fault. Where the machine's other workers are healthy and the region is that worker's alone, it's listed as an unconfirmed costly region. Move the region to find out.
 
 Blame is **confirmed** once a machine has been slow in several regions and one of them ran normally elsewhere, and likewise for a region. Until then, an unconfirmed machine may just hold all of a dense core.
 
@@ -93,7 +97,7 @@ Waiting is added up over all the workers, but savings are in elapsed time. Rebal
 Slowness is relative, so it can't be seen if half of the workers or more share it.
 
 ## Size
-Reports are saved about 50 ms after they arrive, take about 25 bytes each on disk, and are never removed. A data folder holds up to 100,000 attempts. A summary reads about a million reports a second, so use `from` to look at the end of a long run. With 30 million reports the server used 100 MB of memory, and lost none of 1,000 datagrams every 25 ms while it wrote two summaries. If a burst does overflow the system's buffer, raise `net.core.rmem_max` to 1 MB or more.
+Reports are saved about 50 ms after they arrive, take about 25 bytes each on disk, and are never removed. A data folder holds up to 100,000 attempts. A summary reads about a million reports a second, so use `from` to look at the end of a long run. It also needs about 70 bytes of memory for each slow report. With 30 million reports from 10,000 workers, of which 44% were slow, it took 55 s and 1.2 GB. The server has lost none of 1,000 datagrams every 25 ms while it wrote two summaries. If a burst does overflow the system's buffer, raise `net.core.rmem_max` to 1 MB or more.
 
 ## What's proved
 - A step adds nothing to the waiting that's charged to a machine, if each of that machine's workers is slow only in proportion to its load. That means that it has particles, and at least half of the workers with particles took as long for each one, or longer.
@@ -103,6 +107,6 @@ Reports are saved about 50 ms after they arrive, take about 25 bytes each on dis
 - A step's estimated saving from rebalancing is never negative, and is capped at what would be saved if all its workers had finished at their mean time.
 
 ## What's only tested
-- That the right machine or region is blamed, that a fixed overhead or an n log n cost isn't taken for slowness, how large each share is, and the estimates themselves. The tests use made-up runs with known faults, and no real simulation's.
+- That the right machine or region is blamed, that a region isn't called costly for passing through a slow worker, the count of slow workers, that a fixed overhead or an n log n cost isn't taken for slowness, how large each share is, and the estimates themselves. The tests use made-up runs with known faults, and no real simulation's.
 - Parsing reports, filing them under the right step, finding the steps that a question is about, and printing the replies.
 - That repeated or reordered reports give the same summary, and that a report that has been shown survives a crash or a power failure.
