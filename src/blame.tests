@@ -137,7 +137,7 @@ fn Trouble.galaxy(self) -> Galaxy {
 
 fn Galaxy.has_fault(self, name: Str) -> Bool { @faults.any(fault => fault.name == name) }
 
-test "whichever workers and regions are slow, no healthy one is blamed" (trouble: Trouble) {
+fn expect_nothing_healthy_blamed(trouble: Trouble) {
   galaxy = trouble.galaxy()
   steps = galaxy.run()
   evidence = evidence_from(steps)
@@ -153,6 +153,20 @@ test "whichever workers and regions are slow, no healthy one is blamed" (trouble
       expect cause is not :region or galaxy.has_fault(timings[rank].region)
     }
   }
+}
+
+test "whichever workers and regions are slow, no healthy one is blamed" (trouble: Trouble) {
+  expect_nothing_healthy_blamed(trouble)
+}
+
+test "costly regions and slow workers can together make up most of a machine" {
+  expect_nothing_healthy_blamed(Trouble {
+    workers: [Patch { first: 0, size: 4, period: 1 }],
+    regions: [Patch { first: 0, size: 1, period: 2 }, Patch { first: 1, size: 3, period: 1 }],
+    moves_every: 1,
+    moves_by: 1,
+    seed: 0,
+  })
 }
 
 // Whether one of the regions that a worker was slow with kept the usual pace while it was slow.
