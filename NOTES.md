@@ -21,7 +21,7 @@
 - A step number that was skipped, between a run's first step and its last, is incomplete.
 - A step is never closed, so a late report can complete it at any time.
 - An attempt begins at the lowest step that it has reported.
-- Of two reports that disagree, the first is kept, and the step stays conflicting.
+- Once two reports disagree, their step stays conflicting. `steps` then counts every rank that has reported, out of the largest WORKERS that any of them gave.
 - A step is slow for a machine or a region if one of its workers is slow, and three quarters of them are at least 7% over their usual cost. `step` calls a worker that's over by that much, but isn't slow, `lagging`.
 - A worker with less than the median load is only slow if it also takes 15% longer than the median load usually does.
 - Slow steps are close together if each is within five complete steps of the one before.

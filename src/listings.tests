@@ -1,4 +1,6 @@
-import ./report
+import random
+import ./report { Report, Timing }
+import ./summary
 
 type Small = Int where 0 <= it <= 5
 
@@ -40,4 +42,65 @@ test "a long list says where to go on from" {
   expect listed(state)[max_listed_steps - 1..]
     == ["999 1 1/1 complete", "There are more, from 1000."]
   expect listed(state, from: 1000) == ["1000 1 1/1 complete"]
+}
+
+fn state_with(reports: [Report]) -> State {
+  var state = State()
+  for each in reports { expect state.record(each.key, [each]) }
+
+  state
+}
+
+test "reports that disagree about the number of workers are listed alike in either order" {
+  one = report.parse("report m31 1 0 0 2 m0 g0 10 10 0")
+  other = report.parse("report m31 1 0 1 3 m0 g1 10 10 0")
+  expect listed(state_with(each([one, other], [other, one]))) == ["0 1 2/3 conflicting"]
+}
+
+type Tiny = Int where 0 <= it <= 2
+
+// There are so few of these that they often repeat, complete or contradict one another.
+data Sent { attempt: Tiny, step: Tiny, rank: Tiny, last_rank: Tiny, is_late: Bool }
+
+fn Sent.report(self) -> Report {
+  compute = if @is_late { 900 } else { 500 }
+  Report {
+    key: ("m31", @attempt, @step),
+    rank: @rank,
+    workers: max(@rank, @last_rank) + 1,
+    timing: Timing { machine: "n{@rank}", region: "core", particles: 100, compute, wait: 5 },
+  }
+}
+
+fn every_reply(state: State) -> List<Text> {
+  var replies: List<Text> = [runs(state)]
+  attempts: List<Number?> = [none, 0, 1, 2]
+  for attempt in attempts {
+    scope = Scope { run: "m31", attempt }
+    replies.push(steps(state, scope) catch missing { Text(missing.name) })
+    replies.push(summary.summarize(state, scope) catch missing { Text(missing.name) })
+    for number in 0..=2 {
+      one_step = Scope { ..scope, from: number, to: number }
+      replies.push(step(state, one_step) catch missing { Text(missing.name) })
+    }
+  }
+
+  replies
+}
+
+test "no reply depends on how reports were ordered, repeated or batched, even if they disagree" (
+  sent: List<Sent>,
+  seed: u32,
+) {
+  reports = sent.map(each => each.report())
+  var rng = random.new(seed)
+  var jumbled = reports + reports.filter(_ => rng.below(2) == 0)
+  rng.shuffle(edit jumbled)
+
+  var state = State()
+  for batch in jumbled.chunks(1 + rng.below(8)) {
+    for key, together in batch.group_by(each => each.key) { expect state.record(key, together) }
+  }
+
+  expect every_reply(state) == every_reply(state_with(reports))
 }

@@ -19,9 +19,9 @@ pub fn Step.new(workers: WorkerCount) -> Step { Step { workers } }
 
 pub fn Step.add(edit self, report: Report) {
   // A report is never replaced, and never stands in for another rank's.
-  claim @workers == old @workers
+  claim @workers == max(old @workers, report.workers)
   claim every rank: Rank {
-    if rank == report.rank and report.workers == @workers and not (old @timings).has(rank) {
+    if rank == report.rank and not (old @timings).has(rank) {
       @timings.get(rank) == report.timing
     } else {
       @timings.get(rank) == (old @timings).get(rank)
@@ -31,12 +31,14 @@ pub fn Step.add(edit self, report: Report) {
   // A step has a conflict unless all that it was told is what it holds.
   claim @has_conflict
     == (old @has_conflict
-      or report.workers != @workers
+      or report.workers != old @workers
       or @timings.get(report.rank) != report.timing)
 
-  if report.workers != @workers {
-    @has_conflict = true
-  } else if @timings.get(report.rank) is some(earlier) {
+  // A report that disagrees still counts, or the counts would depend on which one came first.
+  if report.workers != @workers { @has_conflict = true }
+  @workers = max(@workers, report.workers)
+
+  if @timings.get(report.rank) is some(earlier) {
     if earlier != report.timing { @has_conflict = true }
   } else {
     @timings[report.rank] = report.timing
