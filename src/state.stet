@@ -15,7 +15,38 @@ pub type State {
 pub State is store.Tables
 
 pub State is saved_state.Stored {
-  fn rules(_before: State, _after: State, edit _tx: saved_state.Tx) {}
+  fn rules(before: State, after: State, edit _tx: saved_state.Tx) {
+    // These are proved of every change. They aren't checked as well, which would read each step
+    // from the disk again.
+    proved require if before.has_exact_spans() { after.has_exact_spans() }
+    proved require after.keeps_reports_of(before)
+  }
+}
+
+// Whether each attempt's span runs from the lowest step that's saved for it to the highest.
+pub spec fn State.has_exact_spans(self) -> Bool {
+  covers_steps = every key: StepKey {
+    if @steps.row(key) is not none {
+      @attempts.row((key.0, key.1)) is some(span) and span.first <= key.2 <= span.last
+    }
+  }
+
+  covers_steps and every key: (Name, Number) {
+    if @attempts.row(key) is some(span) {
+      @steps.row((key.0, key.1, span.first)) is not none
+        and @steps.row((key.0, key.1, span.last)) is not none
+    }
+  }
+}
+
+pub proof fn new_state_has_exact_spans() { claim State().has_exact_spans() }
+
+spec fn State.keeps_reports_of(self, before: State) -> Bool {
+  every key: StepKey {
+    if before.steps.row(key) is some(earlier) {
+      @steps.row(key) is some(step) and step.keeps_reports_of(earlier)
+    }
+  }
 }
 
 pub const database = saved_state.Database<State>.new()
@@ -31,6 +62,8 @@ pub fn State.attempts_at(self, run: Name) -> List<Attempt> {
 // there's no room for another.
 pub fn State.record(edit self, key: StepKey, reports: [Report]) -> Bool {
   require not reports.is_empty(), reports.all(each => each.key == key)
+  claim if (old self).has_exact_spans() { @has_exact_spans() }
+  claim @keeps_reports_of(old self)
 
   (run, attempt, number) = key
   known = @attempts.get((run, attempt))
@@ -43,7 +76,13 @@ pub fn State.record(edit self, key: StepKey, reports: [Report]) -> Bool {
   })
 
   var step = @steps.get(key) else Step(reports[0].workers)
-  for each in reports { step.add(each) }
+  spec earlier = step
+  for each in reports {
+    invariant step.keeps_reports_of(earlier)
+
+    step.add(each)
+  }
+
   @steps.put(key, step)
   true
 }

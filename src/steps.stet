@@ -45,6 +45,11 @@ pub fn Step.add(edit self, report: Report) {
   }
 }
 
+pub spec fn Step.keeps_reports_of(self, earlier: Step) -> Bool {
+  (@has_conflict or not earlier.has_conflict)
+    and every rank, timing in earlier.timings { @timings.get(rank) == timing }
+}
+
 pub fn Step.label(self) -> Label {
   claim (result is :conflicting) == @has_conflict
   claim (result is :complete)
