@@ -41,7 +41,7 @@ pub fn steps(state: State, scope: Scope) -> Text fails NotFound {
     if is_full { return false }
 
     add_lost_steps(edit rows, Range { first: rest.first, last: number - 1 })
-    reports = "{step.timings.size}/{step.workers}"
+    reports = "{step.reported_count()}/{step.workers}"
     rows.push(["{number}", "{attempt.number}", reports, label(attempt, number, step)])
     rest.first = number + 1
     true

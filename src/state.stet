@@ -64,6 +64,14 @@ pub fn State.record(edit self, key: StepKey, reports: [Report]) -> Bool {
   require not reports.is_empty(), reports.all(each => each.key == key)
   claim if (old self).has_exact_spans() { @has_exact_spans() }
   claim @keeps_reports_of(old self)
+  claim every earlier: List<Report> {
+    if result and (old self).is_made_of(earlier) { @is_made_of(earlier + reports) }
+  }
+
+  claim result
+    == ((old @attempts).row((key.0, key.1)) is not none
+      or (old @attempts).count_in(:all) < max_attempts)
+  claim result or identical(self, old self)
 
   (run, attempt, number) = key
   known = @attempts.get((run, attempt))
@@ -75,14 +83,31 @@ pub fn State.record(edit self, key: StepKey, reports: [Report]) -> Bool {
     last: max(span.last, number),
   })
 
-  var step = @steps.get(key) else Step(reports[0].workers)
-  spec earlier = step
-  for each in reports {
-    invariant step.keeps_reports_of(earlier)
+  @steps.put(key, steps.with_reports(@steps.get(key), key, reports))
+  true
+}
 
-    step.add(each)
+// Whether the saved steps are just what `reports` add up to.
+pub spec fn State.is_made_of(self, reports: [Report]) -> Bool {
+  every key: StepKey { steps.is_saved_for(@steps.row(key), key, reports) }
+}
+
+pub proof fn new_state_has_no_reports() { claim State().is_made_of([]) }
+
+// **Order and repeats don't change which attempts and steps there are.**
+pub proof fn same_reports_give_same_history(
+  one: State,
+  other: State,
+  reports: [Report],
+  jumbled: [Report],
+) {
+  require one.is_made_of(reports), other.is_made_of(jumbled)
+  require one.has_exact_spans(), other.has_exact_spans()
+  require every each in reports { jumbled.has(each) }
+  require every each in jumbled { reports.has(each) }
+  claim every key: StepKey {
+    (one.steps.row(key) is none) == (other.steps.row(key) is none)
   }
 
-  @steps.put(key, step)
-  true
+  claim every key: (Name, Number) { one.attempts.row(key) == other.attempts.row(key) }
 }

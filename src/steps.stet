@@ -1,14 +1,16 @@
 // The reports of one step of one attempt.
 import server/store
-import ./report { Rank, Report, Timing, WorkerCount }
+import ./report { Rank, Report, StepKey, Timing, WorkerCount }
 
 // Only a complete step is analyzed. A step is conflicting if two reports contradict each other,
 // which is what a restart looks like when it wasn't given a new attempt number.
 pub type Label = complete | incomplete | conflicting
 
+// Which of two conflicting timings is kept depends on their order, so `timings` is private, and is
+// only given out for a complete step.
 pub type Step {
   pub readonly workers: WorkerCount,
-  pub readonly timings: Map<Rank, Timing> = Map(),
+  timings: Map<Rank, Timing> = Map(),
   pub readonly has_conflict: Bool = false,
 }
   claim every rank, _ in @timings { rank < @workers }
@@ -69,7 +71,11 @@ pub fn Step.label(self) -> Label {
   }
 }
 
+pub fn Step.reported_count(self) -> Size { @timings.size }
+
 pub fn Step.missing_ranks(self) -> List<Int> {
+  claim result == range_list(0, @workers).filter(rank => not @timings.has(rank))
+
   List.filled_by(@workers, rank => rank).filter(rank => not @timings.has(rank))
 }
 
@@ -82,4 +88,85 @@ pub fn Step.complete_timings(self) -> List<Timing>? {
 
   if @label() is not :complete { return none }
   List.filled_by(@workers, rank => @timings.get(rank) else panic("every rank has reported"))
+}
+
+spec fn disagree(one: Report, other: Report) -> Bool {
+  one.workers != other.workers or (one.rank == other.rank and one.timing != other.timing)
+}
+
+// Whether this is what those of `reports` that are for the step `key` add up to. It only asks which
+// reports there are, and never in what order or how often.
+pub spec fn Step.is_made_of(self, key: StepKey, reports: [Report]) -> Bool {
+  has_them_all = every each in reports {
+    if each.key == key { each.workers <= @workers and @timings.has(each.rank) }
+  }
+
+  has_no_others = every rank, timing in @timings {
+    any each in reports {
+      each.key == key and each.rank == rank and each.timing == timing
+    }
+  }
+
+  has_their_size = any each in reports { each.key == key and each.workers == @workers }
+  two_disagree = any one in reports {
+    any other in reports { one.key == key and other.key == key and disagree(one, other) }
+  }
+
+  has_them_all and has_no_others and has_their_size and @has_conflict == two_disagree
+}
+
+// Returns the step with `reports` added. `saved` is none if they're its first.
+pub fn with_reports(take saved: Step?, key: StepKey, reports: [Report]) -> Step {
+  require not reports.is_empty(), reports.all(each => each.key == key)
+  claim if old saved is some(earlier) { result.keeps_reports_of(earlier) }
+  claim every earlier: List<Report> {
+    if is_saved_for(old saved, key, earlier) { result.is_made_of(key, earlier + reports) }
+  }
+
+  spec before = saved
+  var step = saved else Step(reports[0].workers)
+  spec start = step
+  for at, each in reports {
+    invariant step.keeps_reports_of(start)
+    invariant if at == 0 { identical(step, start) }
+    invariant every earlier: List<Report> {
+      if at > 0 and is_saved_for(before, key, earlier) {
+        step.is_made_of(key, earlier + reports[..at])
+      }
+    }
+
+    step.add(each)
+  }
+
+  step
+}
+
+// Whether this is what should be saved for the step `key`, after `reports`.
+pub spec fn is_saved_for(saved: Step?, key: StepKey, reports: [Report]) -> Bool {
+  if saved is some(step) {
+    step.is_made_of(key, reports)
+  } else {
+    every each in reports { each.key != key }
+  }
+}
+
+// **Order and repeats don't change a step.** These are all that other modules can ask of one.
+pub proof fn same_reports_give_same_step(
+  one: Step,
+  other: Step,
+  key: StepKey,
+  reports: [Report],
+  jumbled: [Report],
+) {
+  require one.is_made_of(key, reports), other.is_made_of(key, jumbled)
+  require every each in reports { jumbled.has(each) }
+  require every each in jumbled { reports.has(each) }
+  claim one.workers == other.workers and one.has_conflict == other.has_conflict
+  claim one.label() == other.label()
+  claim one.reported_count() == other.reported_count()
+  claim one.missing_ranks() == other.missing_ranks()
+  claim one.complete_timings() == other.complete_timings()
+
+  prove every rank: Rank { one.timings.has(rank) == other.timings.has(rank) }
+  prove one.has_conflict or every rank: Rank { one.timings.get(rank) == other.timings.get(rank) }
 }
