@@ -17,6 +17,8 @@ pub fn settle(reported: [(Number, Span)]) -> List<Attempt> {
     attempt.number == reported[at].0 and attempt.span == reported[at].1
   }
 
+  claim every attempt in result { attempt.abandoned_from <= attempt.span.last + 1 }
+
   // A step is abandoned exactly if a later attempt began at it or before it.
   claim every at, attempt in result {
     every step in attempt.span.first..=attempt.span.last {

@@ -55,7 +55,50 @@ pub fn State.new() -> State { State {} }
 
 // Returns a run's attempts, from the earliest to the latest.
 pub fn State.attempts_at(self, run: Name) -> List<Attempt> {
-  history.settle(@attempts.all().under(run).map(row => (row.key().1, row.value())))
+  claim every attempt in result { @attempts.row((run, attempt.number)) == attempt.span }
+  claim every number: Number {
+    @attempts.row((run, number)) is none or any attempt in result { attempt.number == number }
+  }
+
+  claim every attempt in result { attempt.abandoned_from <= attempt.span.last + 1 }
+  claim every later in 0..result.size {
+    every at in 0..later {
+      result[at].number < result[later].number
+        and result[at].abandoned_from <= result[later].span.first
+    }
+  }
+
+  claim if @has_exact_spans() {
+    every attempt in result {
+      every step: Number {
+        if attempt.span.first <= step <= attempt.span.last {
+          attempt.has_abandoned(step) == @is_abandoned((run, attempt.number, step))
+        }
+      }
+    }
+  }
+
+  history.settle(@spans_at(run))
+}
+
+fn State.spans_at(self, run: Name) -> List<(Number, Span)> {
+  claim every (number, span) in result { @attempts.row((run, number)) == span }
+  claim every number: Number {
+    @attempts.row((run, number)) is none or any each in result { each.0 == number }
+  }
+
+  claim every later in 0..result.size {
+    every at in 0..later { result[at].0 < result[later].0 }
+  }
+
+  @attempts.all().under(run).to_list().map(((key, span)) => (key.1, span))
+}
+
+// Whether a later attempt at the same run has reported this step, or one before it.
+pub spec fn State.is_abandoned(self, key: StepKey) -> Bool {
+  any later: StepKey {
+    @steps.row(later) is not none and later.0 == key.0 and later.1 > key.1 and later.2 <= key.2
+  }
 }
 
 // Records reports that are all for the step `key`. Returns false if they begin an attempt, and
