@@ -4,10 +4,11 @@ import ./blame { Evidence, Observations }
 import ./crews { Crews }
 import ./fit { is_in_proportion, upper_median }
 import ./ledger { Culprit, Ledger }
-import ./report { Name, Timing }
+import ./report { Name, StepKey, Timing }
 import ./savings { Savings }
 import ./selection { Selection }
 import ./state { State }
+import ./steps { Step }
 
 // The times are in microseconds, and cover only the complete steps.
 pub data Analysis {
@@ -21,31 +22,73 @@ pub data Analysis {
   ledger: Ledger = Ledger(),
   crews: Crews = Crews(),
   savings: Savings = Savings {},
+  counted: ProofOnly<List<List<Timing>>> = proof_only([]),  // each step that has been added
+}
+
+// The timings of each step that has all of its reports, and no two that disagree.
+pub spec fn complete_steps(saved: [(StepKey, Step)]) -> [[Timing]] {
+  opaque
+
+  claim if saved.is_empty() { result.is_empty() }
+
+  saved.filter(row => row.1.is_complete()).map(row => row.1.timings_by_rank())
 }
 
 pub fn analyze(state: State, selected: Selection) -> Analysis {
+  // **Each complete step counts once, and no other step counts,** in the totals or as evidence.
+  claim result.counted == complete_steps(selected.saved_steps(state))
+  claim result.evidence.steps == result.counted
+  claim result.conflicting == selected.saved_steps(state).count(row => row.1.has_conflict)
+
+  spec saved = selected.saved_steps(state)
   var analysis = Analysis { evidence: gather_evidence(state, selected) }
-  selected.walk(state, (_, _, step) => {
-    if step.has_conflict { analysis.conflicting += 1 }
-    if step.complete_timings() is some(timings) { analysis.add_step(timings) }
-    true
-  })
+  for visit in selected.walk(state) {
+    invariant identical(_rest.all(), saved)
+    invariant analysis.counted == complete_so_far(saved, _rest.visited)
+    invariant analysis.conflicting == conflicts_so_far(saved, _rest.visited)
+
+    if visit.step.has_conflict { analysis.conflicting += 1 }
+    if visit.step.complete_timings() is some(timings) { analysis.add_step(timings) }
+  }
 
   analysis
 }
 
 fn gather_evidence(state: State, selected: Selection) -> Evidence {
+  claim result.steps == complete_steps(selected.saved_steps(state))
+
+  spec saved = selected.saved_steps(state)
   var observed = Observations(), position = 0
-  selected.walk(state, (_, _, step) => {
-    if step.complete_timings() is some(timings) {
+  for visit in selected.walk(state) {
+    invariant identical(_rest.all(), saved)
+    invariant observed.steps == complete_so_far(saved, _rest.visited)
+
+    if visit.step.complete_timings() is some(timings) {
       observed.observe(position, timings)
       position += 1
     }
-
-    true
-  })
+  }
 
   Evidence.of(observed)
+}
+
+// These two follow a walk, which has visited the first `count` steps.
+spec fn complete_so_far(saved: [(StepKey, Step)], count: Int) -> [[Timing]] {
+  decreases count
+  claim if 0 <= count <= saved.size { result == complete_steps(saved[..count]) }
+
+  if not (0 < count <= saved.size) { return [] }
+  prove identical(saved[..count], saved[..count - 1] + [saved[count - 1]])
+  (earlier, step) = (complete_so_far(saved, count - 1), saved[count - 1].1)
+  if step.is_complete() { earlier + [step.timings_by_rank()] } else { earlier }
+}
+
+spec fn conflicts_so_far(saved: [(StepKey, Step)], count: Int) -> Int {
+  decreases count
+  claim if 0 <= count <= saved.size { result == saved[..count].count(row => row.1.has_conflict) }
+
+  if not (0 < count <= saved.size) { return 0 }
+  conflicts_so_far(saved, count - 1) + (if saved[count - 1].1.has_conflict { 1 } else { 0 })
 }
 
 fn Analysis.add_step(edit self, timings: [Timing]) {
@@ -61,6 +104,8 @@ fn Analysis.add_step(edit self, timings: [Timing]) {
   claim @ledger.total() == old @ledger.total() + timings.sum(each => each.wait)
   claim @waiting == old @waiting + timings.sum(each => each.wait)
 
+  claim @counted == old @counted + [timings] and @conflicting == old @conflicting
+
   position = @complete
   verdict = @evidence.judge(position, timings)
   @ledger.add_step(position, timings, verdict)
@@ -71,6 +116,7 @@ fn Analysis.add_step(edit self, timings: [Timing]) {
   @computing += timings.sum(each => i128(each.compute))
   @waiting += timings.sum(each => i128(each.wait))
   @complete += 1
+  @counted = proof_only(@counted + [timings])
 }
 
 // Returns the median base and the median slope.

@@ -38,11 +38,15 @@ pub type Observations {
   machines: Trails = Trails(),
   regions: Trails = Trails(),
   slow: SlowReports = SlowReports(),
+  pub readonly steps: ProofOnly<List<List<Timing>>> = proof_only([]),
 }
 
 pub fn Observations.new() -> Observations { Observations {} }
 
 pub fn Observations.observe(edit self, position: Int, timings: [Timing]) {
+  claim @steps == old @steps + [timings]
+
+  @steps = proof_only(@steps + [timings])
   fit = Fit.of(timings)
   on_machines =
     timings.map(each => Sighting { name: each.machine, partner: each.region, pace: fit.pace(each) })
@@ -62,13 +66,16 @@ pub type Evidence {
   pub readonly machines: Trails,
   pub readonly regions: Trails,
   pub readonly workers: Findings,
+  pub readonly steps: ProofOnly<List<List<Timing>>>,  // all that it was drawn from
 }
 
 // Observe every step first, since a later one can explain an earlier one.
 pub fn Evidence.of(take observed: Observations) -> Evidence {
-  Observations { machines, regions, slow } = take observed
+  claim result.steps == old observed.steps
+
+  Observations { machines, regions, slow, steps } = take observed
   findings = Findings.of(slow, regions)
-  Evidence { machines, regions, workers: findings }
+  Evidence { machines, regions, workers: findings, steps }
 }
 
 // `causes` is in the order of the timings.

@@ -4,7 +4,7 @@ import ./fit { Fit }
 import ./history { Attempt }
 import ./questions { NotFound, Scope }
 import ./report { Number }
-import ./selection { abandoned_steps, kept_steps, Range }
+import ./selection { abandoned_steps, kept_steps, Range, Visit }
 import ./state { State }
 import ./steps { Step }
 import ./units
@@ -35,20 +35,16 @@ pub fn runs(state: State) -> Text {
 pub fn steps(state: State, scope: Scope) -> Text fails NotFound {
   selected = selection.select(state, scope)
   var rows: List<List<Text>> = [["step", "attempt", "reports", "label"]]
-  var rest = copy selected.range, is_full = false
-  selected.walk(state, (attempt, number, step) => {
-    is_full = rows.size > max_listed_steps
-    if is_full { return false }
+  var rest = copy selected.range
+  for Visit { attempt, number, step } in selected.walk(state) {
+    if rows.size > max_listed_steps {
+      return "{unicode.format_table(rows, [])}There are more, from {rest.first}.\n"
+    }
 
     add_lost_steps(edit rows, Range { first: rest.first, last: number - 1 })
     reports = "{step.reported_count()}/{step.workers}"
     rows.push(["{number}", "{attempt.number}", reports, label(attempt, number, step)])
     rest.first = number + 1
-    true
-  })
-
-  if is_full {
-    return "{unicode.format_table(rows, [])}There are more, from {rest.first}.\n"
   }
 
   add_lost_steps(edit rows, rest)
@@ -68,14 +64,9 @@ pub fn step(state: State, scope: Scope) -> Text fails NotFound {
   selected = selection.select(state, scope)
   if selected.range.size() == 0 { fail :step }
 
-  var reply = "Step {selected.range.text()} is incomplete. None of its reports arrived.\n"
-  selected.walk(state, (attempt, number, saved) => {
-    reply = "Step {number} of attempt {attempt.number} is {label(attempt, number, saved)}.\n"
-    reply.add(details(saved))
-    false
-  })
-
-  reply
+  Visit { attempt, number, step } = selected.walk(state).first()
+    else return "Step {selected.range.text()} is incomplete. None of its reports arrived.\n"
+  "Step {number} of attempt {attempt.number} is {label(attempt, number, step)}.\n{details(step)}"
 }
 
 fn details(saved: Step) -> Text {

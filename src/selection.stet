@@ -1,4 +1,7 @@
 // Finds the saved steps that a question is about.
+part walk
+
+import server/store
 import ./history { Attempt }
 import ./questions { NotFound, Scope }
 import ./report { Name, Number, StepKey }
@@ -38,7 +41,10 @@ pub type Selection {
 }
   claim are_in_order(@parts)
   claim every part in @parts {
-    @range.first <= part.range.first and part.range.last <= @range.last
+    part.attempt.span.first <= part.range.first and part.range.last <= part.attempt.span.last
+  }
+  claim every part in @parts {
+    @range.first <= part.range.first <= part.range.last <= @range.last
   }
 
 // Whether each part has a later attempt and later steps than those before it.
@@ -127,13 +133,27 @@ fn whole_part(attempt: Attempt, scope: Scope) -> Part {
   Part { attempt, range: if scope.attempt is none { kept_steps(attempt) } else { all_steps } }
 }
 
-// Visits the saved steps in order, until `visit` returns false.
-pub fn Selection.walk(self, state: State, visit: fn(Attempt, Number, Step) -> Bool) {
-  for part in @parts {
-    first = (@run, part.attempt.number, Number(part.range.first))
-    last = (@run, part.attempt.number, Number(part.range.last))
-    for row in state.steps.all().from(first).through(last) {
-      if not visit(part.attempt, row.key().2, row.value()) { return }
+spec fn Selection.has(self, state: State, key: StepKey) -> Bool {
+  @covers(key) and state.steps.row(key) is not none
+}
+
+pub spec fn Selection.saved_steps(self, state: State) -> [(StepKey, Step)] {
+  opaque
+
+  // **No step counts twice,** even if several attempts have reported it.
+  claim every later in 0..result.size {
+    every at in 0..later { result[at].0.2 < result[later].0.2 }
+  }
+
+  claim every row in result {
+    @has(state, row.0) and identical(state.steps.row(row.0), some(row.1))
+  }
+
+  claim every key: StepKey {
+    if @has(state, key) {
+      any row in result { row.0 == key }
     }
   }
+
+  state.steps.entries().filter(row => @covers(row.0))
 }

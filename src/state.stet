@@ -94,6 +94,61 @@ fn State.spans_at(self, run: Name) -> List<(Number, Span)> {
   @attempts.all().under(run).to_list().map(((key, span)) => (key.1, span))
 }
 
+// Returns one attempt's saved steps from `first` through `last`, in order.
+pub fn State.steps_of(
+  self,
+  run: Name,
+  attempt: Number,
+  first: Number,
+  last: Number,
+) -> store.Iter<StepKey, Step, store.OnDisk> {
+  from self
+  claim not result.has_started and identical(result.rows_left(), result.plan.rows)
+  claim result.plan.is_exact and not result.plan.is_reversed and not result.plan.is_limited
+  claim every key: StepKey {
+    if key.0 == run and key.1 == attempt and first <= key.2 <= last {
+      identical(result.plan.rows.get(key), @steps.row(key))
+    } else {
+      not result.plan.rows.has(key)
+    }
+  }
+
+  // The bounds alone would do, but the prover can't compare the names in them.
+  @steps.all()
+    .under((run, attempt))
+    .from(bound_at((run, attempt, first)))
+    .through(bound_at((run, attempt, last)))
+}
+
+// Within one attempt, the store orders keys by their step numbers.
+fn bound_at(bound: StepKey) -> store.Prefix<StepKey> {
+  claim every key: StepKey {
+    if key.0 == bound.0 and key.1 == bound.1 {
+      result.follows(key) == (key.2 < bound.2) and result.covers(key) == (key.2 == bound.2)
+    }
+  }
+
+  prefix: store.Prefix<StepKey> = bound
+  prove every key: StepKey {
+    if key.0 == bound.0 and key.1 == bound.1 { prefix.follows(key) == (key.2 < bound.2) }
+  } by {
+    last_part_decides((bound.0, bound.1, bound.2), (key.0, key.1, key.2))
+  }
+
+  prefix
+}
+
+// The prover only finds this proof for a key whose parts have no `where`.
+type PlainKey = (Text, Int, Int)
+
+spec fn as_prefix(key: PlainKey) -> store.Prefix<PlainKey> { key }
+
+proof fn last_part_decides(bound: PlainKey, key: PlainKey) {
+  claim if key.0 == bound.0 and key.1 == bound.1 {
+    as_prefix(bound).follows(key) == (key.2 < bound.2)
+  }
+}
+
 // Whether a later attempt at the same run has reported this step, or one before it.
 pub spec fn State.is_abandoned(self, key: StepKey) -> Bool {
   any later: StepKey {

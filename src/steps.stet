@@ -54,8 +54,7 @@ pub spec fn Step.keeps_reports_of(self, earlier: Step) -> Bool {
 
 pub fn Step.label(self) -> Label {
   claim (result is :conflicting) == @has_conflict
-  claim (result is :complete)
-    == (not @has_conflict and every rank in 0..@workers { @timings.has(rank) })
+  claim (result is :complete) == @is_complete()
 
   proof pigeonhole_in_range(@timings.keys(), rank => rank, 0, @workers)
   prove if every rank in 0..@workers { @timings.has(rank) } { @timings.size >= @workers } by {
@@ -79,9 +78,19 @@ pub fn Step.missing_ranks(self) -> List<Int> {
   List.filled_by(@workers, rank => rank).filter(rank => not @timings.has(rank))
 }
 
+pub spec fn Step.is_complete(self) -> Bool {
+  not @has_conflict and every rank in 0..@workers { @timings.has(rank) }
+}
+
+pub spec fn Step.timings_by_rank(self) -> [Timing] {
+  range_list(0, @workers)
+    .filter_map(rank => if 0 <= rank < @workers { @timings.get(rank) } else { none })
+}
+
 // Returns the timings in the order of their ranks, or none unless the step is complete.
 pub fn Step.complete_timings(self) -> List<Timing>? {
-  claim (result is not none) == (@label() is :complete)
+  claim (result is not none) == @is_complete()
+  claim if result is some(found) { found == @timings_by_rank() }
   claim if result is some(found) {
     found.size == @workers and every rank, timing in found { @timings.get(rank) == timing }
   }
