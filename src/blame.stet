@@ -81,11 +81,18 @@ pub fn Evidence.of(take observed: Observations) -> Evidence {
 // `causes` is in the order of the timings.
 pub data Verdict { fit: Fit, causes: List<Cause> }
 
-pub fn Evidence.judge(self, position: Int, timings: [Timing]) -> Verdict {
-  claim result.causes.size == timings.size
-  claim every at, worker in timings {
-    if is_in_proportion(worker, timings) { result.causes[at] is :noise }
+// Whether it only blames workers that overran their usual cost, and none that's slow only in
+// proportion to its load.
+pub spec fn Verdict.is_fair_to(self, timings: [Timing]) -> Bool {
+  @causes.size == timings.size and @fit.median_rate >= 0 and every at, worker in timings {
+    @causes[at] is :noise
+      or (worker.compute > @fit.allowance(worker.particles)
+        and not is_in_proportion(worker, timings))
   }
+}
+
+pub fn Evidence.judge(self, position: Int, timings: [Timing]) -> Verdict {
+  claim result.is_fair_to(timings)
 
   fit = Fit.of(timings)
   causes = List.filled_by(timings.size, rank => if fit.pace(timings[rank]) is :usual {

@@ -34,6 +34,7 @@ pub spec fn is_in_proportion(worker: Timing, timings: [Timing]) -> Bool {
 
 pub fn Fit.of(timings: [Timing]) -> Fit {
   require not timings.is_empty()
+  claim result.median_rate >= 0
   claim every worker in timings {
     if is_in_proportion(worker, timings) {
       worker.compute * picos_per_micro <= result.median_rate * worker.particles
@@ -56,11 +57,24 @@ pub fn Fit.of(timings: [Timing]) -> Fit {
 // Returns microseconds. However the line came out, a worker is allowed time in proportion to its
 // load.
 pub fn Fit.usual_cost(self, particles: Particles) -> i128 {
+  claim result == @allowance(particles)
+
   max(@base + cost_at(@slope, particles), cost_at(@median_rate, particles))
+}
+
+// The usual cost, for claims.
+pub spec fn Fit.allowance(self, particles: Int) -> Int {
+  opaque
+
+  claim if @median_rate >= 0 and particles >= 0 { result >= 0 }
+
+  on_line = @base + (@slope * particles + 999_999) / 1_000_000
+  max(on_line, (@median_rate * particles + 999_999) / 1_000_000)
 }
 
 pub fn Fit.pace(self, timing: Timing) -> Pace {
   claim if timing.compute * picos_per_micro <= @median_rate * timing.particles { result is :usual }
+  claim if @median_rate >= 0 and timing.compute <= @allowance(timing.particles) { result is :usual }
 
   usual = @usual_cost(timing.particles)
   if not exceeds(timing.compute, usual, lagging_margin) { return :usual }
@@ -84,6 +98,7 @@ fn rate(timing: Timing) -> Int {
 
 // Returns 0 if no worker has particles. This sorts, since `select_nth` promises a proof no order.
 fn median_rate_of(timings: [Timing]) -> Int {
+  claim result >= 0
   claim every worker in timings {
     if is_in_proportion(worker, timings) {
       worker.compute * picos_per_micro <= result * worker.particles

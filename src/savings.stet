@@ -1,7 +1,9 @@
 // Estimates how much sooner a step would have ended. A step lasts as long as its slowest worker, so
 // each estimate works out every worker's new time, and takes the longest.
+part savings_rules
+
 import ./blame { Cause, Verdict }
-import ./fit { Fit }
+import ./fit { Fit, is_in_proportion }
 import ./report { Timing }
 
 // Microseconds of elapsed time. One straggler can hide another, so they don't add up.
@@ -22,11 +24,34 @@ pub fn Savings.add(edit self, step: Savings) {
 pub fn estimate(timings: [Timing], verdict: Verdict) -> Savings {
   require not timings.is_empty(), verdict.causes.size == timings.size
 
+  proved require verdict.is_fair_to(timings)
+  spec end = slowest_time(timings)
+
   // However the work is spread, a step can't end before the workers' mean time.
   claim result.rebalancing >= 0
   claim any slowest in timings {
     (slowest.compute - result.rebalancing) * timings.size >= timings.sum(each => each.compute)
   }
+
+  claim result.limit == end - mean_time(timings)
+  claim result.rebalancing <= result.limit and 0 <= result.replacing <= result.both <= end
+
+  // **Replacing machines never speeds up a worker that's slow only in proportion to its load.**
+  claim every worker in timings {
+    if is_in_proportion(worker, timings) { end - result.replacing >= worker.compute }
+  }
+
+  claim if not verdict.causes.has(:machine) {
+    result.replacing == 0 and result.both == result.rebalancing
+  }
+
+  // **If only the work is uneven, rebalancing is credited with all that there is to save.**
+  claim if is_only_uneven(timings, verdict) { result.rebalancing == result.limit }
+
+  // Each estimate is just what its rule gives.
+  claim result.replacing == end - end_after_replacing(timings, verdict)
+  claim result.rebalancing == end - end_after_rebalancing(timings, verdict, false)
+  claim result.both == end - end_after_rebalancing(timings, verdict, true)
 
   var slowest = i128(0), computing = i128(0), all_work = i128(0)
   for at, timing in timings {
@@ -37,6 +62,9 @@ pub fn estimate(timings: [Timing], verdict: Verdict) -> Savings {
       timings[..at].any(each => each.compute == slowest)
     }
 
+    invariant every each in timings[..at] { each.compute <= slowest }
+    invariant all_work == range_list(0, at).sum(rank => movable_work(timings, verdict, rank))
+
     slowest = max(slowest, timing.compute)
     computing += timing.compute
     all_work += work(timing, verdict.causes[at], verdict.fit)
@@ -45,7 +73,17 @@ pub fn estimate(timings: [Timing], verdict: Verdict) -> Savings {
   fair_share = all_work / timings.size
   var repaired_computing = i128(0)
   var rebalanced = i128(0), replaced = i128(0), with_both = i128(0)
+  spec share = even_share(timings, verdict)
+  spec repaired_times = times(timings, verdict, true)
+  spec rebalanced_times = times_with(share, timings, verdict, false)
+  spec times_with_both = times_with(share, timings, verdict, true)
+  prove fair_share == share and slowest == slowest_time(timings)
   for at, timing in timings {
+    invariant repaired_computing == repaired_times[..at].sum()
+    invariant replaced == longest(repaired_times[..at])
+    invariant rebalanced == longest(rebalanced_times[..at])
+    invariant with_both == longest(times_with_both[..at])
+
     cause = verdict.causes[at]
     own_work = work(timing, cause, verdict.fit)
     rebalanced = max(rebalanced, time_for(fair_share, own_work, timing.compute, cause))
@@ -59,6 +97,8 @@ pub fn estimate(timings: [Timing], verdict: Verdict) -> Savings {
   // anyone keep it if it made the step longer.
   mean = (computing + timings.size - 1) / timings.size
   repaired_mean = (repaired_computing + timings.size - 1) / timings.size
+  proof replacing_is_bounded(timings, verdict)
+  proof uneven_work_ends_at_mean(timings, verdict)
   Savings {
     rebalancing: slowest - min(max(rebalanced, mean), slowest),
     replacing: slowest - replaced,

@@ -37,3 +37,22 @@ test "nothing is promised for slowness that's undecided, or for noise" (seed: u3
   found = savings_in(each(undecided, Galaxy { noise_percent: 3, seed }))
   expect found.rebalancing == 0 and found.replacing == 0 and found.both == 0
 }
+
+test "if time is in exact proportion to load, rebalancing brings the step down to the mean" (
+  loads: List<u16>,
+  micros_each: u8,
+) {
+  heaviest = Int(loads.max() else return)
+  timings = loads.map(load => Timing {
+    machine: "n",
+    region: "r",
+    particles: load,
+    compute: Int(load) * micros_each,
+    wait: 0,
+  })
+
+  mean = (loads.sum(load => Int(load)) * micros_each).ceil_div(loads.size)
+  saved = heaviest * micros_each - mean
+  expect estimate(timings, Evidence.of(Observations()).judge(0, timings))
+    == Savings { rebalancing: saved, replacing: 0, both: saved, limit: saved }
+}
