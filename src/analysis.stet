@@ -1,28 +1,57 @@
 // Works out everything in a summary from the saved steps. Nothing is cached, so a late report or a
 // restart needs no special handling. The steps are read twice, and only one is in memory at a time.
-import ./blame { Evidence, Observations }
+import ./blame { Evidence, Observations, Verdict }
 import ./crews { Crews }
-import ./fit { is_in_proportion, upper_median }
+import ./fit { is_out_of_proportion, upper_median }
 import ./ledger { Culprit, Ledger }
 import ./report { Name, StepKey, Timing }
-import ./savings { Savings }
+import ./savings { Savings, slowest_time }
 import ./selection { Selection }
 import ./state { State }
 import ./steps { Step }
 
 // The times are in microseconds, and cover only the complete steps.
-pub data Analysis {
-  complete: Int = 0,
-  conflicting: Int = 0,
-  elapsed: i128 = 0,
-  computing: i128 = 0,
-  waiting: i128 = 0,
+pub type Analysis {
+  pub readonly complete: Int = 0,
+  pub readonly conflicting: Int = 0,
+  pub readonly elapsed: i128 = 0,
+  pub readonly computing: i128 = 0,
+  pub readonly waiting: i128 = 0,
   lines: List<(i128, i128)> = [],  // each step's base and slope
-  evidence: Evidence,
-  ledger: Ledger = Ledger(),
-  crews: Crews = Crews(),
-  savings: Savings = Savings {},
-  counted: ProofOnly<List<List<Timing>>> = proof_only([]),  // each step that has been added
+  pub readonly evidence: Evidence,
+  pub readonly ledger: Ledger = Ledger(),
+  pub readonly crews: Crews = Crews(),
+  pub readonly savings: Savings = Savings {},
+  // the steps that were added
+  pub readonly counted: ProofOnly<List<List<Timing>>> = proof_only([]),
+  verdicts: ProofOnly<List<(List<Timing>, Verdict)>> = proof_only([]),  // each with its verdict
+}
+  claim @complete == @counted.size and @counted == @verdicts.map(each => each.0)
+  // **Waiting is counted once.** The causes add up to just what the workers say that they waited.
+  claim @waiting == @counted.sum(step => waiting_in(step)) and @ledger.total() == @waiting
+  // **Load is never a machine's fault.** A machine is only named, even as undecided, if one of its
+  // workers was slow out of proportion to its load. It only pays for the steps in which one was.
+  claim every name: Name {
+    if @ledger.names_machine(name) { @has_grounds_against(name) }
+  }
+  claim every name: Name {
+    @ledger.owed_by(:machine(name))
+      <= @counted.sum(step => if is_out_of_proportion(name, step) { waiting_in(step) } else { 0 })
+  }
+  // Nor is replacing machines credited with ending a step before a worker that's in proportion.
+  claim @savings.replacing
+    <= @counted.sum(step => slowest_time(step) - savings.slowest_in_proportion(step))
+  // **Rebalancing never promises more than a perfect balance would save.**
+  claim 0 <= @savings.rebalancing <= @savings.limit
+  claim @savings.limit == @counted.sum(step => slowest_time(step) - savings.mean_time(step))
+  // No estimate is more than the steps took, and each is the sum of the steps' own.
+  claim 0 <= @savings.replacing <= @savings.both <= @elapsed and @savings.limit <= @elapsed
+  claim @savings.is_total_for(@verdicts)
+
+pub spec fn waiting_in(step: [Timing]) -> Int { step.sum(each => each.wait) }
+
+pub spec fn Analysis.has_grounds_against(self, machine: Name) -> Bool {
+  any step in @counted { is_out_of_proportion(machine, step) }
 }
 
 // The timings of each step that has all of its reports, and no two that disagree.
@@ -92,17 +121,12 @@ spec fn conflicts_so_far(saved: [(StepKey, Step)], count: Int) -> Int {
 }
 
 fn Analysis.add_step(edit self, timings: [Timing]) {
-  // **Load is never a machine's fault.** A step adds nothing to a machine's charge if each of its
-  // workers is slow only in proportion to its load.
+  // A step adds nothing to a machine's charge if each of its workers is slow only in proportion to
+  // its load.
   claim every name: Name {
-    if every worker in timings { worker.machine != name or is_in_proportion(worker, timings) } {
-      @ledger.owed_by(:machine(name)) == old @ledger.owed_by(:machine(name))
-    }
+    is_out_of_proportion(name, timings)
+      or @ledger.owed_by(:machine(name)) == old @ledger.owed_by(:machine(name))
   }
-
-  // **Waiting is counted once.** The causes grow by just what the workers say that they waited.
-  claim @ledger.total() == old @ledger.total() + timings.sum(each => each.wait)
-  claim @waiting == old @waiting + timings.sum(each => each.wait)
 
   claim @counted == old @counted + [timings] and @conflicting == old @conflicting
 
@@ -110,13 +134,19 @@ fn Analysis.add_step(edit self, timings: [Timing]) {
   verdict = @evidence.judge(position, timings)
   @ledger.add_step(position, timings, verdict)
   @crews.add_step(position, timings, verdict, @evidence)
-  @savings.add(savings.estimate(timings, verdict))
+  estimated = savings.estimate(timings, verdict)
+  prove 0 <= estimated.rebalancing <= estimated.limit <= slowest_time(timings)
+  @savings.add(estimated)
   @lines.push((verdict.fit.base, verdict.fit.slope))
-  @elapsed += (timings.map(each => each.compute + each.wait).max() else panic("a step has workers"))
+  elapsed = timings.map(each => each.compute + each.wait).max() else panic("a step has workers")
+  prove every each in timings { each.compute <= elapsed }
+  prove slowest_time(timings) <= elapsed
+  @elapsed += elapsed
   @computing += timings.sum(each => i128(each.compute))
   @waiting += timings.sum(each => i128(each.wait))
   @complete += 1
   @counted = proof_only(@counted + [timings])
+  @verdicts = proof_only(@verdicts + [(timings, verdict)])
 }
 
 // Returns the median base and the median slope.

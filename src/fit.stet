@@ -1,7 +1,7 @@
 // The usual cost of a workload, and how each worker compares with it. Each step has its own fit,
 // because some steps cost everyone more. It's made of medians, so a few slow workers don't move it.
 import sorted
-import ./report { Particles, Timing }
+import ./report { Name, Particles, Timing }
 
 const picos_per_micro = 1_000_000
 
@@ -30,6 +30,13 @@ pub spec fn is_in_proportion(worker: Timing, timings: [Timing]) -> Bool {
       and other.compute * worker.particles >= worker.compute * other.particles
   )
   worker.particles > 0 and 2 * no_faster >= timings.count(other => other.particles > 0)
+}
+
+// Whether any of a machine's workers isn't.
+pub spec fn is_out_of_proportion(machine: Name, timings: [Timing]) -> Bool {
+  any worker in timings {
+    worker.machine == machine and not is_in_proportion(worker, timings)
+  }
 }
 
 pub fn Fit.of(timings: [Timing]) -> Fit {

@@ -1,5 +1,6 @@
 // Adds up the waiting that each straggler causes. All times are in microseconds.
 import ./blame { Cause, Verdict }
+import ./fit { is_out_of_proportion }
 import ./report { Name, Timing }
 import ./waiting
 
@@ -46,6 +47,17 @@ pub spec fn Ledger.total(self) -> Int {
 
 pub spec fn Ledger.owed_by(self, culprit: Culprit) -> Int { @charges.get(culprit)?.waiting else 0 }
 
+pub spec fn Culprit.names_machine(self, name: Name) -> Bool {
+  match self {
+    :machine(machine) | :undecided(machine, _) => machine == name
+    :region(_) | :load(_) => false
+  }
+}
+
+pub spec fn Ledger.names_machine(self, name: Name) -> Bool {
+  any culprit: Culprit { @charges.has(culprit) and culprit.names_machine(name) }
+}
+
 pub fn Ledger.add_step(edit self, position: Int, timings: [Timing], verdict: Verdict) {
   claim @total() == old @total() + timings.sum(each => each.wait)
 
@@ -55,6 +67,16 @@ pub fn Ledger.add_step(edit self, position: Int, timings: [Timing], verdict: Ver
       or any at, timing in timings { timing.machine == name and verdict.causes[at] is :machine }
   }
 
+  claim every name: Name {
+    if verdict.is_fair_to(timings) and @names_machine(name) {
+      (old self).names_machine(name) or is_out_of_proportion(name, timings)
+    }
+  }
+
+  claim every culprit: Culprit {
+    @owed_by(culprit) - old @owed_by(culprit) <= @total() - old @total()
+  }
+
   split = waiting.split(timings, verdict.fit)
   all_particles = timings.sum(each => i128(each.particles))
   @other += split.other
@@ -62,6 +84,15 @@ pub fn Ledger.add_step(edit self, position: Int, timings: [Timing], verdict: Ver
   for at, timing in timings {
     invariant @total()
       == old @total() + split.other + split.shares[..at].sum(share => share.load + share.overrun)
+    invariant every payer: Culprit {
+      @owed_by(payer) - old @owed_by(payer) <= @total() - old @total() - split.other
+    }
+
+    invariant every name: Name {
+      if verdict.is_fair_to(timings) and @names_machine(name) {
+        (old self).names_machine(name) or is_out_of_proportion(name, timings)
+      }
+    }
 
     share = split.shares[at]
 
@@ -101,6 +132,11 @@ fn Ledger.charge(edit self, culprit: Culprit?, entry: Entry) {
   claim @total() == old @total() + entry.waiting
   claim every bystander: Culprit {
     culprit == bystander or @owed_by(bystander) == old @owed_by(bystander)
+  }
+
+  claim every other: Culprit {
+    @owed_by(other) <= old @owed_by(other) + max(entry.waiting, 0)
+      and if @charges.has(other) { culprit == other or (old @charges).has(other) }
   }
 
   if culprit is some(payer) and entry.waiting > 0 {

@@ -37,10 +37,7 @@ pub fn estimate(timings: [Timing], verdict: Verdict) -> Savings {
   claim result.rebalancing <= result.limit and 0 <= result.replacing <= result.both <= end
 
   // **Replacing machines never speeds up a worker that's slow only in proportion to its load.**
-  claim every worker in timings {
-    if is_in_proportion(worker, timings) { end - result.replacing >= worker.compute }
-  }
-
+  claim end - result.replacing >= slowest_in_proportion(timings)
   claim if not verdict.causes.has(:machine) {
     result.replacing == 0 and result.both == result.rebalancing
   }

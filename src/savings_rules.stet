@@ -20,6 +20,19 @@ pub spec fn slowest_time(timings: [Timing]) -> Int {
 
 pub spec fn mean_time(timings: [Timing]) -> Int { mean_of(timings.map(each => Int(each.compute))) }
 
+// When the last of the workers that are slow only in proportion to their load finished.
+pub spec fn slowest_in_proportion(timings: [Timing]) -> Int {
+  slowest_time(timings.filter(each => is_in_proportion(each, timings)))
+}
+
+pub spec fn Savings.is_total_for(self, steps: [(List<Timing>, Verdict)]) -> Bool {
+  @replacing == steps.sum(step => slowest_time(step.0) - end_after_replacing(step.0, step.1))
+    and @rebalancing
+      == steps.sum(step => slowest_time(step.0) - end_after_rebalancing(step.0, step.1, false))
+    and @both
+      == steps.sum(step => slowest_time(step.0) - end_after_rebalancing(step.0, step.1, true))
+}
+
 // Whether each worker either took just its usual cost, or had a costly region.
 pub spec fn is_only_uneven(timings: [Timing], verdict: Verdict) -> Bool {
   every rank, worker in timings {

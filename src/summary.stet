@@ -7,6 +7,7 @@ import ./questions { NotFound, Scope }
 import ./selection { Selection }
 import ./state { State }
 import ./units { micros, percent }
+import ./report
 
 const max_listed_stragglers = 20
 
@@ -57,16 +58,30 @@ fn overview(found: Analysis) -> Text {
     """
 }
 
-fn stragglers(found: Analysis) -> Text {
+// Returns the charges to list, from the costliest.
+fn costliest(found: Analysis) -> List<MapEntry<Culprit, Charge>> {
+  // **No row names a machine whose workers were only ever slow in proportion to their load.**
+  claim every row in result {
+    every name: report.Name {
+      if row.key.names_machine(name) { found.has_grounds_against(name) }
+    }
+  }
+
   var charges = found.ledger.charges.entry_list()
   charges.retain(
     each => each.key is not :load(_) or each.value.waiting * 1000 >= found.waiting * min_listed_load
   )
-  if charges.is_empty() { return "No straggler stands out.\n" }
   charges.sort_by(each => -each.value.waiting)
+  charges.truncate(max_listed_stragglers)
+  charges
+}
+
+fn stragglers(found: Analysis) -> Text {
+  charges = costliest(found)
+  if charges.is_empty() { return "No straggler stands out.\n" }
 
   var rows: List<List<Text>> = [["straggler", "cause", "waiting", "share", "steps", "evidence"]]
-  for each in charges.first_items(max_listed_stragglers) {
+  for each in charges {
     (culprit, charge) = (each.key, each.value)
     rows.push([
       name_of(culprit),
@@ -136,20 +151,45 @@ fn slow_part(crew: Crew) -> Text {
   if crew.is_partly_slow() { " on {crew.slow_count()} of {crew.size()} workers" } else { "" }
 }
 
-fn by_cause(found: Analysis) -> Text {
-  charges = found.ledger.charges.entry_list()
-  var totals = Kind.all.map(kind => {
-    (
-      Text(kind.title),
-      charges.filter(each => kind_of(each.key) == kind).sum(each => each.value.waiting),
-    )
-  })
+spec fn charged_for(found: Analysis, kind: Kind) -> Int {
+  found.ledger.charges.entry_list()
+    .sum(each => if kind_of(each.key) == kind { each.value.waiting } else { 0 })
+}
 
+fn waiting_for(found: Analysis, kind: Kind) -> i128 {
+  claim result == charged_for(found, kind)
+
+  found.ledger.charges.entry_list()
+    .filter(each => kind_of(each.key) == kind)
+    .sum(each => each.value.waiting)
+}
+
+fn totals_by_cause(found: Analysis) -> List<(Text, i128)> {
+  // **The table of causes adds up to all the waiting.**
+  claim result.sum(row => row.1) == found.waiting
+
+  var totals = List<(Text, i128)>()
+  for at, kind in Kind.all {
+    invariant totals.sum(row => row.1) == Kind.all[..at].sum(each => charged_for(found, each))
+
+    totals.push((kind.title, waiting_for(found, kind)))
+  }
+
+  prove totals.sum(row => row.1)
+    == charged_for(found, :machine)
+      + charged_for(found, :load)
+      + charged_for(found, :region)
+      + charged_for(found, :undecided)
+  prove totals.sum(row => row.1)
+    == found.ledger.charges.entry_list().sum(each => each.value.waiting)
   totals.push(("noise", found.ledger.noise))
   totals.push(("communication", found.ledger.other))
+  totals
+}
 
+fn by_cause(found: Analysis) -> Text {
   var rows: List<List<Text>> = [["all waiting, by cause", "waiting", "share"]]
-  for (title, waiting) in totals {
+  for (title, waiting) in totals_by_cause(found) {
     rows.push([title, micros(waiting), percent(waiting, found.waiting)])
   }
 
