@@ -115,6 +115,8 @@ fn Evidence.explain(self, position: Int, rank: Rank, timing: Timing) -> Cause {
 
   if in_region is some(spell) and @workers.is_passing(timing.region, spell) {
     sparing_region(worker, cause)
+  } else if cause is :region and not @workers.is_costly(timing.region) {
+    :undecided
   } else {
     cause
   }

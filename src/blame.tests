@@ -308,3 +308,27 @@ test "workers that hover around the limit don't pass for costly regions" (seed: 
   found = blamed(Galaxy { ..galaxy, steps: 60, noise_percent: 3, seed })
   expect found.all(name => name.starts_with("n1"))
 }
+
+// r3 is on w3 for ten steps, and then on w1. Later w3 is slow for ten more, or only for nine.
+test "a region isn't costly for passing through a worker that's just as slow again later" {
+  early = Fault { name: "w3", percent: 160, until: 10 }
+  (until, expected) = each((36, "n0 or r3"), (35, "r3"))
+  later = Fault { name: "w3", percent: 160, from: 26, until }
+  faults = slow(["w1"], from: 10, period: 3) + [early, later]
+  expect blamed(eight_to_a_machine(faults, moves_by: 2)).filter(name => name.ends_with("r3"))
+    == [expected]
+}
+
+test "a costly region is still found in a long run in which every worker has bad spells" {
+  var faults = slow(["r0"])
+  for spell in 0..36 {
+    faults.push(Fault {
+      name: "w{spell % 12}",
+      percent: 160,
+      from: 4 * spell,
+      until: 4 * spell + 6,
+    })
+  }
+
+  expect blamed(Galaxy { steps: 150, moves_every: 1, faults }).has("r0")
+}

@@ -6,7 +6,7 @@ import ./report { Name }
 
 // A spell is at least `min_steps` slow steps, each within `max_gap` positions of the one before.
 pub const min_steps = 5
-const max_gap = 5
+pub const max_gap = 5
 
 // Returns the spells among some slow reports, which are in order of time. Several may share a step.
 pub fn spells_in(reports: [Int], time: fn(Int) -> Int) -> List<List<Int>> {

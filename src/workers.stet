@@ -2,9 +2,11 @@
 // workers share it. A slow report can be in a spell of its worker's and in one of its region's, and
 // a region that meets a few slow workers in a row looks much like a costly one. So the longest
 // spells take their reports first, and another only counts if what's left of it is still a spell.
+part alibis
+
 import ./fit { Pace }
 import ./report { Name, Rank, Timing }
-import ./spells { Spell, Trails, is_most, min_steps, spells_in }
+import ./spells { Spell, Trails, is_most, max_gap, min_steps, spells_in }
 
 data Worker { machine: Name, rank: Rank }
 
@@ -62,6 +64,7 @@ pub fn SlowReports.observe(edit self, position: Int, rank: Rank, timing: Timing,
 pub type Findings {
   slow: SlowReports,
   passing: Set<(Name, Int)>,  // each a region, and the first position of one of its spells
+  costly: Set<u32>,           // positions in `slow.regions`
 }
 
 pub fn Findings.of(take slow: SlowReports, regions: Trails) -> Findings {
@@ -71,17 +74,19 @@ pub fn Findings.of(take slow: SlowReports, regions: Trails) -> Findings {
   slow.share_out(of_workers, of_regions)
   for spell in of_workers { slow.take_back(spell) }
 
-  var passing = Set<(Name, Int)>()
+  var passing = Set<(Name, Int)>(), accused = Set<u32>()
   for spell in of_regions {
     if slow.spells_among(spell.filter(id => slow.reports[id].taken_by != :worker)).is_empty() {
       passing.add((slow.region_of(spell[0]), slow.reports[spell[0]].position))
     } else {
       for id in spell { slow.reports[id].is_region_costly = true }
+      accused.add(slow.reports[spell[0]].region)
     }
   }
 
   slow.judge_workers(regions)
-  Findings { slow, passing }
+  costly = still_costly(slow.reports, accused)
+  Findings { slow, passing, costly }
 }
 
 pub fn Findings.about(self, position: Int, rank: Rank) -> Finding {
@@ -100,6 +105,10 @@ pub fn Findings.about(self, position: Int, rank: Rank) -> Finding {
 // Whether a region only had this spell because it was passing through slow workers.
 pub fn Findings.is_passing(self, region: Name, spell: Spell) -> Bool {
   @passing.has((region, spell.first()))
+}
+
+pub fn Findings.is_costly(self, region: Name) -> Bool {
+  @slow.regions.position(region) is some(at) and @costly.has(u32(at))
 }
 
 fn SlowReports.region_of(self, id: Int) -> read Name { @regions.key_at(@reports[id].region) }
