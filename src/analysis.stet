@@ -41,6 +41,10 @@ pub type Analysis {
   // Nor is replacing machines credited with ending a step before a worker that's in proportion.
   claim @savings.replacing
     <= @counted.sum(step => slowest_time(step) - savings.slowest_in_proportion(step))
+  // **A region isn't costly for passing through slow workers.**
+  claim every name: Name {
+    if @ledger.charges.has(:region(name)) { @evidence.workers.has_grounds_against(name) }
+  }
   // **Rebalancing never promises more than a perfect balance would save.**
   claim 0 <= @savings.rebalancing <= @savings.limit
   claim @savings.limit == @counted.sum(step => slowest_time(step) - savings.mean_time(step))

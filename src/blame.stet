@@ -93,6 +93,9 @@ pub spec fn Verdict.is_fair_to(self, timings: [Timing]) -> Bool {
 
 pub fn Evidence.judge(self, position: Int, timings: [Timing]) -> Verdict {
   claim result.is_fair_to(timings)
+  claim every at, worker in timings {
+    if result.causes[at] is :region { @workers.has_grounds_against(worker.region) }
+  }
 
   fit = Fit.of(timings)
   causes = List.filled_by(timings.size, rank => if fit.pace(timings[rank]) is :usual {
@@ -105,6 +108,8 @@ pub fn Evidence.judge(self, position: Int, timings: [Timing]) -> Verdict {
 }
 
 fn Evidence.explain(self, position: Int, rank: Rank, timing: Timing) -> Cause {
+  claim if result is :region { @workers.has_grounds_against(timing.region) }
+
   on_machine = @machines.spell_at(timing.machine, position)
   in_region = @regions.spell_at(timing.region, position)
   worker = @workers.about(position, rank)

@@ -77,6 +77,13 @@ pub fn Ledger.add_step(edit self, position: Int, timings: [Timing], verdict: Ver
     @owed_by(culprit) - old @owed_by(culprit) <= @total() - old @total()
   }
 
+  claim every name: Name {
+    if @charges.has(:region(name)) {
+      (old @charges).has(:region(name))
+        or any rank, each in timings { each.region == name and verdict.causes.get(rank) == :region }
+    }
+  }
+
   split = waiting.split(timings, verdict.fit)
   all_particles = timings.sum(each => i128(each.particles))
   @other += split.other

@@ -67,6 +67,10 @@ fn costliest(found: Analysis) -> List<MapEntry<Culprit, Charge>> {
     }
   }
 
+  claim every row in result {
+    if row.key is :region(name) { found.evidence.workers.has_grounds_against(name) }
+  }
+
   var charges = found.ledger.charges.entry_list()
   charges.retain(
     each => each.key is not :load(_) or each.value.waiting * 1000 >= found.waiting * min_listed_load

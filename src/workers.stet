@@ -66,6 +66,13 @@ pub type Findings {
   passing: Set<(Name, Int)>,  // each a region, and the first position of one of its spells
   costly: Set<u32>,           // positions in `slow.regions`
 }
+  claim every region in @costly { not was_only_passing(region, @slow.reports, @costly) }
+
+// Whether a region was slow on a worker that wasn't just as slow with regions that aren't costly.
+pub spec fn Findings.has_grounds_against(self, region: Name) -> Bool {
+  @slow.regions.position(region) is some(at)
+    and not was_only_passing(u32(at), @slow.reports, @costly)
+}
 
 pub fn Findings.of(take slow: SlowReports, regions: Trails) -> Findings {
   of_workers = slow.worker_spells()
@@ -108,6 +115,8 @@ pub fn Findings.is_passing(self, region: Name, spell: Spell) -> Bool {
 }
 
 pub fn Findings.is_costly(self, region: Name) -> Bool {
+  claim if result { @has_grounds_against(region) }
+
   @slow.regions.position(region) is some(at) and @costly.has(u32(at))
 }
 
