@@ -97,7 +97,9 @@ Waiting is added up over all the workers, but savings are in elapsed time. Rebal
 Slowness is relative, so it can't be seen if half of the workers or more share it.
 
 ## Size
-Reports are saved about 50 ms after they arrive, take about 25 bytes each on disk, and are never removed. A data folder holds up to 100,000 attempts. A summary reads about a million reports a second, so use `from` to look at the end of a long run. It also needs about 70 bytes of memory for each slow report. With 30 million reports from 10,000 workers, of which 44% were slow, it took 55 s and 1.2 GB. The server has lost none of 1,000 datagrams every 25 ms while it wrote two summaries. If a burst does overflow the system's buffer, raise `net.core.rmem_max` to 1 MB or more.
+Reports are saved about 50 ms after they arrive, take about 25 bytes each on disk, and are never removed. A data folder holds up to 100,000 attempts. A summary reads about a million reports a second, so use `from` to look at the end of a long run. It also needs about 70 bytes of memory for each slow report. With 30 million reports from 10,000 workers, of which 44% were slow, it has taken 55 to 88 s, and 1.2 GB.
+
+While it wrote two such summaries, one after the other, the server lost none of 6.9 million datagrams that came 1,000 every 25 ms. slow/loss.py repeats that measurement. It was made over loopback, with `net.core.rmem_max` at 4 MB, so raise that setting if bursts overflow your system's buffer.
 
 ## What's proved
 - A step adds nothing to the waiting that's charged to a machine, if each of that machine's workers is slow only in proportion to its load. That means that it has particles, and at least half of the workers with particles took as long for each one, or longer.
