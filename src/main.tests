@@ -75,6 +75,20 @@ test "a step is incomplete until its last report arrives, however late" {
   })
 }
 
+test "reports that disagree are counted alike in either order, even across a power failure" {
+  two = "report a 1 0 0 2 m0 g0 10 10 0"
+  three = "report a 1 0 1 3 m0 g1 10 10 0"
+  (first, second) = each((two, three), (three, two))
+  with_server(() => {
+    send(first)
+    power_loss()
+    start([])
+    send(second)
+    send(first)
+    expect ask("steps a")[1..] == ["0 1 2/3 conflicting"]
+  })
+}
+
 test "no report is lost when workers send at once, while someone reads" {
   with_server(() => {
     _ = simulate(
