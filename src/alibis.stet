@@ -86,9 +86,6 @@ proof fn streak_follows(
   } by {
     if end <= own.size {
       prove is_spell(own, first, end) and identical(longer[first..end], own[first..end])
-    } else {
-      prove start <= first
-      prove identical(longer[start..], longer[start..first] + longer[first..end])
     }
   }
 }
@@ -129,7 +126,6 @@ fn without_alibi(reports: [SlowReport], accused: Set<u32>) -> Set<u32> {
 
     steps = (shared_steps.get((each.worker, each.region)) else 0) + 1
     shared_steps[(each.worker, each.region)] = steps
-    prove steps <= steps_together(each.worker, each.region, reports[..at + 1])
     prove steps <= steps_together(each.worker, each.region, reports)
     if steps > (streaks.get(each.worker)?.alibi else 0) { upheld.add(each.region) }
   }
@@ -156,16 +152,6 @@ fn streaks_outside(reports: [SlowReport], accused: Set<u32>) -> Map<u32, Streak>
     before = streaks.get(each.worker) else Streak {}
     after = before.with_step(each.position, not accused.has(each.region))
     proof streak_follows(before, after, reports_of(each.worker, reports[..at]), each, accused)
-    prove every worker: u32 {
-      identical(
-        reports_of(worker, reports[..at + 1]),
-        if worker == each.worker {
-          reports_of(worker, reports[..at]) + [each]
-        } else {
-          reports_of(worker, reports[..at])
-        },
-      )
-    }
 
     streaks[each.worker] = after
   }

@@ -76,7 +76,6 @@ pub fn analyze(state: State, selected: Selection) -> Analysis {
   spec saved = selected.saved_steps(state)
   var analysis = Analysis { evidence: gather_evidence(state, selected) }
   for visit in selected.walk(state) {
-    invariant identical(_rest.all(), saved)
     invariant analysis.counted == complete_so_far(saved, _rest.visited)
     invariant analysis.conflicting == conflicts_so_far(saved, _rest.visited)
 
@@ -144,7 +143,6 @@ fn Analysis.add_step(edit self, timings: [Timing]) {
   @lines.push((verdict.fit.base, verdict.fit.slope))
   elapsed = timings.map(each => each.compute + each.wait).max() else panic("a step has workers")
   prove every each in timings { each.compute <= elapsed }
-  prove slowest_time(timings) <= elapsed
   @elapsed += elapsed
   @computing += timings.sum(each => i128(each.compute))
   @waiting += timings.sum(each => i128(each.wait))

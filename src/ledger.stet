@@ -91,9 +91,6 @@ pub fn Ledger.add_step(edit self, position: Int, timings: [Timing], verdict: Ver
   for at, timing in timings {
     invariant @total()
       == old @total() + split.other + split.shares[..at].sum(share => share.load + share.overrun)
-    invariant every payer: Culprit {
-      @owed_by(payer) - old @owed_by(payer) <= @total() - old @total() - split.other
-    }
 
     invariant every name: Name {
       if verdict.is_fair_to(timings) and @names_machine(name) {

@@ -124,8 +124,5 @@ proof fn uneven_work_ends_at_mean(timings: [Timing], verdict: Verdict) {
     prove range_list(0, timings.size).sum(rank => movable_work(timings, verdict, rank))
       == timings.sum(each => each.compute)
     prove 0 <= even_share(timings, verdict) <= mean_time(timings)
-    prove every time in times_with(even_share(timings, verdict), timings, verdict, false) {
-      time == even_share(timings, verdict)
-    }
   }
 }

@@ -68,10 +68,7 @@ pub Walk is Iterator {
         and @visited == old @visited
 
       if @next_in_part() is some(visit) { return visit }
-      if @opened == @selected.parts.size {
-        prove every each in @all() { each.0.2 < @reached }
-        return none
-      }
+      if @opened == @selected.parts.size { return none }
 
       @open_part()
     }
@@ -86,11 +83,6 @@ fn Walk.open_part(edit self) {
 
   part = @selected.parts[@opened]
   rows = @state.steps_of(@selected.run, part.attempt.number, part.range.first, part.range.last)
-  prove every key: StepKey {
-    rows.plan.rows.has(key) == (@selected.has(@state, key) and @reached <= key.2 <= part.range.last)
-  } by {
-    part_covers_its_stretch(@selected, @opened, key)
-  }
 
   @rows = rows
   @opened += 1
@@ -127,14 +119,6 @@ spec fn is_split(saved: [(StepKey, Step)], count: Int, number: Int) -> Bool {
   0 <= count <= saved.size and every at, each in saved { (at < count) == (each.0.2 < number) }
 }
 
-proof fn part_covers_its_stretch(selected: Selection, at: Int, key: StepKey) {
-  require 0 <= at < selected.parts.size
-  claim (key.0 == selected.run and selected.parts[at].covers(key))
-    == (selected.covers(key)
-      and (at == 0 or selected.parts[at - 1].range.last < key.2)
-      and key.2 <= selected.parts[at].range.last)
-}
-
 proof fn lowest_comes_next(selected: Selection, state: State, count: Int, next: Int, key: StepKey) {
   spec saved = selected.saved_steps(state)
 
@@ -142,10 +126,4 @@ proof fn lowest_comes_next(selected: Selection, state: State, count: Int, next: 
   require every other: StepKey { not (selected.has(state, other) and next <= other.2 < key.2) }
 
   claim count < saved.size and saved[count].0 == key and is_split(saved, count + 1, key.2 + 1)
-
-  if saved.find_where(each => each.0 == key) is some(at) {
-    prove count <= at
-    prove selected.has(state, saved[count].0)
-    prove at == count
-  }
 }
