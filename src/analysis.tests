@@ -31,6 +31,22 @@ fn is_wanted(step: Sent, scope: Scope, same_run: [Sent]) -> Bool {
   not same_run.any(other => other.attempt > step.attempt and other.step <= step.step)
 }
 
+// This includes the steps that an attempt skipped.
+fn count_abandoned(scope: Scope, same_run: [Sent]) -> Int {
+  var count = 0
+  for attempt in (scope.attempt else 0)..=(scope.attempt else 4) {
+    own = same_run.filter(each => each.attempt == attempt)
+    for step in (scope.from else 0)..=(scope.to else 4) {
+      was_taken = own.any(each => each.step <= step) and own.any(each => each.step >= step)
+      if was_taken and same_run.any(each => each.attempt > attempt and each.step <= step) {
+        count += 1
+      }
+    }
+  }
+
+  count
+}
+
 fn waits_of(steps: [Sent], arrival: Arrival) -> Set<Int> {
   Set.of(steps.filter(each => each.arrival == arrival).map(each => each.wait()))
 }
@@ -53,6 +69,8 @@ test "an analysis counts the same steps as a plain list of what was sent" (
       expect wanted.is_empty()
       continue
     }
+
+    expect selected.abandoned == count_abandoned(scope, same_run)
 
     conflicting = waits_of(wanted, :contradiction)
     complete = waits_of(wanted, :both).difference(conflicting)

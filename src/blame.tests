@@ -314,7 +314,8 @@ test "a region isn't costly for passing through a worker that's just as slow aga
   early = Fault { name: "w3", percent: 160, until: 10 }
   (until, expected) = each((36, "n0 or r3"), (35, "r3"))
   later = Fault { name: "w3", percent: 160, from: 26, until }
-  faults = slow(["w1"], from: 10, period: 3) + [early, later]
+  hiccup = Fault { name: "r3", percent: each(100, 160), from: 39 }
+  faults = slow(["w1"], from: 10, period: 3) + [early, later, hiccup]
   expect blamed(eight_to_a_machine(faults, moves_by: 2)).filter(name => name.ends_with("r3"))
     == [expected]
 }

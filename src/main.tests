@@ -102,6 +102,13 @@ test "no report is lost when workers send at once, while someone reads" {
   })
 }
 
+test "a burst with more steps than fit in one change is all saved" {
+  with_server(() => {
+    send(List.filled_by(70, step => even_step(1, step)).join(""))
+    expect ask("summary m31")[0].starts_with("Run m31, steps 0-69: 70 complete, 0 incomplete.")
+  })
+}
+
 test "whatever fails, what a reader was shown is still there" {
   with_server(() => {
     send(even_step(1, 1))
@@ -177,7 +184,10 @@ test "one step shows how its workers compare with the usual cost, or why it can'
     expect ask("step m31 2") == ["Step 2 is incomplete. None of its reports arrived."]
     expect ask("step m31 3 attempt 1")
       == ["Step 3 of attempt 1 is incomplete.", "Missing ranks: 0 2"]
-    expect ask("step m31 4")[0] == "Step 4 of attempt 1 is conflicting."
+    expect ask("step m31 4") == [
+      "Step 4 of attempt 1 is conflicting.",
+      "Its reports disagree. Was the run restarted with the same attempt number?",
+    ]
     expect ask("step m31 5") == ["error: there's no such step"]
   })
 }

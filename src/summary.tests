@@ -287,3 +287,51 @@ test "slow workers are found when several workers share a region" {
     faults: slow_workers_of_n1(4),
   }) == "on 4 of 8 workers in {regions} regions, confirmed"
 }
+
+// Each step takes 310 ms, and its savings are as in savings.tests.
+test "each total and each estimate is printed in its own row" {
+  faults = [Fault { name: "n0", percent: 150 }]
+  var reports = reports_of(Galaxy { machines: 10, moves_every: 10, faults, heavy_regions: ["r5"] })
+  for edit each in reports { each.timing.wait += 10_000 }
+
+  lines = summary_of(reports)
+  expect lines[2].starts_with("The steps took 12.40 s. Between them, the workers waited 1.23 min")
+  expect lines.last_items(12) == [
+    "slow machine 8.00 s 10.8%",
+    "uneven load 1.03 min 83.8%",
+    "costly region 0 s 0.0%",
+    "undecided 0 s 0.0%",
+    "noise 0 s 0.0%",
+    "communication 4.00 s 5.4%",
+    "",
+    "estimated saving from run time share",
+    "rebalancing the work 4.80 s 38.7%",
+    "replacing the slow machines 0 s 0.0%",
+    "doing both 7.20 s 58.1%",
+    "a perfect balance, slow machines and all 7.00 s 56.5%",
+  ]
+}
+
+test "a worker with just the mean load isn't an uneven load" {
+  sent = ["0 3 n0 light 100 1000 2000", "1 3 n1 mean 200 2000 1000", "2 3 n2 heavy 300 3000 0"]
+  lines = summary_of(sent.map(fields => report.parse("report m31 1 0 {fields}")))
+  expect stragglers_in(lines) == ["heavy uneven load 2.50 ms 83.3% 1 1.50x mean particles"]
+  expect lines.has("noise 500.00 us 16.7%")
+}
+
+test "incomplete steps don't break up a spell" {
+  reports = reports_of(Galaxy { moves_every: 10, faults: slow_n5 })
+  expect stragglers_in(summary_of(reports.filter(each => each.key.2 % 8 == 0 or each.rank != 0)))
+    == ["n5 slow machine 2.75 s 100.0% 5 1.50x usual time in 4 regions, confirmed"]
+}
+
+test "a rank that moves to another machine is another worker" {
+  var reports = Cluster { slow_ranks: [8], moves_every: 1 }.reports().filter(each => each.key.2 < 8)
+  expect stragglers_in(summary_of(reports))[0].starts_with("m1 slow machine")
+
+  for edit each in reports {
+    if each.key.2 >= 4 and each.timing.machine == "m1" { each.timing.machine = "m4" }
+  }
+
+  expect summary_of(reports).has("No straggler stands out.")
+}
