@@ -2,7 +2,7 @@
 
 ## Open questions
 - **When is a worker "just as slow" with other regions (rule 8)?** When it's over the same margin, and about as often. How far over isn't compared. So one slow step with another region, within five steps of a spell, can make the whole spell the machine's.
-- **What if costly regions follow one another over the same workers?** Each of those workers is then slow with several regions, but only until they've passed. The explanation that covers more slow steps wins, so the regions stay costly. A healthy region looks the same if each worker turns slow just before it arrives and recovers soon after, and is then called costly too.
+- **What if costly regions follow one another over the same workers?** Each of those workers is then slow with several regions, but only until they've passed. The explanation that covers more slow steps wins, so the regions stay costly. A healthy region looks the same if each worker turns slow just before it arrives and recovers soon after, and is then called costly too. Read to the letter, rule 8 forbids both. So I take its "other regions" to be those that aren't costly themselves, if the region was slow on several workers. Making all of these undecided would keep the letter, but would hide most of a dense core that moves along the ranks.
 
 ## Rules that must always hold
 1. A worker that is slow only in proportion to its load is never blamed on its machine.
@@ -27,6 +27,7 @@
 - Slow steps are close together if each is within five complete steps of the one before.
 - One worker's slowness is its machine's once it has been slow with at least two regions that run normally elsewhere, at a time when it's still slow. If its regions were only ever on slow workers, or were slow whenever it was, the waiting is undecided.
 - A region whose slowness is partly a slow worker's needs five slow steps of its own to be costly. If both are steadily slow, the steps that they share are undecided.
+- A region that would be costly is undecided instead, if each worker in its costly spells had at least as many slow steps, within one spell, with regions that aren't costly. That spell may be at any time in the steps that were asked about.
 - "4 of 8 workers" counts the ranks that a machine had in the steps where it was blamed. One is slow if it was blamed on its own evidence, or was behind along with three quarters of the machine in at least half of those steps.
 - A summary uses only the steps that it was asked about as evidence, so a narrow range can be undecided where the whole run isn't.
 - A summary lists at most 20 stragglers, and leaves out loads that caused under 0.5% of the waiting. Its totals by cause include them all.

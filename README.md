@@ -90,6 +90,8 @@ A worker is one rank on one machine. Slowness that stays on the same workers whi
 
 If one worker is slow and its region has never moved, the reports can't settle which is at fault. Where the machine's other workers are healthy and the region is that worker's alone, it's listed as an unconfirmed costly region. Move the region to find out.
 
+A healthy region can also be called costly if a worker is slow only while it holds that region, or if its workers' other slowness was with regions that are called costly too.
+
 Blame is **confirmed** once a machine has been slow in several regions and one of them ran normally elsewhere, and likewise for a region. Until then, an unconfirmed machine may just hold all of a dense core.
 
 Waiting is added up over all the workers, but savings are in elapsed time. Rebalancing means giving each worker the same amount of work, with a costly region's particles counting for more. A perfect balance would also give slow machines less.
@@ -102,13 +104,20 @@ Reports are saved about 50 ms after they arrive, take about 25 bytes each on dis
 While it wrote two such summaries, one after the other, the server lost none of 6.9 million datagrams that came 1,000 every 25 ms. slow/loss.py repeats that measurement. It was made over loopback, with `net.core.rmem_max` at 4 MB, so raise that setting if bursts overflow your system's buffer.
 
 ## What's proved
-- A step adds nothing to the waiting that's charged to a machine, if each of that machine's workers is slow only in proportion to its load. That means that it has particles, and at least half of the workers with particles took as long for each one, or longer.
-- A step's waiting is divided among the causes exactly, and no worker's share is negative.
-- A step is complete exactly when every rank has reported and no reports disagree. Only then are its timings given out for analysis. A report never replaces another.
-- Given a run's attempts in order, a step is abandoned exactly when a later attempt began at it or before it, so no step stands in two attempts.
-- A step's estimated saving from rebalancing is never negative, and is capped at what would be saved if all its workers had finished at their mean time.
+These are about the figures behind a reply. Printing them is only tested. The proofs take the store's word for what its tables hold, and don't rule out a panic.
+
+- **Load is never a machine's fault.** A worker is slow only in proportion to its load if it has particles, and at least half of the workers with particles took as long for each one, or longer. If all of a machine's workers are, in every step that counts, no row of a summary names that machine, even as undecided. Otherwise it's charged no more than the waiting in the other steps. The saving from replacing never has a step end before such a worker did.
+- **A step is complete** exactly when every rank has reported and no reports disagree.
+- **The right steps count, once each.** A question selects just the saved steps of its run and range: all of the attempt that it names, or else those where no later attempt has reported that step or an earlier one. No step number is read twice. A summary's waiting, savings and evidence come from all the complete steps among those, and from no others. This relies on the record of each attempt's first and last step. Every change is proved to keep that right, but a data folder isn't checked when it's opened.
+- **Waiting is counted once.** The totals by cause add up to exactly the waiting that was reported in those steps, and no worker's share is negative.
+- **The estimates.** A perfect balance saves the time from each step's mean finish, rounded up, to its last. Rebalancing never saves more than that. It saves just that in a step where each worker took exactly its usual cost or was put down to a costly region. Replacing saves nothing in a step where no machine is blamed, and doing both saves at least as much as replacing. No estimate is negative, or more than the steps took. Each is the sum over the steps of a formula in src/savings_rules.stet, given the usual cost and the blame.
+- **Order and repeats.** Recording the same reports in any order, with any repeats, gives the same attempts and steps, with the same labels, counts and missing ranks, and the same timings in complete steps. That supposes that none is dropped.
+- **No change to the saved data** removes a step, replaces a timing or clears a conflict.
+- **Passing regions.** A region isn't listed as costly if each worker that it was slow on also had a spell with at least as many slow steps in regions that aren't found costly. A spell is five or more slow steps, each within five of the one before. Finding the slow reports, and filing them by worker and region, is only tested.
 
 ## What's only tested
-- That the right machine or region is blamed, that a region isn't called costly for passing through a slow worker, the count of slow workers, that a fixed overhead or an n log n cost isn't taken for slowness, how large each share is, and the estimates themselves. The tests use made-up runs with known faults, and no real simulation's.
-- Parsing reports, filing them under the right step, finding the steps that a question is about, and printing the replies.
-- That repeated or reordered reports give the same summary, and that a report that has been shown survives a crash or a power failure.
+- That the right machine or region is blamed, and that anything is blamed at all. So are the count of slow workers, the usual cost, that a fixed overhead or an n log n cost isn't taken for slowness, and how large each share is. The tests use made-up runs, and no real simulation's, so nothing shows that an estimate would come true. Their faults range from 1.1x to 10x and start and stop at any step, with restarts and lost reports.
+- That a region that was slow on just one worker isn't called costly, if that worker was slow as often with any other regions.
+- Parsing reports and questions, passing reports to the store, counting a summary's incomplete and abandoned steps, listing steps that lost all of their reports, and printing the replies.
+- That repeated or reordered reports give the same replies, word for word. `status` does count repeats.
+- That a report that has been shown survives a crash or a power failure.
