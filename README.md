@@ -106,9 +106,9 @@ While it wrote two such summaries, one after the other, the server lost none of 
 ## What's proved
 These are about the figures behind a reply. Printing them is only tested. The proofs take the store's word for what its tables hold, and don't rule out a panic.
 
-- **Load is never a machine's fault.** A worker is slow only in proportion to its load if it has particles, and at least half of the workers with particles took as long for each one, or longer. If all of a machine's workers are, in every step that counts, no row of a summary names that machine, even as undecided. Otherwise it's charged no more than the waiting in the other steps. The saving from replacing never has a step end before such a worker did.
+- **Load is never a machine's fault.** A worker is slow only in proportion to its load if it has particles, and at least half of the workers with particles took as long for each one, or longer. If all of a machine's workers are, in every step that counts, no row of a summary names that machine, even as undecided. A slow machine is charged no more than the waiting in the steps where one of its workers was out of proportion. The saving from replacing never has a step end before a worker that was in proportion had finished.
 - **A step is complete** exactly when every rank has reported and no reports disagree.
-- **The right steps count, once each.** A question selects just the saved steps of its run and range: all of the attempt that it names, or else those where no later attempt has reported that step or an earlier one. No step number is read twice. A summary's waiting, savings and evidence come from all the complete steps among those, and from no others. This relies on the record of each attempt's first and last step. Every change is proved to keep that right, but a data folder isn't checked when it's opened.
+- **The right steps count, once each.** A question selects just the saved steps of its run and range: all of the attempt that it names, or else those where no later attempt has reported that step or an earlier one. No step number is read twice. The analysis of a selection adds up the waiting and savings of all its complete steps, and is given no other step, even as evidence. This relies on the record of each attempt's first and last step. Every change is proved to keep that right, but a data folder isn't checked when it's opened.
 - **Waiting is counted once.** The totals by cause add up to exactly the waiting that was reported in those steps, and no worker's share is negative.
 - **The estimates.** A perfect balance saves the time from each step's mean finish, rounded up, to its last. Rebalancing never saves more than that. It saves just that in a step where each worker took exactly its usual cost or was put down to a costly region. Replacing saves nothing in a step where no machine is blamed, and doing both saves at least as much as replacing. No estimate is negative, or more than the steps took. Each is the sum over the steps of a formula in src/savings_rules.stet, given the usual cost and the blame.
 - **Order and repeats.** Recording the same reports in any order, with any repeats, gives the same attempts and steps, with the same labels, counts and missing ranks, and the same timings in complete steps. That supposes that none is dropped.
@@ -118,6 +118,6 @@ These are about the figures behind a reply. Printing them is only tested. The pr
 ## What's only tested
 - That the right machine or region is blamed, and that anything is blamed at all. So are the count of slow workers, the usual cost, that a fixed overhead or an n log n cost isn't taken for slowness, and how large each share is. The tests use made-up runs, and no real simulation's, so nothing shows that an estimate would come true. Their faults range from 1.1x to 10x and start and stop at any step, with restarts and lost reports.
 - That a region that was slow on just one worker isn't called costly, if that worker was slow as often with any other regions.
-- Parsing reports and questions, passing reports to the store, counting a summary's incomplete and abandoned steps, listing steps that lost all of their reports, and printing the replies.
+- Parsing reports and questions, passing reports to the store and a question's selection to the analysis, counting a summary's incomplete and abandoned steps, listing steps that lost all of their reports, and printing the replies.
 - That repeated or reordered reports give the same replies, word for word. `status` does count repeats.
 - That a report that has been shown survives a crash or a power failure.
