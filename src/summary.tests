@@ -335,3 +335,21 @@ test "a rank that moves to another machine is another worker" {
 
   expect summary_of(reports).has("No straggler stands out.")
 }
+
+// n5 has ten times the particles, and the logarithm of 100,000 is 1.25 times that of 10,000.
+test "a heavy load whose cost grows as n log n isn't blamed on its machine" {
+  var reports = reports_of(Galaxy { moves_every: 10 })
+  for edit each in reports {
+    if each.timing.machine == "n5" {
+      each.timing.particles = 100_000
+      each.timing.compute = 1_250_000
+    } else {
+      each.timing.wait = 1_150_000
+    }
+  }
+
+  lines = summary_of(reports)
+  expect lines.has("slow machine 0 s 0.0%") and lines.has("uneven load 8.43 min 100.0%")
+  expect lines.has("replacing the slow machines 0 s 0.0%")
+  expect lines.has("rebalancing the work 42.17 s 84.3%")
+}
