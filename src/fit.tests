@@ -60,3 +60,30 @@ test "nobody is slow in a noisy step whose cost has an overhead, or grows as n l
 
   expect not paces(workers).has(:slow)
 }
+
+type Doublings = Int where 0 <= it <= 12
+
+// Most workers have about the same load, and the others have up to 4,096 times more or less.
+test "nobody is slow if all pay the same overhead and n log n, however uneven the loads" (
+  others: List<(Doublings, Bool)>,
+  size: Doublings,
+  seed: u32,
+) {
+  var rng = random.new(seed)
+  typical = 10 << size
+  spread = each(1, typical)
+  var loads = List.filled_by(60, _ => typical + rng.below(spread))
+  for (doublings, is_heavy) in others {
+    load = typical + rng.below(typical)
+    loads.push(if is_heavy { load << doublings } else { load >> doublings })
+  }
+
+  overhead = each(0.0, 1.0, 10.0) * F64(typical)
+  per_particle = each(0.0, 10.0)
+  workers = loads.map(load => {
+    cost = overhead + F64(load) * (per_particle + F64(load + 1).ln())
+    (load, (cost * (99.0 + 2.0 * rng.float())).to_int() else panic("it's finite"))
+  })
+
+  expect not paces(workers).has(:slow)
+}
