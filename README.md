@@ -73,7 +73,7 @@ Connect by TCP, with `nc` or demo/ask.py, and send a line. Each reply ends with 
 A step is **complete**, **incomplete**, or **conflicting** if two of its reports disagree, as after a restart that kept its attempt number. A restart **abandons** what earlier attempts did from its first step on. Those steps are left out unless you name their attempt.
 
 ## Reading a summary
-Each step gets its own **usual cost**, a line through the workers' times that's fitted by medians. A worker is always allowed the median time per particle. It's slow if it takes 15% longer than usual, and a machine or a region is only blamed after five slow steps close together.
+Each step gets its own **usual cost**, a line through the workers' times that's fitted by medians. A worker is always allowed the median time per particle. A heavy load is allowed more, up to n log n, as far as the heaviest workers take more. A worker is slow if it takes 15% longer than usual, and a machine or a region is only blamed after five slow steps close together.
 
 While workers wait, their waiting is shared equally among those that are still computing, and put down to one of these:
 

@@ -20,7 +20,12 @@ pub data Fit {
   // These two are among the workers that have particles. The rate is in picoseconds per particle.
   median_rate: i128,
   median_load: Particles,
+  // How much of the extra cost of n log n the heaviest workers show. The line falls short of that
+  // cost far from the median load.
+  growth: Percent = 0,
 }
+
+pub type Percent = Int where 0 <= it <= 100
 
 // Whether a worker is slow only in proportion to its load: at least half of the workers that have
 // particles take as long as it does for each one, or longer.
@@ -53,30 +58,66 @@ pub fn Fit.of(timings: [Timing]) -> Fit {
 
   // Among nearly equal loads a slope is mostly noise, so it's held between flat and quadratic.
   slope = median_slope(timings, median_rate).clamp(0, 2 * median_rate)
-  Fit {
+  straight = Fit {
     base: upper_median(timings.map(each => each.compute - cost_at(slope, each.particles))),
     slope,
     median_rate,
     median_load: if loads.is_empty() { 0 } else { Int(upper_median(loads)) },
   }
+
+  Fit { ..straight, growth: straight.growth_among(timings) }
 }
 
-// Returns microseconds. However the line came out, a worker is allowed time in proportion to its
-// load.
+// A worker is only evidence if n log n would make it lag, and if it isn't slow even for that.
+fn Fit.growth_among(self, timings: [Timing]) -> Percent {
+  heavy = timings.filter(each => {
+    limit = @median_rate + @log_surcharge(each.particles)
+    exceeds(limit, @median_rate, lagging_margin) and not exceeds(rate(each), limit, slow_margin)
+  })
+
+  top = heavy.map(each => each.particles).max() else return 0
+
+  shown = heavy
+    .filter(each => 2 * each.particles >= top)
+    .map(each => 100 * (rate(each) - @median_rate) / @log_surcharge(each.particles))
+  Int(upper_median(shown).clamp(0, 100))
+}
+
+// The picoseconds that each particle would cost beyond the median rate, if cost grew as n log n.
+fn Fit.log_surcharge(self, particles: Particles) -> i128 {
+  claim if @median_rate >= 0 { result >= 0 }
+
+  if particles <= @median_load { return 0 }
+
+  ratio = F64(particles + 1).ln() / F64(@median_load + 1).ln()
+  thousandths: Size = (1000.0 * (ratio - 1.0)).ceil().to_int() else panic("the median load isn't 0")
+  @median_rate * thousandths / 1000
+}
+
+// The picoseconds that each particle of such a load is allowed.
+fn Fit.rate_at(self, particles: Particles) -> i128 {
+  claim if @median_rate >= 0 { result >= @median_rate }
+
+  if @growth == 0 { return @median_rate }
+  @median_rate + @log_surcharge(particles) * @growth / 100
+}
+
+// Returns microseconds. However the line came out, a worker is allowed at least time in proportion
+// to its load.
 pub fn Fit.usual_cost(self, particles: Particles) -> i128 {
   claim result == @allowance(particles)
 
-  max(@base + cost_at(@slope, particles), cost_at(@median_rate, particles))
+  max(@base + cost_at(@slope, particles), cost_at(@rate_at(particles), particles))
 }
 
 // The usual cost, for claims.
-pub spec fn Fit.allowance(self, particles: Int) -> Int {
+pub spec fn Fit.allowance(self, particles: Particles) -> Int {
   opaque
 
-  claim if @median_rate >= 0 and particles >= 0 { result >= 0 }
+  claim if @median_rate >= 0 { result >= 0 }
 
   on_line = @base + (@slope * particles + 999_999) / 1_000_000
-  max(on_line, (@median_rate * particles + 999_999) / 1_000_000)
+  max(on_line, (@rate_at(particles) * particles + 999_999) / 1_000_000)
 }
 
 pub fn Fit.pace(self, timing: Timing) -> Pace {

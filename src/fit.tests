@@ -81,9 +81,18 @@ test "nobody is slow if all pay the same overhead and n log n, however uneven th
   overhead = each(0.0, 1.0, 10.0) * F64(typical)
   per_particle = each(0.0, 10.0)
   workers = loads.map(load => {
-    cost = overhead + F64(load) * (per_particle + F64(load + 1).ln())
-    (load, (cost * (99.0 + 2.0 * rng.float())).to_int() else panic("it's finite"))
+    cost = 90.0 * (overhead + F64(load) * (per_particle + F64(load + 1).ln()))
+    (load, (cost * (0.99 + 0.02 * rng.float())).to_int() else panic("it's finite"))
   })
 
   expect not paces(workers).has(:slow)
+}
+
+// At ten times the median load, n log n would take 25% longer for each particle.
+test "a heavy worker is slow if others with its load are faster, or n log n can't explain it" {
+  light = List.filled(9, (10_000, 10_000))
+  healthy = List.filled(2, (100_000, 100_000))
+  expect paces(light + healthy + [(100_000, 116_000)]).last() == :slow
+  expect paces(light + [(100_000, 144_000)]).last() == :slow
+  expect paces(light + [(100_000, 143_000)]).last() == :lagging
 }
