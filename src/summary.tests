@@ -353,3 +353,16 @@ test "a heavy load whose cost grows as n log n isn't blamed on its machine" {
   expect lines.has("replacing the slow machines 0 s 0.0%")
   expect lines.has("rebalancing the work 42.17 s 84.3%")
 }
+
+// The region r0 has the workers w0 to w23, and n1 has w8 to w15.
+test "a slow worker is listed even if it shares a region that has never moved" {
+  galaxy = Galaxy {
+    machines: 6,
+    workers_per_machine: 8,
+    workers_per_region: 24,
+    faults: slow_workers_of_n1(1),
+  }
+
+  expect straggler_rows(galaxy)
+    == ["n1 or r0 undecided 1.88 min 100.0% 40 1.60x usual time, from either or both"]
+}
