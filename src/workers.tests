@@ -1,6 +1,7 @@
-// Tries rule 8 on whole runs, whose faults have any size, and start and stop at any time.
+// Tries blame on whole runs, whose faults have any size, and start and stop at any time.
 import random
 import ./analysis
+import ./blame { Evidence, Observations }
 import ./fit { Fit }
 import ./galaxy { Fault, Galaxy }
 import ./questions { Scope }
@@ -148,4 +149,34 @@ test "nor is it in the drawn runs where one used to be" {
 test "a region that's slow wherever it goes is costly, whatever else goes wrong" (seed: u32) {
   always_slow = Fault { name: "r14", percent: [130, 160, 1000][seed % 3] }
   expect Trial.draw(seed, [always_slow]).called_costly().has("r14")
+}
+
+// Any number of workers may share a machine or a region, and the regions may never move.
+fn draw_layout(seed: u32) -> Galaxy {
+  var rng = random.new(seed)
+  workers_per_machine = [1, 2, 8][rng.below(3)]
+  Galaxy {
+    steps: step_count,
+    machines: worker_count / workers_per_machine,
+    workers_per_machine,
+    workers_per_region: [1, 2, 4, 16, 32][rng.below(5)],
+    moves_every: [1, 4, 15, step_count][rng.below(4)],
+    moves_by: [1, 3, 8][rng.below(3)],
+    faults: draw_patch(edit rng, "w") + draw_patch(edit rng, ["w", "r", "n"][rng.below(3)]),
+    noise_percent: rng.below(6),
+    seed,
+  }
+}
+
+test "no worker has five slow steps close together that are all put down to noise" (seed: u32) {
+  steps = draw_layout(seed).run()
+  var observed = Observations()
+  for position, timings in steps { observed.observe(position, timings) }
+
+  evidence = Evidence.of(observed)
+  verdicts = List.filled_by(steps.size, position => evidence.judge(position, steps[position]))
+  for rank, slow in slow_steps(steps) {
+    unexplained = slow.filter(each => verdicts[each.0].causes[rank] is :noise)
+    expect not has_spell_outside(unexplained, [], 5)
+  }
 }
