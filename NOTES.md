@@ -27,6 +27,7 @@
 - The heaviest workers are those with at least half of the largest load, among the workers that n log n would put 7% over the median rate and that aren't slow even for that. Their median sets how much of n log n is usual. So a machine that holds all the heavy loads is only slow if it's 15% over n log n.
 - Slow steps are close together if each is within five complete steps of the one before.
 - One worker's slowness is its machine's once it has been slow with at least two regions that run normally elsewhere, at a time when it's still slow. If its regions were only ever on slow workers, or were slow whenever it was, the waiting is undecided.
+- A worker's spell that nothing else explains is undecided, and never noise.
 - A region whose slowness is partly a slow worker's needs five slow steps of its own to be costly. If both are steadily slow, the steps that they share are undecided.
 - A region that would be costly is undecided instead, if each worker in its costly spells had at least as many slow steps, within one spell, with regions that aren't costly. That spell may be at any time in the steps that were asked about.
 - "4 of 8 workers" counts the ranks that a machine had in the steps where it was blamed. One is slow if it was blamed on its own evidence, or was behind along with three quarters of the machine in at least half of those steps.

@@ -88,7 +88,7 @@ While workers wait, their waiting is shared equally among those that are still c
 
 A worker is one rank on one machine. Slowness that stays on the same workers while their regions change is their machine's, however few they are, if those regions run normally elsewhere. The regions aren't charged for it, and curing it counts as replacing the machine. If only some of the workers are slow, the evidence says how many, as in `1.60x usual time on 4 of 8 workers in 16 regions, confirmed`.
 
-If one worker is slow and its region has never moved, the reports can't settle which is at fault. Where the machine's other workers are healthy and the region is that worker's alone, it's listed as an unconfirmed costly region. Move the region to find out.
+If one worker is slow and its region has never moved, the reports can't settle which is at fault. Where the machine's other workers are healthy and the region is that worker's alone, it's listed as an unconfirmed costly region. Where it shares the region with healthy workers, it's undecided. Move the region to find out.
 
 A healthy region can also be called costly if a worker is slow only while it holds that region, or if its workers' other slowness was with regions that are called costly too.
 
@@ -118,6 +118,7 @@ These are about the figures behind a reply. Printing them is only tested. The pr
 ## What's only tested
 - That the right machine or region is blamed, and that anything is blamed at all. So are the count of slow workers, the usual cost, that a fixed overhead or an n log n cost isn't taken for slowness, and how large each share is. The tests use made-up runs, and no real simulation's, so nothing shows that an estimate would come true. Their faults range from 1.1x to 10x and start and stop at any step, with restarts and lost reports.
 - That a region that was slow on just one worker isn't called costly, if that worker was slow as often with any other regions.
+- That five slow steps close together on one worker are never all put down to noise.
 - Parsing reports and questions, passing reports to the store and a question's selection to the analysis, counting a summary's incomplete and abandoned steps, listing steps that lost all of their reports, and printing the replies.
 - That repeated or reordered reports give the same replies, word for word. `status` does count repeats.
 - That a report that has been shown survives a crash or a power failure.

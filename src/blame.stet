@@ -118,7 +118,9 @@ fn Evidence.explain(self, position: Int, rank: Rank, timing: Timing) -> Cause {
     case_against(in_region, timing.machine, on_machine),
   )
 
-  if in_region is some(spell) and @workers.is_passing(timing.region, spell) {
+  if cause is :noise and worker is :lasting {
+    :undecided
+  } else if in_region is some(spell) and @workers.is_passing(timing.region, spell) {
     sparing_region(worker, cause)
   } else if cause is :region and not @workers.is_costly(timing.region) {
     :undecided
@@ -129,8 +131,8 @@ fn Evidence.explain(self, position: Int, rank: Rank, timing: Timing) -> Cause {
 
 // The cause for a report whose region was only passing through slow workers.
 table sparing_region(worker: Finding, cause: Cause) -> Cause {
-  :slow(_)   | _       => :machine
-  :suspected | :region => :undecided
-  :nothing   | :region => :noise
-  _          | _       => cause
+  :slow(_)               | _       => :machine
+  :suspected or :lasting | :region => :undecided
+  :nothing               | :region => :noise
+  _                      | _       => cause
 }

@@ -14,6 +14,7 @@ data Worker { machine: Name, rank: Rank }
 pub type Finding =
   | nothing
   | suspected  // It was just as slow with other regions, but the fault may yet be theirs.
+  | lasting    // It had a spell outside any costly region's, but the fault may not be its own.
   | slow(is_steady: Bool)
 
 type Side = worker | region
@@ -221,6 +222,12 @@ fn SlowReports.judge_workers(edit self, regions: Trails) {
     if each.taken_by == :worker {
       each.finding = :suspected
       excused[each.region] += 1
+    }
+  }
+
+  for ids in @grouped_by(each => if each.is_region_costly { none } else { each.worker }) {
+    for spell in @spells_among(ids) {
+      for id in spell { @reports[id].finding = :lasting }
     }
   }
 
