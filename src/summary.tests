@@ -366,3 +366,25 @@ test "a slow worker is listed even if it shares a region that has never moved" {
   expect straggler_rows(galaxy)
     == ["n1 or r0 undecided 1.88 min 100.0% 40 1.60x usual time, from either or both"]
 }
+
+// n1 has a dense core on seven of its workers, and w15 shares a healthy region with n2.
+test "a healthy worker that lags once doesn't confirm the blame on its machine" {
+  lag = Fault { name: "w15", percent: 108, from: 20, until: 21 }
+  galaxy = Galaxy { machines: 6, workers_per_machine: 8, faults: slow_workers_of_n1(7) + [lag] }
+  var reports = reports_of(galaxy)
+  for edit each in reports {
+    if 15 <= each.rank < 24 { each.timing.region = "disk" }
+  }
+
+  row = stragglers_in(summary_of(reports))[0]
+  expect row.starts_with("n1 slow machine") and row.ends_with(", unconfirmed")
+}
+
+// The region r0 has all of n0 and n1, which are slow, and the first two workers of n2.
+test "nor does it confirm the blame on its region" {
+  lag = Fault { name: "w17", percent: 108, from: 20, until: 21 }
+  faults = [Fault { name: "n0", percent: 160 }, Fault { name: "n1", percent: 160 }, lag]
+  rows =
+    straggler_rows(Galaxy { machines: 6, workers_per_machine: 8, workers_per_region: 18, faults })
+  expect rows[0].starts_with("r0 costly region") and rows[0].ends_with(", unconfirmed")
+}
