@@ -388,3 +388,31 @@ test "nor does it confirm the blame on its region" {
     straggler_rows(Galaxy { machines: 6, workers_per_machine: 8, workers_per_region: 18, faults })
   expect rows[0].starts_with("r0 costly region") and rows[0].ends_with(", unconfirmed")
 }
+
+// Most of n1 is slow in regions that never run anywhere else, so those may be the cause. Its other
+// workers are healthy, with jitter and a hiccup. With the names swapped, the same goes for a
+// region.
+test "blame isn't confirmed while the slowness has never left its first partners" (seed: u32) {
+  var rng = random.new(seed)
+  count = 6 + rng.below(2)
+  from = rng.below(40)
+  hiccup = Fault { name: "w15", percent: 105 + rng.below(200), from, until: from + rng.below(5) }
+  var reports = reports_of(Galaxy {
+    machines: 6,
+    workers_per_machine: 8,
+    workers_per_region: 1 + rng.below(12),
+    moves_every: 1 + rng.below(40),
+    faults: slow_workers_of_n1(count) + [hiccup],
+    noise_percent: rng.below(10),
+    seed,
+  })
+
+  is_swapped = each(false, true)
+  for edit each in reports {
+    if 8 <= each.rank < 8 + count { each.timing.region = "core{each.rank}" }
+    if is_swapped { swap(edit each.timing.machine, edit each.timing.region) }
+  }
+
+  rows = stragglers_in(summary_of(reports))
+  expect rows[0].starts_with("n1 ") and rows[0].ends_with(", unconfirmed")
+}
