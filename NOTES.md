@@ -30,6 +30,7 @@
 - A worker's spell that nothing else explains is undecided, and never noise.
 - A region whose slowness is partly a slow worker's needs five slow steps of its own to be costly. If both are steadily slow, the steps that they share are undecided.
 - A region that would be costly is undecided instead, if each worker in its costly spells had at least as many slow steps, within one spell, with regions that aren't costly. That spell may be at any time in the steps that were asked about.
+- To confirm a machine, either one of its workers is at fault, or in one spell at least five of its reports from regions that run normally elsewhere were behind, and those were three quarters of them. A region is only confirmed in the second way.
 - "4 of 8 workers" counts the ranks that a machine had in the steps where it was blamed. One is slow if it was blamed on its own evidence, or was behind along with three quarters of the machine in at least half of those steps.
 - A summary uses only the steps that it was asked about as evidence, so a narrow range can be undecided where the whole run isn't.
 - A summary lists at most 20 stragglers, and leaves out loads that caused under 0.5% of the waiting. Its totals by cause include them all.

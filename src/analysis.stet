@@ -158,17 +158,19 @@ pub fn Analysis.usual_line(self) -> (i128, i128) {
   (upper_median(@lines.map(line => line.0)), upper_median(@lines.map(line => line.1)))
 }
 
-// Blame is confirmed if the slowness showed with several partners, and one of them has kept the
+// Blame is confirmed if the slowness showed with several partners, and with some that have kept the
 // usual pace elsewhere. Until then, a machine may just have been given all of a dense core.
 pub fn Analysis.is_confirmed(self, culprit: Culprit, partners: [Name]) -> Bool {
   partners.size > 1 and match culprit {
     :machine(name) => {
       // A worker isn't found at fault until its regions have run normally on other workers.
       crew = @crews.of_machine(name)
-      (crew.is_partly_slow() and crew.has_worker_at_fault())
+      has_control = crew.is_partly_slow()
         or partners.any(region => @evidence.regions.is_usual_without(region, name))
+      (crew.has_worker_at_fault() and has_control)
+        or @evidence.machines.slowed_healthy_partners(name, @evidence.regions)
     }
-    :region(name) => partners.any(machine => @evidence.machines.is_usual_without(machine, name))
+    :region(name) => @evidence.regions.slowed_healthy_partners(name, @evidence.machines)
     :load(_) | :undecided(_, _) => false
   }
 }

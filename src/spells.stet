@@ -34,6 +34,8 @@ fn Tally.count(edit self, pace: Pace) {
   if pace is not :usual { @behind += 1 }
 }
 
+fn Tally.shows_slowness(self) -> Bool { @behind >= min_steps and is_most(@behind, @total) }
+
 // Three quarters, so that a few dense regions on a machine don't implicate the whole of it.
 pub fn is_most(part: Int, whole: Int) -> Bool { 4 * part >= 3 * whole }
 
@@ -50,6 +52,17 @@ fn Partners.other_than(self, partner: Str) -> Tally {
   Tally { behind: @all.behind - left_out.behind, total: @all.total - left_out.total }
 }
 
+fn Partners.among(self, is_wanted: fn(Str) -> Bool) -> Tally {
+  var sum = Tally {}
+  for partner, tally in @each {
+    if not is_wanted(partner) { continue }
+    sum.behind += tally.behind
+    sum.total += tally.total
+  }
+
+  sum
+}
+
 // A time in which a machine or a region was slow again and again. It covers only the slow steps.
 pub type Spell { positions: List<Int>, partners: Partners = Partners {} }
   where not positions.is_empty()
@@ -64,8 +77,7 @@ fn Spell.steps_before(self, position: Int) -> Int {
 
 // Whether the slowness was there with other partners too.
 pub fn Spell.goes_beyond(self, partner: Str) -> Bool {
-  others = @partners.other_than(partner)
-  others.behind >= min_steps and is_most(others.behind, others.total)
+  @partners.other_than(partner).shows_slowness()
 }
 
 // Whether enough of this spell to count as one came before or after the other.
@@ -137,10 +149,21 @@ pub fn Trails.spell_at(self, name: Name, position: Int) -> read Spell? {
 }
 
 // Whether `name` has mostly kept the usual pace when it was with any partner but this one.
-pub fn Trails.is_usual_without(self, name: Name, partner: Name) -> Bool {
+pub fn Trails.is_usual_without(self, name: Str, partner: Str) -> Bool {
   trail = @by_name.get(name) else return false
   others = trail.partners.other_than(partner)
   others.total > 0 and is_most(others.total - others.behind, others.total)
+}
+
+// Whether `name` had a spell that took in those of its partners that run normally elsewhere.
+// They're counted together, since any one of them may have stayed for just a step, and lagged by
+// chance.
+pub fn Trails.slowed_healthy_partners(self, name: Name, partners: Trails) -> Bool {
+  trail = @by_name.get(name) else return false
+  trail.spells.any(
+    spell => spell.positions.size >= min_steps
+      and spell.partners.among(each => partners.is_usual_without(each, name)).shows_slowness()
+  )
 }
 
 // Whether `name` has other reports than this many slow ones, and wasn't behind in most of them.
