@@ -106,7 +106,7 @@ While it wrote two such summaries, one after the other, the server lost none of 
 ## What's proved
 These are about the figures behind a reply. Printing them is only tested. The proofs take the store's word for what its tables hold, and don't rule out a panic.
 
-- **Load is never a machine's fault.** A worker is slow only in proportion to its load if it has particles, and at least half of the workers with particles took as long for each one, or longer. If all of a machine's workers are, in every step that counts, no row of a summary names that machine, even as undecided. A slow machine is charged no more than the waiting in the steps where one of its workers was out of proportion. The saving from replacing never has a step end before a worker that was in proportion had finished.
+- **Load is never a machine's fault.** A worker is slow only in proportion to its load if it has particles, and at least half of the workers with particles took as long for each one, or longer. If all of a machine's workers are, in every step that counts, no row of a summary names that machine, even as undecided. In each step, a slow machine is charged only for its workers that were out of proportion, and only for the part of their share that's over their usual cost. The saving from replacing never has a step end before a worker that was in proportion had finished.
 - **A step is complete** exactly when every rank has reported and no reports disagree.
 - **The right steps count, once each.** A question selects just the saved steps of its run and range: all of the attempt that it names, or else those where no later attempt has reported that step or an earlier one. No step number is read twice. The analysis of a selection adds up the waiting and savings of all its complete steps, and is given no other step, even as evidence. This relies on the record of each attempt's first and last step. Every change is proved to keep that right, but a data folder isn't checked when it's opened.
 - **Waiting is counted once.** The totals by cause add up to exactly the waiting that was reported in those steps, and no worker's share is negative.

@@ -1,6 +1,6 @@
 // Adds up the waiting that each straggler causes. All times are in microseconds.
 import ./blame { Cause, Verdict }
-import ./fit { is_out_of_proportion }
+import ./fit { Fit, is_in_proportion, is_out_of_proportion }
 import ./report { Name, Timing }
 import ./waiting
 
@@ -58,6 +58,18 @@ pub spec fn Ledger.names_machine(self, name: Name) -> Bool {
   any culprit: Culprit { @charges.has(culprit) and culprit.names_machine(name) }
 }
 
+// The most that a machine can be charged for a step: the waiting that its workers caused after
+// their usual cost, leaving out each one that's slow only in proportion to its load.
+spec fn chargeable_to(machine: Name, timings: [Timing], fit: Fit) -> Int {
+  range_list(0, timings.size).sum(rank => chargeable_for(rank, machine, timings, fit))
+}
+
+spec fn chargeable_for(rank: Int, machine: Name, timings: [Timing], fit: Fit) -> Int {
+  worker = timings.get(rank) else return 0
+  if worker.machine != machine or is_in_proportion(worker, timings) { return 0 }
+  waiting.split(timings, fit).shares[rank].overrun
+}
+
 pub fn Ledger.add_step(edit self, position: Int, timings: [Timing], verdict: Verdict) {
   claim @total() == old @total() + timings.sum(each => each.wait)
 
@@ -65,6 +77,13 @@ pub fn Ledger.add_step(edit self, position: Int, timings: [Timing], verdict: Ver
   claim every name: Name {
     @owed_by(:machine(name)) == old @owed_by(:machine(name))
       or any at, timing in timings { timing.machine == name and verdict.causes[at] is :machine }
+  }
+
+  claim every name: Name {
+    if verdict.is_fair_to(timings) {
+      @owed_by(:machine(name))
+        <= old @owed_by(:machine(name)) + chargeable_to(name, timings, verdict.fit)
+    }
   }
 
   claim every name: Name {
@@ -95,6 +114,14 @@ pub fn Ledger.add_step(edit self, position: Int, timings: [Timing], verdict: Ver
     invariant every name: Name {
       if verdict.is_fair_to(timings) and @names_machine(name) {
         (old self).names_machine(name) or is_out_of_proportion(name, timings)
+      }
+    }
+
+    invariant every name: Name {
+      if verdict.is_fair_to(timings) {
+        @owed_by(:machine(name))
+          <= old @owed_by(:machine(name))
+            + range_list(0, at).sum(rank => chargeable_for(rank, name, timings, verdict.fit))
       }
     }
 

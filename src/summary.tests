@@ -419,3 +419,20 @@ test "blame isn't confirmed while the slowness has never left its first partners
   // With six slow workers of eight, it may be undecided.
   expect count == 6 or rows[0].ends_with(", unconfirmed")
 }
+
+// w8 is slow, and w9 has three times the particles, in every step.
+test "a slow machine doesn't pay for another of its workers' load" {
+  var reports = Cluster { slow_ranks: [8] }.reports()
+  for edit each in reports {
+    if each.rank == 9 {
+      each.timing.particles = 3000
+      each.timing.compute = 3_000_000
+    }
+
+    each.timing.wait = 3_000_000 - each.timing.compute
+  }
+
+  // For 0.6 s 30 workers wait for both, and then for 1.4 s 31 wait for w9.
+  lines = summary_of(reports)
+  expect lines.has("slow machine 6.00 min 14.7%") and lines.has("uneven load 34.93 min 85.3%")
+}
