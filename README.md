@@ -19,7 +19,7 @@ Usual cost: 10.01 us per particle + 19.22 ms
 The steps took 8.24 min. Between them, the workers waited 20.03 h, or 57.0% of their time.
 
 straggler      cause          waiting  share  steps  evidence
-bulge          uneven load     9.75 h  48.7%    198  2.21x mean particles
+bulge          uneven load     9.79 h  48.9%    198  2.21x mean particles
 node07         slow machine    5.75 h  28.7%    198  1.80x usual time in 23 regions, confirmed
 node07 or bar  undecided       1.92 h   9.6%     25  2.69x usual time, from either or both
 bar            costly region   1.26 h   6.3%    173  1.50x usual time on 11 machines, confirmed
@@ -27,10 +27,10 @@ and 63 more
 
 all waiting, by cause    waiting  share
 slow machine              5.75 h  28.7%
-uneven load              10.57 h  52.8%
+uneven load              10.61 h  53.0%
 costly region             1.26 h   6.3%
 undecided                 1.92 h   9.6%
-noise                  24.50 min   2.0%
+noise                  22.33 min   1.9%
 communication           6.76 min   0.6%
 
 estimated saving from                     run time  share
@@ -96,12 +96,16 @@ Blame is **confirmed** once a machine has been slow in several regions and one o
 
 Waiting is added up over all the workers, but savings are in elapsed time. Rebalancing means giving each worker the same amount of work, with a costly region's particles counting for more. A perfect balance would also give slow machines less.
 
-Slowness is relative, so it can't be seen if half of the workers or more share it.
+Slowness is relative, so it can't be seen if half of the workers or more share it. Nor can it if most workers are nearly idle, since their overhead then sets the median time per particle. Either way its waiting goes to uneven load or noise, and rebalancing may be credited with too much.
+
+A large share of noise can hide a real fault, such as a machine that's slow in every tenth step, or on a different worker each time. Use `step` to see who was slow.
 
 ## Size
 Reports are saved about 50 ms after they arrive, take about 25 bytes each on disk, and are never removed. A data folder holds up to 100,000 attempts. A summary reads about a million reports a second, so use `from` to look at the end of a long run. It also needs about 70 bytes of memory for each slow report. With 30 million reports from 10,000 workers, of which 44% were slow, it has taken 55 to 88 s, and 1.2 GB.
 
-While it wrote two such summaries, one after the other, the server lost none of 6.9 million datagrams that came 1,000 every 25 ms. slow/loss.py repeats that measurement. It was made over loopback, with `net.core.rmem_max` at 4 MB, so raise that setting if bursts overflow your system's buffer.
+While it wrote two such summaries, one after the other, the server lost none of 6.9 million datagrams that came 1,000 every 25 ms. slow/loss.py repeats that measurement. It was made over loopback.
+
+The server asks for a 1 MB receive buffer, so set `net.core.rmem_max` to at least that. More doesn't help. The buffer held about 2,500 datagrams, and 10,000 sent at once overflowed it. With thousands of workers, put a machine's reports in one datagram, or spread them out.
 
 ## What's proved
 These are about the figures behind a reply. Printing them is only tested. The proofs take the store's word for what its tables hold, and don't rule out a panic.
@@ -116,7 +120,7 @@ These are about the figures behind a reply. Printing them is only tested. The pr
 - **Passing regions.** A region isn't listed as costly if each worker that it was slow on also had a spell with at least as many slow steps in regions that aren't found costly. A spell is five or more slow steps, each within five of the one before. Finding the slow reports, and filing them by worker and region, is only tested.
 
 ## What's only tested
-- That the right machine or region is blamed, and that anything is blamed at all. So are the count of slow workers, the usual cost, that a fixed overhead or an n log n cost isn't taken for slowness, and how large each share is. The tests use made-up runs, and no real simulation's, so nothing shows that an estimate would come true. Their faults range from 1.1x to 10x and start and stop at any step, with restarts and lost reports.
+- That the right machine or region is blamed, that anything is blamed at all, and whether blame is confirmed. So are the count of slow workers, the usual cost, that a fixed overhead or an n log n cost isn't taken for slowness, and how large each share is. The tests use made-up runs, and no real simulation's, so nothing shows that an estimate would come true. Their faults range from 1.1x to 10x and start and stop at any step, with restarts and lost reports.
 - That a region that was slow on just one worker isn't called costly, if that worker was slow as often with any other regions.
 - That five slow steps close together on one worker are never all put down to noise.
 - Parsing reports and questions, passing reports to the store and a question's selection to the analysis, counting a summary's incomplete and abandoned steps, listing steps that lost all of their reports, and printing the replies.
