@@ -101,7 +101,7 @@ Slowness is relative, so it can't be seen if half of the workers or more share i
 A large share of noise can hide a real fault, such as a machine that's slow in every tenth step, or on a different worker each time. Use `step` to see who was slow.
 
 ## Size
-Reports are saved about 50 ms after they arrive, take about 25 bytes each on disk, and are never removed. A data folder holds up to 100,000 attempts. A summary reads about a million reports a second, so use `from` to look at the end of a long run. It also needs about 70 bytes of memory for each slow report. With 30 million reports from 10,000 workers, of which 44% were slow, it has taken 55 to 88 s, and 1.2 GB.
+Reports are saved about 50 ms after they arrive, take about 25 bytes each on disk, and are never removed. A data folder holds up to 100,000 attempts. A summary reads about a million reports a second, so use `from` to look at the end of a long run. It also needs about 70 bytes of memory for each slow report. With 30 million reports from 10,000 workers, of which 44% were slow, it has taken 55 to 127 s, and 1.2 GB.
 
 While it wrote two such summaries, one after the other, the server lost none of 6.9 million datagrams that came 1,000 every 25 ms. slow/loss.py repeats that measurement. It was made over loopback.
 
