@@ -1,4 +1,5 @@
 import random
+import ./cluster { Cluster }
 import ./galaxy { Fault, Galaxy }
 import ./report { Report }
 
@@ -146,41 +147,6 @@ test "any timings can be summarized, and the causes add up to all the waiting" (
   totals = analyze(state, selection.select(state, Scope { run: "m31" })).ledger
   expect totals.charges.values().sum(charge => charge.waiting) + totals.noise + totals.other
     == reports.sum(each => i128(each.timing.wait))
-}
-
-// A run of 32 workers, eight to a machine, so that m1 has ranks 8 to 15. The regions move along by
-// one machine at a time. A worker takes 1 s, or 1.6 s if it's slow, heavy or in the costly region.
-data Cluster {
-  slow_ranks: List<Int> = [],
-  heavy_rank: Int? = none,
-  costly_region: Int? = none,
-  moves_every: Int = 10,
-}
-
-fn Cluster.reports(self) -> List<Report> {
-  var reports = List<Report>()
-  for step in 0..40 {
-    regions = List.filled_by(32, rank => (rank + 8 * (step / @moves_every)) % 32)
-    times = List.filled_by(32, rank => {
-      is_late = @slow_ranks.has(rank) or @heavy_rank == rank or @costly_region == regions[rank]
-      if is_late { 1_600_000 } else { 1_000_000 }
-    })
-
-    slowest = times.max() else panic("there are workers")
-    for rank, compute in times {
-      timing = report.Timing {
-        machine: "m{rank / 8}",
-        region: "g{regions[rank]}",
-        particles: if @heavy_rank == rank { 1600 } else { 1000 },
-        compute,
-        wait: slowest - compute,
-      }
-
-      reports.push(Report { key: ("m31", 1, step), rank, workers: 32, timing })
-    }
-  }
-
-  reports
 }
 
 test "a machine is to blame if only some of its workers are slow, however often regions move" {
