@@ -1,5 +1,5 @@
 import random
-import ./cluster { Cluster }
+import ./cluster { Cluster, Late }
 import ./galaxy { Fault, Galaxy }
 import ./report { Report }
 
@@ -401,4 +401,56 @@ test "a slow machine doesn't pay for another of its workers' load" {
   // For 0.6 s 30 workers wait for both, and then for 1.4 s 31 wait for w9.
   lines = summary_of(reports)
   expect lines.has("slow machine 6.00 min 14.7%") and lines.has("uneven load 34.93 min 85.3%")
+}
+
+// At step 100, rank 8 hands g8 to rank 0, and takes g16.
+fn with_one_move(late: List<Late>) -> Cluster {
+  Cluster { steps: 200, moves_every: 100, late: [Late { rank: 8, ms: 3000, to: 99 }] + late }
+}
+
+fn after_the_move(rank: Int, steps: Int) -> Late {
+  Late { rank, ms: 1200, from: 100, to: 99 + steps }
+}
+
+fn stray_step(rank: Int) -> Late { Late { rank, ms: 1200, from: 101, to: 101 } }
+
+fn only_row(reports: [Report]) -> Text {
+  rows = stragglers_in(summary_of(reports))
+  expect rows.size == 1
+  rows[0]
+}
+
+test "one stray step doesn't confirm a machine" {
+  lines = summary_of(with_one_move([stray_step(8)]).reports())
+  expect stragglers_in(lines) == [
+    "m1 slow machine 1.72 h 100.0% 101 2.98x usual time on 1 of 8 workers in 2 regions, unconfirmed",
+  ]
+  expect lines.has("replacing the slow machines 3.34 min 50.0%")
+}
+
+test "nor does a stray step on each of two workers, or on a machine's only worker" {
+  two = with_one_move([stray_step(8), Late { rank: 9, ms: 3000, to: 99 }, stray_step(9)])
+  expect only_row(two.reports())
+    == "m1 slow machine 1.67 h 100.0% 101 2.98x usual time on 2 of 8 workers in 4 regions, unconfirmed"
+
+  alone = Cluster { ..with_one_move([stray_step(8)]), workers_per_machine: 1 }
+  expect only_row(alone.reports())
+    == "m8 slow machine 1.72 h 100.0% 101 2.98x usual time in 2 regions, unconfirmed"
+}
+
+test "one stray step doesn't confirm a region" {
+  expect only_row(with_one_move([stray_step(0)]).reports())
+    == "g8 costly region 1.72 h 100.0% 101 2.98x usual time on 2 machines, unconfirmed"
+}
+
+test "five steps with a second partner confirm blame, and four don't" {
+  (rank, culprit) = each((8, "m1 slow machine"), (0, "g8 costly region"))
+  (steps, certainty) = each((4, ", unconfirmed"), (5, ", confirmed"))
+  row = only_row(with_one_move([after_the_move(rank, steps)]).reports())
+  expect row.starts_with(culprit) and row.ends_with(certainty)
+}
+
+test "a machine can be confirmed though no region has five of its slow steps" {
+  expect only_row(Cluster { steps: 8, moves_every: 1, slow_ranks: [8] }.reports())
+    == "m1 slow machine 2.48 min 100.0% 8 1.60x usual time on 1 of 8 workers in 4 regions, confirmed"
 }
