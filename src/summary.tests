@@ -1,5 +1,6 @@
 import random
 import ./cluster { Cluster, Late }
+import ./fit { Fit }
 import ./galaxy { Fault, Galaxy }
 import ./report { Report }
 
@@ -453,4 +454,67 @@ test "five steps with a second partner confirm blame, and four don't" {
 test "a machine can be confirmed though no region has five of its slow steps" {
   expect only_row(Cluster { steps: 8, moves_every: 1, slow_ranks: [8] }.reports())
     == "m1 slow machine 2.48 min 100.0% 8 1.60x usual time on 1 of 8 workers in 4 regions, confirmed"
+}
+
+// The fewest steps in which a machine or a region was behind, with any one partner left out.
+fn steps_beyond_any_partner(galaxy: Galaxy, name: Str) -> Int {
+  var behind = List<(Int, Text)>()
+  for step, timings in galaxy.run() {
+    fit = Fit.of(timings)
+    for each in timings {
+      if fit.pace(each) is :usual { continue }
+      if each.machine == name { behind.push((step, each.region)) }
+      if each.region == name { behind.push((step, each.machine)) }
+    }
+  }
+
+  left = Set.of(behind.map(each => each.1))
+    .map(partner => Set.of(behind.filter(each => each.1 != partner).map(each => each.0)).size)
+  left.min() else 0
+}
+
+// A worker, a machine or a region that's slow for a while, which often ends just after a move.
+fn draw_brief_fault(edit rng: random.Rng) -> Fault {
+  from = rng.below(15)
+  Fault {
+    name: "{["w", "n", "r"][rng.below(3)]}{rng.below(4)}",
+    percent: [120, 160, 300][rng.below(3)],
+    from,
+    until: from + 5 + rng.below(10),
+  }
+}
+
+test "a lone fault is confirmed just if it has five steps beyond any one partner" (seed: u32) {
+  var rng = random.new(seed)
+  workers_per_machine = [1, 2, 8][rng.below(3)]
+  galaxy = Galaxy {
+    steps: 45,
+    machines: 6,
+    workers_per_machine,
+    workers_per_region: [1, workers_per_machine][rng.below(2)],
+    moves_every: 1 + rng.below(12),
+    faults: [draw_brief_fault(edit rng)],
+  }
+
+  row = only_row(reports_of(galaxy))
+  expect row.ends_with(", confirmed") == (steps_beyond_any_partner(galaxy, row.cut(' ').0) >= 5)
+}
+
+test "whatever goes wrong, nothing is confirmed on fewer steps than that" (seed: u32) {
+  var rng = random.new(seed)
+  galaxy = Galaxy {
+    steps: 30,
+    machines: 8,
+    workers_per_machine: [1, 2, 6][rng.below(3)],
+    workers_per_region: [1, 2, 6][rng.below(3)],
+    moves_every: 1 + rng.below(20),
+    moves_by: 1 + rng.below(6),
+    faults: List.filled_by(1 + rng.below(3), _ => draw_brief_fault(edit rng)),
+    noise_percent: rng.below(10),
+    seed,
+  }
+
+  for row in straggler_rows(galaxy) {
+    if row.ends_with(", confirmed") { expect steps_beyond_any_partner(galaxy, row.cut(' ').0) >= 5 }
+  }
 }
