@@ -18,6 +18,7 @@
 6. Datagrams that arrive twice or out of order don't change what I'm told.
 7. Any report that I've been shown is still there after the collector crashes.
 8. A region that was slow only while it passed through a worker that was just as slow with other regions is not called costly.
+9. Blame is never confirmed on fewer than five steps of evidence beyond any one partner.
 
 ## Other rules
 - A restart is recognized only by its larger attempt number, and never guessed from step numbers.
@@ -36,6 +37,7 @@
 - A region whose slowness is partly a slow worker's needs five slow steps of its own to be costly. If both are steadily slow, the steps that they share are undecided.
 - A region that would be costly is undecided instead, if each worker in its costly spells had at least as many slow steps, within one spell, with regions that aren't costly. That spell may be at any time in the steps that were asked about.
 - To confirm a machine, either one of its workers is at fault, or in one spell at least five of its reports from regions that run normally elsewhere were behind, and those were three quarters of them. A region is only confirmed in the second way.
+- The evidence in rule 9 is that worker's slow steps with regions that run normally elsewhere, or else those reports that were behind, from all such spells together. A step counts once, however many reports it has.
 - "4 of 8 workers" counts the ranks that a machine had in the steps where it was blamed. One is slow if it was blamed on its own evidence, or was behind along with three quarters of the machine in at least half of those steps.
 - A summary uses only the steps that it was asked about as evidence, so a narrow range can be undecided where the whole run isn't.
 - A summary lists at most 20 stragglers, and leaves out loads that caused under 0.5% of the waiting. Its totals by cause include them all.

@@ -92,7 +92,7 @@ If one worker is slow and its region has never moved, the reports can't settle w
 
 A healthy region can also be called costly if a worker is slow only while it holds that region, or if its workers' other slowness was with regions that are called costly too.
 
-Blame is **confirmed** once a machine has been slow in several regions and one of them ran normally elsewhere, and likewise for a region. Until then, an unconfirmed machine may just hold all of a dense core.
+Blame on a machine is **confirmed** once it has been slow in regions that ran normally elsewhere, and that evidence still covers five steps, whichever one region is left out of it. Where the evidence is a worker at fault, that worker's steps are counted alone. Likewise, the evidence that confirms a region must still cover five steps, whichever one machine is left out. Until then, an unconfirmed machine may just hold all of a dense core.
 
 Waiting is added up over all the workers, but savings are in elapsed time. Rebalancing means giving each worker the same amount of work, with a costly region's particles counting for more. A perfect balance would also give slow machines less.
 

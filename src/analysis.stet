@@ -158,16 +158,16 @@ pub fn Analysis.usual_line(self) -> (i128, i128) {
   (upper_median(@lines.map(line => line.0)), upper_median(@lines.map(line => line.1)))
 }
 
-// Blame is confirmed if the slowness showed with several partners, and with some that have kept the
-// usual pace elsewhere. Until then, a machine may just have been given all of a dense core.
+// Blame is confirmed if the slowness showed with partners that have kept the usual pace elsewhere,
+// for five steps beyond any one of them. Until then, a machine may just have been given all of a
+// dense core.
 pub fn Analysis.is_confirmed(self, culprit: Culprit, partners: [Name]) -> Bool {
   partners.size > 1 and match culprit {
     :machine(name) => {
       // A worker isn't found at fault until its regions have run normally on other workers.
-      crew = @crews.of_machine(name)
-      has_control = crew.is_partly_slow()
+      has_control = @crews.of_machine(name).is_partly_slow()
         or partners.any(region => @evidence.regions.is_usual_without(region, name))
-      (crew.has_worker_at_fault() and has_control)
+      (@evidence.workers.is_borne_out(name) and has_control)
         or @evidence.machines.slowed_healthy_partners(name, @evidence.regions)
     }
     :region(name) => @evidence.regions.slowed_healthy_partners(name, @evidence.machines)

@@ -19,8 +19,6 @@ pub fn Crew.slow_count(self) -> Int { @members.count((_, member) => member.is_sl
 
 pub fn Crew.is_partly_slow(self) -> Bool { @slow_count() < @size() }
 
-pub fn Crew.has_worker_at_fault(self) -> Bool { @members.any((_, member) => member.is_at_fault) }
-
 pub type Crews { by_machine: Map<Name, Crew> = Map() }
 
 pub fn Crews.new() -> Crews { Crews {} }

@@ -3,6 +3,7 @@
 // counts only the steps that are analyzed.
 import ./fit { Pace }
 import ./report { Name }
+import ./witnesses { Witness }
 
 // A spell is at least `min_steps` slow steps, each within `max_gap` positions of the one before.
 pub const min_steps = 5
@@ -64,8 +65,11 @@ fn Partners.among(self, is_wanted: fn(Str) -> Bool) -> Tally {
 }
 
 // A time in which a machine or a region was slow again and again. It covers only the slow steps.
-pub type Spell { positions: List<Int>, partners: Partners = Partners {} }
-  where not positions.is_empty()
+pub type Spell {
+  positions: List<Int>,
+  partners: Partners = Partners {},
+  behind: List<Witness> = [],  // Each one's partner is a position in its trail's `partners`.
+} where not positions.is_empty()
 
 pub fn Spell.first(self) -> Int { @positions[0] }
 
@@ -105,7 +109,13 @@ fn Trail.add_slow_step(edit self, position: Int, sightings: [Sighting]) {
     @spells.push(Spell { positions: [position] })
   }
 
-  for sighting in sightings { @spells[@spells.size - 1].partners.count(sighting) }
+  edit latest = @spells[@spells.size - 1]
+  for sighting in sightings {
+    latest.partners.count(sighting)
+    if sighting.pace is :usual { continue }
+    partner = @partners.each.position(sighting.partner) else panic("the trail has counted it")
+    latest.behind.push(Witness { position: u32(position), partner: u32(partner) })
+  }
 }
 
 // What has been seen of every machine, or of every region.
@@ -155,15 +165,20 @@ pub fn Trails.is_usual_without(self, name: Str, partner: Str) -> Bool {
   others.total > 0 and is_most(others.total - others.behind, others.total)
 }
 
-// Whether `name` had a spell that took in those of its partners that run normally elsewhere.
-// They're counted together, since any one of them may have stayed for just a step, and lagged by
-// chance.
+// Whether `name` had spells that took in those of its partners that run normally elsewhere, and for
+// enough steps. They're counted together, since any one of them may have stayed for just a step,
+// and lagged by chance.
 pub fn Trails.slowed_healthy_partners(self, name: Name, partners: Trails) -> Bool {
   trail = @by_name.get(name) else return false
-  trail.spells.any(
-    spell => spell.positions.size >= min_steps
-      and spell.partners.among(each => partners.is_usual_without(each, name)).shows_slowness()
-  )
+  telling = trail.spells.flat_map(spell => {
+    healthy = spell.partners.among(each => partners.is_usual_without(each, name))
+    if spell.positions.size < min_steps or not healthy.shows_slowness() { return List<Witness>() }
+    spell.behind.filter(
+      each => partners.is_usual_without(trail.partners.each.key_at(each.partner), name)
+    )
+  })
+
+  witnesses.are_enough(telling)
 }
 
 // Whether `name` has other reports than this many slow ones, and wasn't behind in most of them.

@@ -289,7 +289,7 @@ test "a worker with just the mean load isn't an uneven load" {
 test "incomplete steps don't break up a spell" {
   reports = reports_of(Galaxy { moves_every: 10, faults: slow_n5 })
   expect stragglers_in(summary_of(reports.filter(each => each.key.2 % 8 == 0 or each.rank != 0)))
-    == ["n5 slow machine 2.75 s 100.0% 5 1.50x usual time in 4 regions, confirmed"]
+    == ["n5 slow machine 2.75 s 100.0% 5 1.50x usual time in 4 regions, unconfirmed"]
 }
 
 test "a rank that moves to another machine is another worker" {
@@ -496,8 +496,12 @@ test "a lone fault is confirmed just if it has five steps beyond any one partner
     faults: [draw_brief_fault(edit rng)],
   }
 
-  row = only_row(reports_of(galaxy))
-  expect row.ends_with(", confirmed") == (steps_beyond_any_partner(galaxy, row.cut(' ').0) >= 5)
+  name = galaxy.faults[0].name
+  rank = name.strip_prefix("w")?.to_int()
+  culprit = if rank is some(slow) { "n{slow / workers_per_machine}" } else { name }
+  confirmed = straggler_rows(galaxy).filter(row => row.ends_with(", confirmed"))
+  expect confirmed.all(row => row.starts_with("{culprit} "))
+  expect confirmed.is_empty() == (steps_beyond_any_partner(galaxy, culprit) < 5)
 }
 
 test "whatever goes wrong, nothing is confirmed on fewer steps than that" (seed: u32) {
@@ -517,4 +521,30 @@ test "whatever goes wrong, nothing is confirmed on fewer steps than that" (seed:
   for row in straggler_rows(galaxy) {
     if row.ends_with(", confirmed") { expect steps_beyond_any_partner(galaxy, row.cut(' ').0) >= 5 }
   }
+}
+
+test "two workers' steps aren't added up to confirm their machine" {
+  late = [after_the_move(8, 3), Late { rank: 9, ms: 3000, from: 97 }]
+  expect only_row(with_one_move(late).reports())
+    .ends_with("2 of 8 workers in 4 regions, unconfirmed")
+}
+
+test "a region is confirmed by a spell on each of two machines, however far apart" {
+  later = Late { rank: 0, ms: 3000, from: 150, to: 154 }
+  expect only_row(with_one_move([later]).reports())
+    == "g8 costly region 1.81 h 100.0% 105 3.00x usual time on 2 machines, confirmed"
+}
+
+// The first fifty slow steps were with a partner that may be slow itself, for all anyone knows.
+test "a partner that has never run elsewhere doesn't help a stray step to confirm blame" {
+  (rank, culprit) = each((8, "slow machine"), (0, "costly region"))
+  var reports =
+    Cluster { ..with_one_move([stray_step(rank)]), workers_per_machine: each(8, 1) }.reports()
+  for edit each in reports {
+    if each.rank != 8 or each.key.2 >= 50 { continue }
+    if rank == 8 { each.timing.region = "core" } else { each.timing.machine = "spare" }
+  }
+
+  row = only_row(reports)
+  expect row.contains(culprit) and row.ends_with(", unconfirmed")
 }

@@ -7,6 +7,7 @@ part alibis
 import ./fit { Pace }
 import ./report { Name, Rank, Timing }
 import ./spells { Spell, Trails, is_most, max_gap, min_steps, spells_in }
+import ./witnesses { Witness }
 
 data Worker { machine: Name, rank: Rank }
 
@@ -66,6 +67,7 @@ pub type Findings {
   slow: SlowReports,
   passing: Set<(Name, Int)>,  // each a region, and the first position of one of its spells
   costly: Set<u32>,           // positions in `slow.regions`
+  borne_out: Set<Name>,       // the machines that have a worker at fault, with enough witnesses
 }
   claim every region in @costly { not was_only_passing(region, @slow.reports, @costly) }
 
@@ -92,9 +94,9 @@ pub fn Findings.of(take slow: SlowReports, regions: Trails) -> Findings {
     }
   }
 
-  slow.judge_workers(regions)
+  borne_out = slow.judge_workers(regions)
   costly = still_costly(slow.reports, accused)
-  Findings { slow, passing, costly }
+  Findings { slow, passing, costly, borne_out }
 }
 
 pub fn Findings.about(self, position: Int, rank: Rank) -> Finding {
@@ -119,6 +121,13 @@ pub fn Findings.is_costly(self, region: Name) -> Bool {
   claim if result { @has_grounds_against(region) }
 
   @slow.regions.position(region) is some(at) and @costly.has(u32(at))
+}
+
+// Whether one of a machine's workers is at fault, on enough steps of its own to confirm that.
+pub fn Findings.is_borne_out(self, machine: Name) -> Bool { @borne_out.has(machine) }
+
+fn SlowReports.witness(self, id: Int) -> Witness {
+  Witness { position: u32(@reports[id].position), partner: @reports[id].region }
 }
 
 fn SlowReports.region_of(self, id: Int) -> read Name { @regions.key_at(@reports[id].region) }
@@ -216,7 +225,8 @@ fn SlowReports.is_steady(self, spell: [Int]) -> Bool {
   is_most(spell.size, last.worker_time() - first.worker_time() + 1)
 }
 
-fn SlowReports.judge_workers(edit self, regions: Trails) {
+// Returns the machines that have a worker at fault, with enough witnesses.
+fn SlowReports.judge_workers(edit self, regions: Trails) -> Set<Name> {
   var excused = List.filled(@regions.size, 0)
   for edit each in @reports {
     if each.taken_by == :worker {
@@ -231,25 +241,38 @@ fn SlowReports.judge_workers(edit self, regions: Trails) {
     }
   }
 
+  var borne_out = Set<Name>()
   for ids in @grouped_by(each => if each.taken_by == :worker { each.worker } else { none }) {
-    if not @is_at_fault(ids, regions, excused) { continue }
+    telling = @telling_among(ids, regions, excused)
+    if not @is_at_fault(telling, regions) { continue }
     for spell in @spells_among(ids) {
       finding = Finding.slow(@is_steady(spell))
       for id in spell { @reports[id].finding = finding }
     }
+
+    if witnesses.are_enough(telling.map(id => @witness(id))) {
+      borne_out.add(@lagging_steps.key_at(@reports[ids[0]].worker).machine)
+    }
   }
+
+  borne_out
 }
 
-// A worker is at fault if it was slow with regions that run normally elsewhere, and one of them
-// wasn't slow at a time when the worker was slow with another. `ids` are the reports that it took,
-// and `excused` counts those that workers took from each region.
-fn SlowReports.is_at_fault(self, ids: [Int], regions: Trails, excused: [Int]) -> Bool {
+// Returns the evidence against a worker: its slow reports with regions that run normally elsewhere.
+// `ids` are the reports that it took, and `excused` counts those that workers took from each
+// region.
+fn SlowReports.telling_among(self, ids: [Int], regions: Trails, excused: [Int]) -> Ids {
   own = @spells_among(ids.filter(id => not @reports[id].is_region_costly))
-  telling = own.flat_map(
+  own.flat_map(
     spell => spell.filter(
       id => regions.is_usual_apart_from(@region_of(id), excused[@reports[id].region])
     )
   )
+}
+
+// A worker is at fault if the evidence has several regions, and one of them wasn't slow at a time
+// when the worker was slow with another.
+fn SlowReports.is_at_fault(self, telling: [Int], regions: Trails) -> Bool {
   if telling.is_empty() or @count_outside(@reports[telling[0]].region, telling) == 0 {
     return false
   }
