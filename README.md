@@ -118,6 +118,7 @@ These are about the figures behind a reply. Printing them is only tested. The pr
 - **Order and repeats.** Recording the same reports in any order, with any repeats, gives the same attempts and steps, with the same labels, counts and missing ranks, and the same timings in complete steps. That supposes that none is dropped.
 - **No change to the saved data** removes a step, replaces a timing or clears a conflict.
 - **Passing regions.** A region isn't listed as costly if each worker that it was slow on also had a spell with at least as many slow steps in regions that aren't found costly. A spell is five or more slow steps, each within five of the one before. Finding the slow reports, and filing them by worker and region, is only tested.
+- **Enough evidence.** The reports that are offered to confirm blame are found to be enough exactly when they cover five different steps, whichever one partner is left out. A machine's partners are its regions, and a region's are its machines. Choosing those reports, and that `confirmed` depends on the answer, are only tested.
 
 ## What's only tested
 - That the right machine or region is blamed, that anything is blamed at all, and whether blame is confirmed. So are the count of slow workers, the usual cost, that a fixed overhead or an n log n cost isn't taken for slowness, and how large each share is. The tests use made-up runs, and no real simulation's, so nothing shows that an estimate would come true. Their faults range from 1.1x to 10x and start and stop at any step, with restarts and lost reports.
