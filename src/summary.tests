@@ -548,3 +548,23 @@ test "a partner that has never run elsewhere doesn't help a stray step to confir
   row = only_row(reports)
   expect row.contains(culprit) and row.ends_with(", unconfirmed")
 }
+
+test "loads that are too small to list aren't counted as more stragglers" {
+  trifling = Cluster { steps: 200, moves_every: 100, heavy_rank: 31, heavy_load: 1010 }
+  one = Cluster { ..trifling, late: List.filled_by(8, at => Late { rank: 8 + at, ms: 2000 }) }
+  expect only_row(one.reports()).starts_with("m1 slow machine")
+}
+
+test "nor do they add to the count of the rows that were cut" {
+  late = List.filled_by(22, at => Late { rank: 3 * at, ms: 2000 })
+  many = Cluster {
+    steps: 200,
+    workers: 64,
+    moves_every: 200,
+    heavy_rank: 31,
+    heavy_load: 1010,
+    late,
+  }
+
+  expect stragglers_in(summary_of(many.reports()))[20..] == ["and 2 more"]
+}
