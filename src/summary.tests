@@ -568,3 +568,30 @@ test "nor do they add to the count of the rows that were cut" {
 
   expect stragglers_in(summary_of(many.reports()))[20..] == ["and 2 more"]
 }
+
+type Several = Int where 1 <= it <= 25
+
+// A trifling load is 0.1% over the others.
+test "each straggler is either listed or counted as more, and nothing else is" (
+  costly: Several,
+  trifling: Several,
+) {
+  galaxy = Galaxy {
+    steps: 5,
+    machines: 30,
+    workers_per_machine: 4,
+    faults: List.filled_by(costly, at => Fault { name: "r{4 * at}", percent: 300 }),
+  }
+
+  var reports = reports_of(galaxy)
+  for edit each in reports {
+    if each.rank % 4 != 2 or each.rank / 4 >= trifling { continue }
+    each.timing.particles += 10
+    each.timing.compute += 100
+    each.timing.wait -= 100
+  }
+
+  rows = stragglers_in(summary_of(reports))
+  expect rows.count(row => row.contains("costly region")) == min(costly, 20)
+  expect if costly > 20 { rows[20..] == ["and {costly - 20} more"] } else { rows.size == costly }
+}
