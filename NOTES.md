@@ -40,7 +40,7 @@
 - The evidence in rule 9 is that worker's slow steps with regions that run normally elsewhere, or else those reports that were behind, from all such spells together. A step counts once, however many reports it has.
 - "4 of 8 workers" counts the ranks that a machine had in the steps where it was blamed. One is slow if it was blamed on its own evidence, or was behind along with three quarters of the machine in at least half of those steps.
 - A summary uses only the steps that it was asked about as evidence, so a narrow range can be undecided where the whole run isn't.
-- A summary lists at most 20 stragglers, and leaves out loads that caused under 0.5% of the waiting. Its totals by cause include them all.
+- A summary lists at most 20 stragglers, and leaves out loads that caused under 0.5% of the waiting. "and 2 more" counts just the rows that the limit of 20 cut, and is absent if it cut none. The totals by cause include everything.
 - No saving is estimated for curing slowness that's undecided. An unconfirmed machine does count as one to replace.
 - `steps` lists about 1,000 rows, and then says where to go on from. `step` lists ten workers.
 - A malformed line is skipped, and the rest of its datagram is read.

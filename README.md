@@ -23,7 +23,6 @@ bulge          uneven load     9.79 h  48.9%    198  2.21x mean particles
 node07         slow machine    5.75 h  28.7%    198  1.80x usual time in 23 regions, confirmed
 node07 or bar  undecided       1.92 h   9.6%     25  2.69x usual time, from either or both
 bar            costly region   1.26 h   6.3%    173  1.50x usual time on 11 machines, confirmed
-and 63 more
 
 all waiting, by cause    waiting  share
 slow machine              5.75 h  28.7%

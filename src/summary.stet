@@ -58,7 +58,7 @@ fn overview(found: Analysis) -> Text {
     """
 }
 
-// Returns the charges to list, from the costliest.
+// Returns the charges that are worth listing, from the costliest.
 fn costliest(found: Analysis) -> List<MapEntry<Culprit, Charge>> {
   // **No row names a machine whose workers were only ever slow in proportion to their load.**
   claim every row in result {
@@ -76,7 +76,6 @@ fn costliest(found: Analysis) -> List<MapEntry<Culprit, Charge>> {
     each => each.key is not :load(_) or each.value.waiting * 1000 >= found.waiting * min_listed_load
   )
   charges.sort_by(each => -each.value.waiting)
-  charges.truncate(max_listed_stragglers)
   charges
 }
 
@@ -85,7 +84,7 @@ fn stragglers(found: Analysis) -> Text {
   if charges.is_empty() { return "No straggler stands out.\n" }
 
   var rows: List<List<Text>> = [["straggler", "cause", "waiting", "share", "steps", "evidence"]]
-  for each in charges {
+  for each in charges.first_items(max_listed_stragglers) {
     (culprit, charge) = (each.key, each.value)
     rows.push([
       name_of(culprit),
@@ -98,7 +97,7 @@ fn stragglers(found: Analysis) -> Text {
   }
 
   listed = unicode.format_table(rows, [:left, :left, :right, :right, :right])
-  unlisted = found.ledger.charges.size - (rows.size - 1)
+  unlisted = charges.size - (rows.size - 1)
   if unlisted == 0 { listed } else { "{listed}and {unlisted} more\n" }
 }
 

@@ -27,7 +27,7 @@ def check_demo(server):
     summary = server.summary("m31")
     assert summary[0].startswith("Run m31, steps 1-200: 198 complete, 2 incomplete."), summary
     expected = ["bulge uneven load", "node07 slow machine", "node07 or bar", "bar costly region"]
-    assert stragglers(summary)[:-1] == expected, summary
+    assert stragglers(summary) == expected, summary
     return summary
 
 
@@ -66,7 +66,7 @@ def check_long_run(server, steps):
         server.send(reports, per_datagram=512, per_burst=512)
     summary = server.summary("long")
     assert f"{steps} complete, 0 incomplete" in summary[0], summary
-    assert stragglers(summary)[:-1] == ["n3 slow machine"], summary
+    assert stragglers(summary) == ["n3 slow machine"], summary
 
 
 with Server() as server:
