@@ -1,6 +1,7 @@
 // These tests run the real main on a simulated disk whose reads fail.
 import io
 import sim
+import tasks
 import server/rules
 import server/saved_state
 import server/saved_state_disk
@@ -38,18 +39,24 @@ fn send(datagram: Str) {
   _ = write_bytes("worker", datagram, 1s)
 }
 
-fn ask(question: Str, patience: Duration = 10s) -> Text {
-  write_bytes("reader", "{question}\n", patience).bytes().utf8_lossy()
+fn ask(question: Str, patience: Duration = 10s, reader: Str = "reader") -> Text {
+  write_bytes(reader, "{question}\n", patience).bytes().utf8_lossy()
 }
 
 fn fail_reads(count: Int) {
   for _ in 0..count { Disk.read_at_yielding.answer_next(:failed(:busy)) }
 }
 
-fn damage_files() {
+// Damages a part of each of the store's files. Doing that again mends it.
+fn invert_files(from_percent: Int = 0, to_percent: Int = 100) {
   for name in io.list_names("data/store").filter(each => each.ends_with(".table")) {
     path: Path = "data/store/{name}"
-    write_file("{path}", io.read(path).map(byte => ~byte))
+    var bytes = io.read(path)
+    for at in bytes.size * from_percent / 100..bytes.size * to_percent / 100 {
+      bytes[at] = ~bytes[at]
+    }
+
+    write_file("{path}", bytes)
   }
 }
 
@@ -70,9 +77,50 @@ test "a summary is given though reading its steps fails once" {
 
 test "steps that stay unreadable are refused in time, and the server goes on collecting" {
   with_saved(stray_step, () => {
-    damage_files()
+    invert_files()
     expect ask("summary m31") == refusal
     send("report m33 1 0 0 1 n1 core 100 900 5")
     expect ask("status") == "received 1\nsaved 1\ndropped 0\nmalformed 0\n.\n"
+  })
+}
+
+// Its steps take several reads, so that one can fail partway through.
+const small_run: Cluster = Cluster { steps: 60, slow_ranks: [8] }
+
+test "whichever read fails, is lost or is held up, any question gets its usual reply" {
+  question = each("runs", "summary m31", "steps m31", "step m31 50")
+  with_saved(small_run, () => {
+    reply = simulate(only: [:error, :lost_request, :lost_reply, :slow], () => ask(question, 10m))
+    expect not reply.starts_with("error") and reply == ask(question)
+  })
+}
+
+test "wherever the files are damaged, a step that can't be read is never taken for a missing one" {
+  percent = 10 * each(0..10)
+  question = each("summary m31", "steps m31", "step m31 50")
+  with_saved(small_run, () => {
+    invert_files(percent, percent + 1)
+    reply = ask(question)
+    invert_files(percent, percent + 1)
+    expect reply == refusal or reply == ask(question)
+  })
+}
+
+test "readers who are kept waiting each get one version, with the reports that came meanwhile" {
+  with_saved(small_run, () => {
+    invert_files()
+    (replies, _) = simulate(
+      only: [],
+      () => tasks.all(
+        () => tasks.map(["ann", "bo"], reader => ask("summary m31", reader: reader)),
+        () => {
+          send("report m31 1 60 0 1 m0 g0 1000 1000000 0")
+          invert_files()
+        },
+      ),
+    )
+
+    expect replies[0].starts_with("Run m31, steps 0-60: 61 complete, 0 incomplete.")
+    expect replies == [ask("summary m31"), ask("summary m31")]
   })
 }
