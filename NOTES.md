@@ -19,6 +19,7 @@
 7. Any report that I've been shown is still there after the collector crashes.
 8. A region that was slow only while it passed through a worker that was just as slow with other regions is not called costly.
 9. Blame is never confirmed on fewer than five steps of evidence beyond any one partner.
+10. Each reply comes whole from one version of the saved reports. A step that couldn't be read is never taken for a missing one.
 
 ## Other rules
 - A restart is recognized only by its larger attempt number, and never guessed from step numbers.

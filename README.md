@@ -69,6 +69,8 @@ Connect by TCP, with `nc` or demo/ask.py, and send a line. Each reply ends with 
     status                                    how many reports were saved or lost
     help
 
+Each reply comes whole from one version of the saved reports. If reading them fails, the server starts the reply again from the latest version, so a long summary can take several times as long. After six tries, with up to about 3 s of pauses in all, it replies `error: the saved reports couldn't be read`. The connection stays open, and the log says why.
+
 A step is **complete**, **incomplete**, or **conflicting** if two of its reports disagree, as after a restart that kept its attempt number. A restart **abandons** what earlier attempts did from its first step on. Those steps are left out unless you name their attempt.
 
 ## Reading a summary
@@ -125,4 +127,5 @@ These are about the figures behind a reply. Printing them is only tested. The pr
 - That five slow steps close together on one worker are never all put down to noise.
 - Parsing reports and questions, passing reports to the store and a question's selection to the analysis, counting a summary's incomplete and abandoned steps, listing steps that lost all of their reports, and printing the replies.
 - That repeated or reordered reports give the same replies, word for word. `status` does count repeats.
+- That a read that fails for a moment doesn't change a reply, and that a step that can't be read is never taken for a missing one.
 - That a report that has been shown survives a crash or a power failure.

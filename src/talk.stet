@@ -1,5 +1,6 @@
 // Handles one reader's connection. Each line is a question, and each reply ends with a line that
 // holds only a period.
+import backoff
 import error
 import net
 import server/listener
@@ -11,6 +12,7 @@ import ./state { database, State }
 import ./summary
 
 const max_line_size = 512
+const max_read_tries = 6  // The pauses between them add up to 3.1 s at most.
 
 pub const options: listener.Options = listener.Options {
   idle_timeout: 1h,
@@ -49,13 +51,21 @@ fn answer(question: Question) -> Text {
 }
 
 // The whole reply comes from one version of the saved data, while later reports go on being saved.
+// Each try starts afresh with the latest version, since the store may have let go of an older one.
 fn look_up(write_reply: fn(State) -> Text fails NotFound) -> Text {
-  store.read_state(database.state(), state => write_reply(state)) catch e {
-    match e {
-      NotFound(missing) => "error: there's no such {missing.name}\n"
-      error.Error(failure) => {
-        Log.line("couldn't read the saved reports: {failure}")
-        "error: the saved reports couldn't be read\n"
+  var retries = backoff.Backoff.new(max_attempts: max_read_tries)
+  loop {
+    return store.read_state(database.state(), state => write_reply(state)) catch e {
+      match e {
+        NotFound(missing) => "error: there's no such {missing.name}\n"
+        error.Error(failure) => {
+          Log.line("couldn't read the saved reports: {failure}")
+
+          // Any failure may pass. The store says that rows are damaged even if the disk was just
+          // busy.
+          if retries.wait() { continue }
+          "error: the saved reports couldn't be read\n"
+        }
       }
     }
   }

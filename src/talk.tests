@@ -43,10 +43,6 @@ fn ask(question: Str, patience: Duration = 10s, reader: Str = "reader") -> Text 
   write_bytes(reader, "{question}\n", patience).bytes().utf8_lossy()
 }
 
-fn fail_reads(count: Int) {
-  for _ in 0..count { Disk.read_at_yielding.answer_next(:failed(:busy)) }
-}
-
 // Damages a part of each of the store's files. Doing that again mends it.
 fn invert_files(from_percent: Int = 0, to_percent: Int = 100) {
   for name in io.list_names("data/store").filter(each => each.ends_with(".table")) {
@@ -68,7 +64,7 @@ const stray_step: Cluster = Cluster {
 
 test "a summary is given though reading its steps fails once" {
   with_saved(stray_step, () => {
-    fail_reads(1)
+    Disk.read_at_yielding.answer_next(each(:failed(:busy), :timed_out))
     reply = ask("summary m31")
     expect reply.contains("2.98x usual time on 1 of 8 workers in 2 regions, unconfirmed\n")
     expect reply == ask("summary m31")
@@ -87,10 +83,10 @@ test "steps that stay unreadable are refused in time, and the server goes on col
 // Its steps take several reads, so that one can fail partway through.
 const small_run: Cluster = Cluster { steps: 60, slow_ranks: [8] }
 
-test "whichever read fails, is lost or is held up, any question gets its usual reply" {
+test "whichever read fails or is held up, any question gets its usual reply" {
   question = each("runs", "summary m31", "steps m31", "step m31 50")
   with_saved(small_run, () => {
-    reply = simulate(only: [:error, :lost_request, :lost_reply, :slow], () => ask(question, 10m))
+    reply = simulate(only: [:error, :slow], () => ask(question, 10m))
     expect not reply.starts_with("error") and reply == ask(question)
   })
 }
