@@ -20,6 +20,7 @@
 8. A region that was slow only while it passed through a worker that was just as slow with other regions is not called costly.
 9. Blame is never confirmed on fewer than five steps of evidence beyond any one partner.
 10. Each reply comes whole from one version of the saved reports. A step that couldn't be read is never taken for a missing one.
+11. Once saving has caught up, `received` equals `saved` plus `dropped`.
 
 ## Other rules
 - A restart is recognized only by its larger attempt number, and never guessed from step numbers.

@@ -128,4 +128,5 @@ These are about the figures behind a reply. Printing them is only tested. The pr
 - Parsing reports and questions, passing reports to the store and a question's selection to the analysis, counting a summary's incomplete and abandoned steps, listing steps that lost all of their reports, and printing the replies.
 - That repeated or reordered reports give the same replies, word for word. `status` does count repeats.
 - That a read that fails for a moment doesn't change a reply, and that a step that can't be read is never taken for a missing one.
+- That `received` equals `saved` plus `dropped` in `status`, once saving has caught up.
 - That a report that has been shown survives a crash or a power failure.
