@@ -5,7 +5,7 @@ import tasks
 import server/rules
 import server/saved_state
 import server/saved_state_disk
-import server/scenarios { udp_connect_to, write_bytes, write_file }
+import server/scenarios { udp_connect_to, wait, write_bytes, write_file }
 import ./cluster { Cluster, Late }
 import ./main
 import ./report { Report }
@@ -118,5 +118,15 @@ test "readers who are kept waiting each get one version, with the reports that c
 
     expect replies[0].starts_with("Run m31, steps 0-60: 61 complete, 0 incomplete.")
     expect replies == [ask("summary m31"), ask("summary m31")]
+  })
+}
+
+test "a report for a step that can't be read is dropped, and the server goes on collecting" {
+  with_saved(small_run, () => {
+    invert_files()
+    send("report m31 1 30 0 32 m0 g24 1000 1000000 600000")
+    wait(10s)
+    send("report m33 1 0 0 1 n1 core 100 900 5")
+    expect ask("status") == "received 2\nsaved 1\ndropped 1\nmalformed 0\n.\n"
   })
 }
