@@ -74,14 +74,7 @@ pub fn save_reports() {
 // Saving a report twice changes nothing, so it's safe to try again when the outcome is unknown.
 fn save(batch: [MapEntry<StepKey, List<Report>>]) {
   count = batch.sum(step => step.value.size)
-  saved = backoff.retry_any_failure(() => database.change(rules.no_caller(), (state, _) => {
-    var recorded = 0
-    for step in batch {
-      if state.record(step.key, step.value) { recorded += step.value.size }
-    }
-
-    recorded
-  })) catch e {
+  saved = backoff.retry_any_failure(() => try_to_save(batch)) catch e {
     Log.line("couldn't save {count} reports: {e}")
     return Counters.note(:dropped(count))
   }
@@ -91,4 +84,17 @@ fn save(batch: [MapEntry<StepKey, List<Report>>]) {
     Log.line("dropped {count - saved} reports, as there's no room for another attempt")
     Counters.note(:dropped(count - saved))
   }
+}
+
+// Returns how many reports there was room for. The store stops a task whose change can't read a
+// step, so each change has a task of its own.
+fn try_to_save(batch: [MapEntry<StepKey, List<Report>>]) -> Int {
+  tasks.isolated(count_frozen: false, () => database.change(rules.no_caller(), (state, _) => {
+    var recorded = 0
+    for step in batch {
+      if state.record(step.key, step.value) { recorded += step.value.size }
+    }
+
+    recorded
+  }))
 }

@@ -1,5 +1,4 @@
 // Whatever happens to a report that's received, `status` has to count it as saved or as dropped.
-import sim
 import system { FakeDisk }
 import server/saved_state
 import server/saved_state_disk
@@ -56,7 +55,6 @@ test "so are those of an attempt that there's no room for" with Inbox = new_inbo
 
 test "whatever the disk does, each report is counted once when saving has caught up"
     with Inbox = queue.Queue<Report>.new(2) {
-  sim.allow_panics(100)  // That's how the store ends a change whose read has failed.
   with saved_state.Store = saved_state_disk.open_in(database, "data") {
     _ = simulate(() => tasks.all(save_reports, () => {
       for burst in 0..3 {
