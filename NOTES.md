@@ -46,6 +46,6 @@
 - No saving is estimated for curing slowness that's undecided. An unconfirmed machine does count as one to replace.
 - `steps` lists about 1,000 rows, and then says where to go on from. `step` lists ten workers.
 - A malformed line is skipped, and the rest of its datagram is read.
-- Reports are dropped if 200,000 are waiting to be saved, if saving their batch of up to 32 steps fails four times, as when one of those steps can't be read, or if there's no room for their attempt. `status` counts them, from when the server started. It can't count datagrams that never reached the server.
+- Reports are dropped if 200,000 are waiting to be saved, if saving fails four times, if what's already saved of their own step stays unreadable, or if there's no room for their attempt. `status` counts them, from when the server started. It can't count datagrams that never reached the server.
 - A summary runs to its end even if its reader has left, and slows down the others meanwhile.
 - An unknown command, a line over 512 bytes or an hour of silence closes a reader's connection.

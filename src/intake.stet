@@ -75,6 +75,12 @@ pub fn save_reports() {
 fn save(batch: [MapEntry<StepKey, List<Report>>]) {
   count = batch.sum(step => step.value.size)
   saved = backoff.retry_any_failure(() => try_to_save(batch)) catch e {
+    // A step that can't be read mustn't take the others' reports with it.
+    if e is tasks.StopReport(_) and batch.size > 1 {
+      for alone in batch.chunks(1) { save(alone) }
+      return
+    }
+
     Log.line("couldn't save {count} reports: {e}")
     return Counters.note(:dropped(count))
   }

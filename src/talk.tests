@@ -130,3 +130,16 @@ test "a report for a step that can't be read is dropped, and the server goes on 
     expect ask("status") == "received 2\nsaved 1\ndropped 1\nmalformed 0\n.\n"
   })
 }
+
+test "the reports that arrive along with it are saved" {
+  with_saved(small_run, () => {
+    invert_files()
+    send("""
+      report m33 1 0 0 1 n1 core 100 900 5
+      report m31 1 30 0 32 m0 g24 1000 1000000 600000
+      report m33 1 1 0 1 n1 core 100 900 5
+      """)
+    wait(10s)
+    expect ask("status") == "received 3\nsaved 2\ndropped 1\nmalformed 0\n.\n"
+  })
+}
