@@ -1,13 +1,7 @@
 # Notes
 
 ## Open questions
-- **When is a worker "just as slow" with other regions (rule 8)?** When it's over the same margin, and about as often. How far over isn't compared. So one slow step with another region, within five steps of a spell, can make the whole spell the machine's, and confirmed, if the spell's region runs normally once it has moved on.
-- **What if costly regions follow one another over the same workers?** Each of those workers is then slow with several regions, but only until they've passed. The explanation that covers more slow steps wins, so the regions stay costly. A healthy region looks the same if each worker turns slow just before it arrives and recovers soon after, and is then called costly too. Read to the letter, rule 8 forbids both. So I take its "other regions" to be those that aren't costly themselves, if the region was slow on several workers. Making all of these undecided would keep the letter, but would hide most of a dense core that moves along the ranks.
-- **Is a lone heavy load slow, or paying for n log n?** If no other worker has such a load, the reports can't say, and the load gets the benefit. So a machine or a region that's 1.2x slow, and has the only load of three times the median, goes unnoticed. A flag could say that the simulation's cost is linear.
-- **Should slowness that never makes a spell be listed?** A machine that's 5x slow in every eighth step, or 2x slow on a different one of its 32 workers in each step, can cause nearly all of the waiting. The summary calls that noise, and says that no straggler stands out. It could list the machines with the most noise, at the price of naming healthy ones.
-- **Should a worker always be allowed the median time per particle (rule 1)?** If most workers are nearly idle and pay a fixed overhead, that rate is huge, and even a machine that's 3x slow is put down to uneven load. The fitted line would find it, but rule 1 is proved for the median rate.
-- **Should a machine answer for a worker that only lags?** If a costly region makes most of a healthy machine slow, and another of its workers is 7% over, the machine is listed for that worker's waiting, as unconfirmed. Listing it only if that worker is slow would undercount a machine that hovers around the limit.
-- **Should a report say where its attempt began (rule 3)?** If all the reports of a restart's first step are lost, the abandoned attempt's copy of that step counts. And if attempt 2 goes back to step 50 and dies, and attempt 3 resumes from attempt 1's step 90, the steps between are listed as having no reports.
+- **Which of a worker's steps count toward confirming its machine (rule 9)?** I count those that found it at fault: its slow steps with regions that run normally elsewhere. Counting all its slow steps would confirm more often, but one stray step could then tip it, if the others were with a region that has never run anywhere else.
 
 ## Rules that must always hold
 1. A worker that is slow only in proportion to its load is never blamed on its machine.
@@ -17,7 +11,7 @@
 5. The estimate for rebalancing never promises more than would be saved if all the workers finished together.
 6. Datagrams that arrive twice or out of order don't change what I'm told.
 7. Any report that I've been shown is still there after the collector crashes.
-8. A region that was slow only while it passed through a worker that was just as slow with other regions is not called costly.
+8. A region isn't listed as costly if each worker that it was slow on also had a spell with at least as many slow steps in regions that aren't found costly.
 9. Blame is never confirmed on fewer than five steps of evidence beyond any one partner.
 10. Each reply comes whole from one version of the saved reports. A step that couldn't be read is never taken for a missing one.
 11. Once saving has caught up, `received` equals `saved` plus `dropped`.
@@ -47,5 +41,4 @@
 - `steps` lists about 1,000 rows, and then says where to go on from. `step` lists ten workers.
 - A malformed line is skipped, and the rest of its datagram is read.
 - Reports are dropped if 200,000 are waiting to be saved, if saving fails four times, if what's already saved of their own step stays unreadable, or if there's no room for their attempt. `status` counts them, from when the server started. It can't count datagrams that never reached the server.
-- A summary runs to its end even if its reader has left, and slows down the others meanwhile.
 - An unknown command, a line over 512 bytes or an hour of silence closes a reader's connection.

@@ -69,12 +69,14 @@ Connect by TCP, with `nc` or demo/ask.py, and send a line. Each reply ends with 
     status                                    how many reports were saved or lost
     help
 
-Each reply comes whole from one version of the saved reports. If reading them fails, the server starts the reply again from the latest version, so a long summary can take several times as long. After six tries, with up to about 3 s of pauses in all, it replies `error: the saved reports couldn't be read`. The connection stays open, and the log says why.
+Each reply comes whole from one version of the saved reports. If reading them fails, the server starts the reply again from the latest version, so a long summary can take several times as long. After six tries, with up to about 3 s of pauses in all, it replies `error: the saved reports couldn't be read`. The connection stays open, and the log says why. The server goes on collecting, but drops reports for a step that it can't read. If the log names a damaged file, restore it from a backup soon, since the store will in time refuse all writes.
 
 A step is **complete**, **incomplete**, or **conflicting** if two of its reports disagree, as after a restart that kept its attempt number. A restart **abandons** what earlier attempts did from its first step on. Those steps are left out unless you name their attempt.
 
+A report doesn't say where its attempt began. So if all the reports of a restart's first step are lost, the abandoned copy of that step counts. And if an attempt resumes from a checkpoint that an earlier restart had abandoned, the steps between are listed as having no reports.
+
 ## Reading a summary
-Each step gets its own **usual cost**, a line through the workers' times that's fitted by medians. A worker is always allowed the median time per particle. A heavy load is allowed more, up to n log n, as far as the heaviest workers take more. A worker is slow if it takes 15% longer than usual, and a machine or a region is only blamed after five slow steps close together.
+Each step gets its own **usual cost**, a line through the workers' times that's fitted by medians. A worker is always allowed the median time per particle. A heavy load is allowed more, up to n log n, as far as the heaviest workers take more. A lone heavy load gets that benefit too, so a 1.2x fault there can go unnoticed, and there's no flag to say that the cost is linear. A worker is slow if it takes 15% longer than usual, and a machine or a region is only blamed after five slow steps close together.
 
 While workers wait, their waiting is shared equally among those that are still computing, and put down to one of these:
 
@@ -91,7 +93,9 @@ A worker is one rank on one machine. Slowness that stays on the same workers whi
 
 If one worker is slow and its region has never moved, the reports can't settle which is at fault. Where the machine's other workers are healthy and the region is that worker's alone, it's listed as an unconfirmed costly region. Where it shares the region with healthy workers, it's undecided. Move the region to find out.
 
-A healthy region can also be called costly if a worker is slow only while it holds that region, or if its workers' other slowness was with regions that are called costly too.
+A healthy region can also be called costly if a worker is slow only while it holds that region, or if its workers' other slowness was with regions that are called costly too. Where a worker and a region could each explain the slowness, the one that covers more slow steps wins. How slow those steps were isn't compared, so one mildly slow step after a move can make a whole spell the machine's, though it can't confirm that.
+
+A machine may answer for a worker that only lags, by 7% or more. So a healthy machine can be listed, if a costly region makes most of its other workers slow.
 
 Blame on a machine is **confirmed** once it has been slow in regions that ran normally elsewhere, and that evidence still covers five steps, whichever one region is left out of it. Where the evidence is a worker at fault, that worker's steps are counted alone. Likewise, the evidence that confirms a region must still cover five steps, whichever one machine is left out. Until then, an unconfirmed machine may just hold all of a dense core.
 
@@ -99,12 +103,14 @@ Waiting is added up over all the workers, but savings are in elapsed time. Rebal
 
 Slowness is relative, so it can't be seen if half of the workers or more share it. Nor can it if most workers are nearly idle, since their overhead then sets the median time per particle. Either way its waiting goes to uneven load or noise, and rebalancing may be credited with too much.
 
-A large share of noise can hide a real fault, such as a machine that's slow in every tenth step, or on a different worker each time. Use `step` to see who was slow.
+Slowness that never makes a spell of five slow steps close together stays noise. So a large share of noise can hide a real fault, such as a machine that's slow in every tenth step, or on a different worker each time. Use `step` to see who was slow.
 
 ## Size
 Reports are saved about 50 ms after they arrive, take about 25 bytes each on disk, and are never removed. A data folder holds up to 100,000 attempts. A summary reads about a million reports a second, so use `from` to look at the end of a long run. It also needs about 70 bytes of memory for each slow report. With 30 million reports from 10,000 workers, of which 44% were slow, it has taken 55 to 127 s, and 1.2 GB.
 
-While it wrote two such summaries, one after the other, the server lost none of 6.9 million datagrams that came 1,000 every 25 ms. slow/loss.py repeats that measurement. It was made over loopback.
+A summary runs to its end even if its reader has left, and slows down the others meanwhile. So wait for a long one, since asking again only adds to the work.
+
+While it wrote two summaries of that size, one after the other, the server lost none of 6.9 million datagrams that came 1,000 every 25 ms. slow/loss.py repeats that measurement. It was made over loopback.
 
 The server asks for a 1 MB receive buffer, so set `net.core.rmem_max` to at least that. More doesn't help. The buffer held about 2,500 datagrams, and 10,000 sent at once overflowed it. With thousands of workers, put a machine's reports in one datagram, or spread them out.
 
