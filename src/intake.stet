@@ -73,11 +73,13 @@ pub fn save_reports() {
 
 // Saving a report twice changes nothing, so it's safe to try again when the outcome is unknown.
 fn save(batch: [MapEntry<StepKey, List<Report>>]) {
+  decreases batch.size
+
   count = batch.sum(step => step.value.size)
   saved = backoff.retry_any_failure(() => try_to_save(batch)) catch e {
     // A step that can't be read mustn't take the others' reports with it.
     if e is tasks.StopReport(_) and batch.size > 1 {
-      for alone in batch.chunks(1) { save(alone) }
+      for at in 0..batch.size { save(batch[at..at + 1]) }
       return
     }
 
