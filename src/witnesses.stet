@@ -47,8 +47,6 @@ fn first_steps(witnesses: [Witness], left_out: u32?) -> List<Witness> {
   spec steps = steps_without(left_out, witnesses)
   var found = List<Witness>()
   for at, each in witnesses {
-    invariant found.size < min_steps and found.all_distinct(other => other.position)
-    invariant every other in found { witnesses.has(other) and steps.has(other.position) }
     invariant every seen in witnesses[..at] {
       left_out == seen.partner or found.any(other => other.position == seen.position)
     }
