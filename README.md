@@ -106,7 +106,7 @@ Slowness is relative, so it can't be seen if half of the workers or more share i
 Slowness that never makes a spell of five slow steps close together stays noise. So a large share of noise can hide a real fault, such as a machine that's slow in every tenth step, or on a different worker each time. Use `step` to see who was slow.
 
 ## Size
-Reports are saved about 50 ms after they arrive, take about 25 bytes each on disk, and are never removed. A data folder holds up to 100,000 attempts. A summary reads about a million reports a second, so use `from` to look at the end of a long run. It also needs about 70 bytes of memory for each slow report. With 30 million reports from 10,000 workers, of which 44% were slow, it has taken 55 to 127 s, and 1.2 GB.
+Reports are saved about 50 ms after they arrive, take about 25 bytes each on disk, and are never removed. A data folder holds up to 100,000 attempts. A summary reads about a million reports a second, so use `from` to look at the end of a long run. It also needs up to about 200 bytes of memory for each slow report. With 30 million reports from 10,000 workers, of which 44% were slow, it has taken 50 to 127 s, and 2.5 GB.
 
 A summary runs to its end even if its reader has left, and slows down the others meanwhile. So wait for a long one, since asking again only adds to the work.
 

@@ -1,7 +1,7 @@
 #!/usr/bin/env python3
 """Checks that no report is lost while the server writes two long summaries.
 
-It takes a few minutes, 1 GB of disk and 2 GB of memory. After `stet build`, on a quiet machine:
+It takes a few minutes, 1 GB of disk and 3 GB of memory. After `stet build`, on a quiet machine:
 
     PROGRAM=$PWD/tmp/main PORT=7700 slow/loss.py [STEPS]
 """
@@ -57,7 +57,7 @@ def check_loss(server):
 
     counts, total = server.counts(), server.sent + sent.value
     print(f"Of {sent.value} reports, {total - counts['received']} never arrived and {counts['dropped']} were dropped.")
-    assert summaries[0] == summaries[1]
+    assert summaries[0] == summaries[1] and summaries[0][0].startswith("Run long"), summaries
     assert counts["saved"] == total, counts
 
 
