@@ -1,7 +1,7 @@
 # Notes
 
 ## Open questions
-- **Which of a worker's steps count toward confirming its machine (rule 9)?** I count those that found it at fault: its slow steps with regions that run normally elsewhere. Counting all its slow steps would confirm more often, but one stray step could then tip it, if the others were with a region that has never run anywhere else.
+None.
 
 ## Rules that must always hold
 1. A worker that is slow only in proportion to its load is never blamed on its machine.
@@ -15,6 +15,9 @@
 9. Blame is never confirmed on fewer than five steps of evidence beyond any one partner.
 10. Each reply comes whole from one version of the saved reports. A step that couldn't be read is never taken for a missing one.
 11. Once saving has caught up, `received` equals `saved` plus `dropped`.
+12. Before rounding, the rows of `noise`, with `the rest`, add up to exactly the summary's noise for the same steps.
+13. A machine whose workers are slow only in proportion to their load is never named by `noise`, even as undecided.
+14. `noise` names no machine or region that had excess in fewer than five steps.
 
 ## Other rules
 - A restart is recognized only by its larger attempt number, and never guessed from step numbers.
@@ -38,6 +41,11 @@
 - A summary uses only the steps that it was asked about as evidence, so a narrow range can be undecided where the whole run isn't.
 - A summary lists at most 20 stragglers, and leaves out loads that caused under 0.5% of the waiting. "and 2 more" counts just the rows that the limit of 20 cut, and is absent if it cut none. The totals by cause include everything.
 - No saving is estimated for curing slowness that's undecided. An unconfirmed machine does count as one to replace.
+- When a machine or a region is left out of some reports, the four worst steps are chosen afresh from what remains.
+- For a machine to be a suspect, the same reports have to stand out whichever region is left out: all of its own, or one and the same worker's. Its row then takes the excess of all its workers.
+- A suspect that's too small to list, or is past the twentieth row, is still a suspect when reports are given to rows. Its own waiting is in `the rest`.
+- Rows of `noise` that tie are in the ASCII order of the name that's shown, so `g10` is before `g8`. A machine is before a region of the same name.
+- The summary's line about the noise comes after any "and 2 more".
 - `steps` lists about 1,000 rows, and then says where to go on from. `step` lists ten workers.
 - A malformed line is skipped, and the rest of its datagram is read.
 - Reports are dropped if 200,000 are waiting to be saved, if saving fails four times, if what's already saved of their own step stays unreadable, or if there's no room for their attempt. `status` counts them, from when the server started. It can't count datagrams that never reached the server.
