@@ -162,6 +162,27 @@ test "a question about something unknown is refused, and the connection stays op
   })
 }
 
+test "noise is in the help, and has the summary's refusals and count of steps" {
+  with_server(() => {
+    send(even_step(1, 1) + even_report(1, 2, 0))
+    expect ask("help").any(line => line.starts_with("noise RUN [attempt N] [from N] [to N] "))
+    expect ask("noise") == ["error: bad arguments (help lists them)"]
+    expect ask("noise m33") == ["error: there's no such run"]
+    for options in ["attempt 2", "from 3", "from 2 to 1", "from 2"] {
+      expect ask("noise m31 {options}") == ask("summary m31 {options}")
+    }
+
+    expect ask("noise m31") == [
+      "Run m31, steps 1-2: 1 complete, 1 incomplete. Only complete steps count below.",
+      "",
+      "suspect kind waiting share steps first last every saving",
+      "the rest - 0 s 0.0%",
+      "",
+      "No suspect stands out.",
+    ]
+  })
+}
+
 test "one step shows how its workers compare with the usual cost, or why it can't" {
   with_server(() => {
     send("""

@@ -4,6 +4,7 @@ import ./report { Name, Number, parse_name, parse_number }
 pub const help = """
   runs                                      every run and its attempts
   summary RUN [attempt N] [from N] [to N]   the costliest stragglers, and savings
+  noise RUN [attempt N] [from N] [to N]     the suspects that hide in a summary's noise
   steps RUN [attempt N] [from N] [to N]     each step's label
   step RUN STEP [attempt N]                 one step's slowest workers
   status                                    how many reports were saved or lost
@@ -14,7 +15,14 @@ pub const help = """
 // that still stand, and with one they're all of that attempt's, abandoned or not.
 pub data Scope { run: Name, attempt: Number? = none, from: Number? = none, to: Number? = none }
 
-pub type Question = help | status | runs | summary(Scope) | steps(Scope) | step(Scope)
+pub type Question =
+  | help
+  | status
+  | runs
+  | summary(Scope)
+  | noise(Scope)
+  | steps(Scope)
+  | step(Scope)
 
 pub type Mistake = unknown_command | bad_arguments
 
@@ -35,12 +43,13 @@ pub fn parse(line: [u8]) -> Question fails Mistake {
     ["status"] => :status
     ["runs"] => :runs
     ["summary", run, ..] => :summary(parse_scope(run, words[2..]) else fail :bad_arguments)
+    ["noise", run, ..] => :noise(parse_scope(run, words[2..]) else fail :bad_arguments)
     ["steps", run, ..] => :steps(parse_scope(run, words[2..]) else fail :bad_arguments)
     ["step", run, number, ..] => {
       only_that_step: List<Str> = ["from", number, "to", number]
       :step(parse_scope(run, only_that_step + words[3..]) else fail :bad_arguments)
     }
-    ["help" | "status" | "runs" | "summary" | "steps" | "step", ..] => fail :bad_arguments
+    ["help" | "status" | "runs" | "summary" | "noise" | "steps" | "step", ..] => fail :bad_arguments
     else => fail :unknown_command
   }
 }

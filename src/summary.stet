@@ -16,21 +16,26 @@ const max_listed_stragglers = 20
 const min_listed_load = 5
 
 pub fn summarize(state: State, scope: Scope) -> Text fails NotFound {
+  reply_about(state, scope, found => {
+    sections = [overview(found), stragglers(found), by_cause(found), remedies(found)]
+    sections.join("\n")
+  })
+}
+
+// A reply that counts the steps that were asked about, and then describes the complete ones.
+pub fn reply_about(state: State, scope: Scope, describe: fn(Analysis) -> Text) -> Text
+    fails NotFound {
   selected = selection.select(state, scope)
   if selected.range.size() == 0 { fail :step }
 
   found = analyze(state, selected)
-  if found.complete == 0 {
-    return "{coverage(scope, selected, found)}There's no complete step to analyze.\n"
+  body = if found.complete == 0 {
+    "There's no complete step to analyze.\n"
+  } else {
+    describe(found)
   }
 
-  sections = [
-    coverage(scope, selected, found) + overview(found),
-    stragglers(found),
-    by_cause(found),
-    remedies(found),
-  ]
-  sections.join("\n")
+  coverage(scope, selected, found) + body
 }
 
 fn coverage(scope: Scope, selected: Selection, found: Analysis) -> Text {

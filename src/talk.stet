@@ -7,6 +7,7 @@ import server/listener
 import server/store
 import ./counters
 import ./listings
+import ./noise
 import ./questions { NotFound, Question }
 import ./state { database, State }
 import ./summary
@@ -45,6 +46,7 @@ fn answer(question: Question) -> Text {
     :status => counters.status()
     :runs => look_up(state => listings.runs(state))
     :summary(scope) => look_up(state => summary.summarize(state, scope))
+    :noise(scope) => look_up(state => noise.explain(state, scope))
     :steps(scope) => look_up(state => listings.steps(state, scope))
     :step(scope) => look_up(state => listings.step(state, scope))
   }

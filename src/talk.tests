@@ -84,7 +84,7 @@ test "steps that stay unreadable are refused in time, and the server goes on col
 const small_run: Cluster = Cluster { steps: 60, slow_ranks: [8] }
 
 test "whichever read fails or is held up, any question gets its usual reply" {
-  question = each("runs", "summary m31", "steps m31", "step m31 50")
+  question = each("runs", "summary m31", "noise m31", "steps m31", "step m31 50")
   with_saved(small_run, () => {
     reply = simulate(only: [:error, :slow], () => ask(question, 10m))
     expect not reply.starts_with("error") and reply == ask(question)
@@ -93,7 +93,7 @@ test "whichever read fails or is held up, any question gets its usual reply" {
 
 test "wherever the files are damaged, a step that can't be read is never taken for a missing one" {
   percent = 10 * each(0..10)
-  question = each("summary m31", "steps m31", "step m31 50")
+  question = each("summary m31", "noise m31", "steps m31", "step m31 50")
   with_saved(small_run, () => {
     invert_files(percent, percent + 1)
     reply = ask(question)
