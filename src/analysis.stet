@@ -2,13 +2,15 @@
 // restart needs no special handling. The steps are read twice, and only one is in memory at a time.
 import ./blame { Evidence, Observations, Verdict }
 import ./crews { Crews }
+import ./excess { ExcessLog }
 import ./fit { is_out_of_proportion, upper_median }
 import ./ledger { Culprit, Ledger }
-import ./report { Name, StepKey, Timing }
+import ./report { Name, Number, StepKey, Timing }
 import ./savings { Savings, slowest_time }
 import ./selection { Selection }
 import ./state { State }
 import ./steps { Step }
+import ./waiting
 
 // The times are in microseconds, and cover only the complete steps.
 pub type Analysis {
@@ -21,6 +23,7 @@ pub type Analysis {
   pub readonly evidence: Evidence,
   pub readonly ledger: Ledger = Ledger(),
   pub readonly crews: Crews = Crews(),
+  pub readonly excesses: ExcessLog = ExcessLog(),
   pub readonly savings: Savings = Savings {},
   // the steps that were added
   pub readonly counted: ProofOnly<List<List<Timing>>> = proof_only([]),
@@ -80,7 +83,7 @@ pub fn analyze(state: State, selected: Selection) -> Analysis {
     invariant analysis.conflicting == conflicts_so_far(saved, _rest.visited)
 
     if visit.step.has_conflict { analysis.conflicting += 1 }
-    if visit.step.complete_timings() is some(timings) { analysis.add_step(timings) }
+    if visit.step.complete_timings() is some(timings) { analysis.add_step(visit.number, timings) }
   }
 
   analysis
@@ -123,7 +126,7 @@ spec fn conflicts_so_far(saved: [(StepKey, Step)], count: Int) -> Int {
   conflicts_so_far(saved, count - 1) + (if saved[count - 1].1.has_conflict { 1 } else { 0 })
 }
 
-fn Analysis.add_step(edit self, timings: [Timing]) {
+fn Analysis.add_step(edit self, number: Number, timings: [Timing]) {
   // A step adds nothing to a machine's charge if each of its workers is slow only in proportion to
   // its load.
   claim every name: Name {
@@ -135,7 +138,9 @@ fn Analysis.add_step(edit self, timings: [Timing]) {
 
   position = @complete
   verdict = @evidence.judge(position, timings)
-  @ledger.add_step(position, timings, verdict)
+  split = waiting.split(timings, verdict.fit)
+  @ledger.add_step(position, timings, verdict, split)
+  @excesses.add_step(number, timings, verdict, split.shares)
   @crews.add_step(position, timings, verdict, @evidence)
   estimated = savings.estimate(timings, verdict)
   prove 0 <= estimated.rebalancing <= estimated.limit <= slowest_time(timings)

@@ -2,7 +2,7 @@
 import ./blame { Cause, Verdict }
 import ./fit { Fit, is_in_proportion, is_out_of_proportion }
 import ./report { Name, Timing }
-import ./waiting
+import ./waiting { Split }
 
 pub type Culprit =
   | machine(Name)
@@ -70,7 +70,14 @@ spec fn chargeable_for(rank: Int, machine: Name, timings: [Timing], fit: Fit) ->
   waiting.split(timings, fit).shares[rank].overrun
 }
 
-pub fn Ledger.add_step(edit self, position: Int, timings: [Timing], verdict: Verdict) {
+pub fn Ledger.add_step(
+  edit self,
+  position: Int,
+  timings: [Timing],
+  verdict: Verdict,
+  split: Split,
+) {
+  proved require not timings.is_empty() and identical(split, waiting.split(timings, verdict.fit))
   claim @total() == old @total() + timings.sum(each => each.wait)
 
   // A machine only pays for a worker whose overrun was blamed on it.
@@ -103,7 +110,6 @@ pub fn Ledger.add_step(edit self, position: Int, timings: [Timing], verdict: Ver
     }
   }
 
-  split = waiting.split(timings, verdict.fit)
   all_particles = timings.sum(each => i128(each.particles))
   @other += split.other
 
