@@ -1,8 +1,10 @@
 // Makes up runs with round numbers, whose summaries can be worked out by hand.
 import ./report { Report, Timing }
 
-// This rank takes `ms` milliseconds in each step from `from` to `to`, including both.
-pub data Late { rank: Int, ms: Int, from: Int = 0, to: Int = 1_000_000 }
+// This rank takes `ms` milliseconds in every `period`th step from `from` to `to`, including both.
+pub data Late { rank: Int, ms: Int, from: Int = 0, to: Int = 1_000_000, period: Int = 1 }
+
+fn Late.applies(self, step: Int) -> Bool { @from <= step <= @to and (step - @from) % @period == 0 }
 
 // With eight workers to a machine, m1 has ranks 8 to 15. The regions move along by eight ranks at a
 // time. A worker takes 1 s, or 1.6 s if it's slow or in the costly region. The heavy one takes 1 ms
@@ -23,7 +25,7 @@ fn Cluster.timing(self, step: Int, rank: Int) -> Timing {
   region = (rank + 8 * (step / @moves_every)) % @workers
   particles = if @heavy_rank == rank { @heavy_load } else { 1000 }
   usual_ms = if @slow_ranks.has(rank) or @costly_region == region { 1600 } else { particles }
-  late = @late.first_where(each => each.rank == rank and each.from <= step <= each.to)
+  late = @late.first_where(each => each.rank == rank and each.applies(step))
   Timing {
     machine: "m{rank / @workers_per_machine}",
     region: "g{region}",
