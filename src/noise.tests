@@ -111,3 +111,38 @@ test "incomplete and abandoned steps don't count" {
   expect rows_of(first + second, Scope { ..whole_run, attempt: 1 })[0]
     == "m1 machine 22.80 min 100.0% 19 0 190 10 57.00 s"
 }
+
+fn summary_of(reports: [Report], scope: Scope = whole_run) -> List<Text> {
+  lines_of(summary.summarize(state_with(reports), scope))
+}
+
+test "a summary with no straggler points to the first suspect instead, if there is one" {
+  reports = with_late(whole_machine(flare(8))).reports()
+  lines = summary_of(reports)
+  expect lines[3..6]
+    == ["", "The noise hides suspects, led by m1 with 100.0% of the waiting. Ask noise.", ""]
+  expect lines.has("noise 24.00 min 100.0%")
+  expect summary_of(reports, Scope { ..whole_run, to: 39 })[3..6]
+    == ["", "No straggler stands out.", ""]
+}
+
+test "a machine can be a straggler for its spell, and a suspect for its flares" {
+  spell = whole_machine(Late { rank: 8, ms: 2000, to: 49 })
+  reports = with_late(spell + whole_machine(Late { ..flare(8), from: 100 })).reports()
+  lines = summary_of(reports)
+  expect lines[5].starts_with("m1 slow machine 20.00 min ")
+  expect lines[6..8]
+    == ["The noise hides suspects, led by m1 with 37.5% of the waiting. Ask noise.", ""]
+  expect rows_of(reports)[..2]
+    == ["m1 machine 12.00 min 37.5% 10 100 190 10 30.00 s", "the rest - 0 s 0.0%"]
+}
+
+test "the line about the noise follows the count of the stragglers that were cut" {
+  late = List.filled_by(22, at => Late { rank: 3 * at, ms: 2000 }) + [flare(1)]
+  expect summary_of(Cluster { steps: 50, workers: 64, moves_every: 50, late }.reports())[25..28]
+    == [
+      "and 2 more",
+      "The noise hides suspects, led by m0 or g1 with 23.4% of the waiting. Ask noise.",
+      "",
+    ]
+}

@@ -6,6 +6,7 @@ import ./ledger { Charge, Culprit }
 import ./questions { NotFound, Scope }
 import ./selection { Selection }
 import ./state { State }
+import ./suspects
 import ./units { micros, percent }
 import ./report
 
@@ -86,7 +87,8 @@ fn costliest(found: Analysis) -> List<MapEntry<Culprit, Charge>> {
 
 fn stragglers(found: Analysis) -> Text {
   charges = costliest(found)
-  if charges.is_empty() { return "No straggler stands out.\n" }
+  hint = noise_hint(found)
+  if charges.is_empty() { return hint else "No straggler stands out.\n" }
 
   var rows: List<List<Text>> = [["straggler", "cause", "waiting", "share", "steps", "evidence"]]
   for each in charges.first_items(max_listed_stragglers) {
@@ -101,9 +103,18 @@ fn stragglers(found: Analysis) -> Text {
     ])
   }
 
-  listed = unicode.format_table(rows, [:left, :left, :right, :right, :right])
+  var listed = unicode.format_table(rows, [:left, :left, :right, :right, :right])
   unlisted = charges.size - (rows.size - 1)
-  if unlisted == 0 { listed } else { "{listed}and {unlisted} more\n" }
+  if unlisted > 0 { listed.add("and {unlisted} more\n") }
+  if hint is some(line) { listed.add(line) }
+  listed
+}
+
+fn noise_hint(found: Analysis) -> Text? {
+  rows = suspects.listed(found.excesses, found.waiting)
+  leader = try rows.first()
+  share = percent(leader.waiting, found.waiting)
+  "The noise hides suspects, led by {leader.suspect.title()} with {share} of the waiting. Ask noise.\n"
 }
 
 fn name_of(culprit: Culprit) -> Text {
