@@ -1,5 +1,8 @@
+import random
 import ./cluster { Cluster, Late }
-import ./report { Report }
+import ./galaxy { Fault, Galaxy }
+import ./noise_model
+import ./report { Report, Timing }
 
 const whole_run: Scope = Scope { run: "m31" }
 
@@ -145,4 +148,142 @@ test "the line about the noise follows the count of the stragglers that were cut
       "The noise hides suspects, led by m0 or g1 with 23.4% of the waiting. Ask noise.",
       "",
     ]
+}
+
+// A worker, a machine or a region that's slow now and then, or only a little.
+fn draw_fault(edit rng: random.Rng) -> Fault {
+  Fault {
+    name: "{["w", "n", "r"][rng.below(3)]}{rng.below(3)}",
+    percent: [112, 150, 300, 400][rng.below(4)],
+    from: rng.below(20),
+    period: [1, 6, 6, 7, 8][rng.below(5)],
+  }
+}
+
+// Returns the steps that weren't lost, each with its number.
+fn draw_run(seed: u32) -> List<(Int, List<Timing>)> {
+  var rng = random.new(seed), steps = List<(Int, List<Timing>)>()
+  galaxy = Galaxy {
+    steps: 60 + rng.below(140),
+    machines: 4 + rng.below(20),
+    workers_per_machine: 1 + rng.below(3),
+    workers_per_region: 1 + rng.below(2),
+    moves_every: [1, 5, 20, 50, 1000][rng.below(5)],
+    moves_by: 1 + rng.below(3),
+    faults: List.filled_by(1 + rng.below(6), _ => draw_fault(edit rng)),
+    heavy_regions: ["r{rng.below(20)}"],
+    noise_percent: rng.below(11),
+    seed,
+  }
+
+  replaced_from = rng.below(200)
+  for number, timings in galaxy.run() {
+    if rng.below(20) == 0 { continue }
+    steps.push(
+      (
+        number,
+        timings.map(each => {
+          if number >= replaced_from and each.machine == "n1" {
+            Timing { ..each, machine: "spare" }
+          } else {
+            each
+          }
+        }),
+      )
+    )
+  }
+
+  steps
+}
+
+test "any run gets the plain version's rows, and each name in them had excess in five steps" (
+  seed: u32,
+) {
+  set_time_limit(120s)
+  steps = draw_run(seed)
+  reports = steps.flat_map(((number, timings)) => List.filled_by(timings.size, rank => Report {
+    key: ("m31", 1, number),
+    rank,
+    workers: timings.size,
+    timing: timings[rank],
+  }))
+
+  judged = noise_model.judge(steps)
+  rows = rows_of(reports)
+  expect rows == noise_model.expected_rows(judged)
+
+  for name in Set.of(
+    judged.map(each => each.timing.machine) + judged.map(each => each.timing.region)
+  ) {
+    if not rows.any(row => row.words().has(name)) { continue }
+    own = judged.filter(
+      each => each.excess > 0 and (each.timing.machine == name or each.timing.region == name)
+    )
+    expect Set.of(own.map(each => each.step)).size >= 5
+  }
+}
+
+test "twenty rows are listed, with ties by name, and the others stay uncured in the rest" {
+  late = List.filled_by(22, rank => flare(rank))
+  rows = rows_of(
+    Cluster { steps: 200, workers: 110, workers_per_machine: 1, moves_every: 200, late }.reports()
+  )
+  expect rows[..3].map(row => row.cut(' ').0) == ["m0", "m1", "m10"]
+  expect rows[19..] == [
+    "m7 or g7 undecided 4.00 min 4.5% 20 0 190 10 0 s",
+    "the rest - 8.00 min 9.1%",
+    "Curing every suspect would save 0 s, or 0.0% of the run time.",
+  ]
+}
+
+// Rank 8 causes 31 min of waiting.
+test "a row is only listed if it caused some waiting, and at least 0.5% of it" {
+  var reports = with_late([flare(8)]).reports()
+  reports[0].timing.wait += 199 * 31 * 60_000_000
+  expect rows_of(reports)[0].starts_with("m1 machine 31.00 min 0.5% ")
+
+  reports[0].timing.wait += 1
+  expect rows_of(reports) == ["the rest - 31.00 min 0.5%", "No suspect stands out."]
+  expect summary_of(reports).has("No straggler stands out.")
+
+  for edit each in reports { each.timing.wait = 0 }
+
+  expect rows_of(reports) == ["the rest - 0 s -", "No suspect stands out."]
+}
+
+test "a machine is listed before a region that ties with it, even in name" {
+  var reports = with_late(region_flares(8) + [flare(24)]).reports()
+  for edit each in reports {
+    if each.timing.region == "g8" { each.timing.region = "m3" }
+  }
+
+  expect rows_of(reports)[..2]
+    == ["m3 machine 15.00 min 50.0% 20 0 190 10 0 s", "m3 region 15.00 min 50.0% 20 0 190 10 0 s"]
+}
+
+// Rank 8 has g8 in every fortieth step.
+test "what a suspect machine shares with a suspect region is undecided" {
+  following_g8 = [1, 2, 3].map(turn => Late {
+    rank: (40 - 8 * turn) % 32,
+    ms: 4000,
+    from: 10 * turn,
+    period: 40,
+  })
+
+  expect rows_of(Cluster { steps: 160, late: following_g8 + [flare(8)] }.reports())[..4] == [
+    "g8 region 9.00 min 37.2% 12 10 150 10 0 s",
+    "m1 machine 9.00 min 37.2% 12 10 150 10 0 s",
+    "m1 or g8 undecided 6.20 min 25.6% 4 0 120 40 12.00 s",
+    "the rest - 0 s 0.0%",
+  ]
+}
+
+test "a step is bad if it has a quarter of the fifth worst's excess, however bad the first four are" {
+  (ms, columns) = each((1750, " 21 0 197 10 "), (1749, " 20 0 190 10 "))
+  late = [
+    Late { ..flare(8), ms: 90_000, to: 30 },
+    flare(8),
+    Late { rank: 8, ms, from: 197, to: 197 },
+  ]
+  expect rows_of(Cluster { steps: 200, late }.reports())[0].contains(columns)
 }
