@@ -1,5 +1,6 @@
 import random
 import ./blame { Verdict }
+import ./excess { ExcessLog }
 import ./fit { Fit }
 import ./report { Timing }
 import ./waiting { Share }
@@ -26,13 +27,13 @@ fn log_of(steps: [List<Sent>]) -> ExcessLog {
   log
 }
 
-fn first_worker(log: ExcessLog) -> List<Int> {
-  List.filled_by(log.places.size, at => at).filter(at => log.places.key_at(at).rank == 0)
+fn first_worker(log: ExcessLog) -> List<Entry> {
+  log.machines.value_at(0).entries.filter(each => each.rank == 0)
 }
 
 fn first_stands_out(steps: [List<Sent>]) -> Bool {
   log = log_of(steps)
-  stand_out(log, first_worker(log))
+  stand_out(first_worker(log), log.total)
 }
 
 test "five steps with excess can stand out, and four can't, however bad" {
@@ -73,8 +74,15 @@ test "leaving out each partner gives the same answer as counting afresh without 
   })
 
   log = log_of(steps)
-  expect stand_out(log, first_worker(log)) == stands_out_without(none, steps)
-  expect stand_out_beyond_any(log, first_worker(log), place => place.region)
+  expect stand_out(first_worker(log), log.total) == stands_out_without(none, steps)
+  expect stand_out_beyond_any(first_worker(log), log.total, place => place.region)
     == (stands_out_without(none, steps)
       and steps.all(step => stands_out_without(step[0].region, steps)))
+}
+
+test "totals whose product is too large for an i128 can still be compared" {
+  huge = i128(1_000_000_000_000) * 1_000_000_000_000
+  total = Tally { compute: 18 * huge, excess: 4 * huge }
+  expect not might_stand_out(Tally { compute: 9 * huge, excess: 3 * huge }, total)
+  expect might_stand_out(Tally { compute: 9 * huge, excess: 3 * huge + 1 }, total)
 }

@@ -1,39 +1,63 @@
-// Keeps the overruns that a summary puts down to noise, by where they happened, so that suspects
-// can be found without reading the steps again. All times are in microseconds.
+// Keeps the overruns that a summary puts down to noise, and where each worker did its computing, so
+// that suspects can be found without reading the steps again. All times are in microseconds.
 import ./blame { Verdict }
 import ./report { Name, Number, Timing }
 import ./waiting { Share }
 
-// A report that was slow or lagging, and was put down to noise.
-pub data Excess {
-  position: Int,
-  amount: Size,  // its time over its usual cost
+// Either one report with excess, or a series of one worker's reports in one region that have none.
+// There can be one for each report, so it's kept small.
+pub data Entry {
+  machine: u32,  // its position in the log's `machines`
+  region: u32,   // its position in the log's `regions`
+  rank: u32,
+  position: u32,  // of its first step
   compute: Int,
-  waiting: Int,  // what it caused in that time
+  excess: Size,
+  waiting: Int,  // what its excess caused
 }
 
-// One worker with one region. The names are kept as positions in the log's `machines` and
-// `regions`, since there can be a place for each report.
-pub data Place { machine: u32, rank: u32, region: u32 }
+// What some reports add up to.
+pub data Tally { compute: i128 = 0, excess: i128 = 0 }
 
-// All the reports from one place.
-pub data Reports { computing: i128 = 0, excesses: List<Excess> = [] }
+pub fn Tally.add(edit self, entry: Entry) {
+  @compute += entry.compute
+  @excess += entry.excess
+}
+
+pub fn Tally.without(self, some_of_them: Tally) -> Tally {
+  Tally { compute: @compute - some_of_them.compute, excess: @excess - some_of_them.excess }
+}
+
+// One machine's entries are kept together, since that's much quicker to search in a long run.
+pub type MachineLog {
+  pub readonly entries: List<Entry> = [],
+  latest: Map<u32, Int> = Map(),  // the index of each rank's last entry
+}
+
+fn MachineLog.add(edit self, entry: Entry) {
+  if entry.excess == 0 and @latest.get(entry.rank) is some(at) {
+    edit last = @entries[at]
+    if last.excess == 0
+        and last.region == entry.region
+        and last.compute.checked_add(entry.compute) is some(sum) {
+      last.compute = sum
+      return
+    }
+  }
+
+  @latest[entry.rank] = @entries.size
+  @entries.push(entry)
+}
 
 // When a step's slowest worker finished, and when it would have if no report had any excess.
 pub data Finish { number: Number, actual: Int, cured: Int }
 
 pub type ExcessLog {
-  pub readonly machines: Set<Name> = Set(),
-  pub readonly regions: Set<Name> = Set(),
-  pub readonly places: Map<Place, Reports> = Map(),
+  pub readonly machines: Map<Name, MachineLog> = Map(),
+  pub readonly regions: Map<Name, Tally> = Map(),
+  pub readonly total: Tally = Tally {},
   pub readonly steps: List<Finish> = [],  // by position
-  // These two are totals over all the reports.
-  pub readonly computing: i128 = 0,
-  pub readonly excess: i128 = 0,
 }
-
-// Positions in a log's `places`.
-pub type Places = List<Int>
 
 pub fn ExcessLog.new() -> ExcessLog { ExcessLog {} }
 
@@ -44,66 +68,53 @@ pub fn ExcessLog.add_step(
   verdict: Verdict,
   shares: [Share],
 ) {
-  position = @steps.size
   var finish = Finish { number, actual: 0, cured: 0 }
   for rank, timing in timings {
-    place = Place {
-      machine: position_of(timing.machine, edit @machines),
+    excess = excess_of(rank, timing, verdict)
+    entry = Entry {
+      machine: u32(@machines.position_or_insert(timing.machine, MachineLog {})),
+      region: u32(@regions.position_or_insert(timing.region, Tally {})),
       rank: u32(rank),
-      region: position_of(timing.region, edit @regions),
+      position: u32(@steps.size),
+      compute: timing.compute,
+      excess,
+      waiting: if excess > 0 { shares[rank].overrun } else { 0 },
     }
 
-    amount = excess_of(rank, timing, verdict)
-    edit reports = @places.get_or_insert_by(place, () => Reports {})
-    reports.computing += timing.compute
-    if amount > 0 {
-      waiting = shares[rank].overrun
-      reports.excesses.push(Excess { position, amount, compute: timing.compute, waiting })
-    }
-
-    @computing += timing.compute
-    @excess += amount
+    @machines.value_at(entry.machine).add(entry)
+    @regions.value_at(entry.region).add(entry)
+    @total.add(entry)
     finish.actual = max(finish.actual, timing.compute)
-    finish.cured = max(finish.cured, timing.compute - amount)
+    finish.cured = max(finish.cured, timing.compute - excess)
   }
 
   @steps.push(finish)
 }
 
+// A report's time over its usual cost, if it's slow or lagging and that's put down to noise.
 fn excess_of(rank: Int, timing: Timing, verdict: Verdict) -> Size {
   if verdict.causes[rank] is not :noise or verdict.fit.pace(timing) is :usual { return 0 }
   Int(timing.compute - verdict.fit.usual_cost(timing.particles))
 }
 
-// Adds the name if it's new.
-fn position_of(name: Name, edit names: Set<Name>) -> u32 {
-  if names.position(name) is some(at) { return u32(at) }
-  names.add(name)
-  u32(names.size - 1)
-}
-
 // Returns the excess in each step that has any, by its position.
-pub fn ExcessLog.excess_by_step(self, places: [Int]) -> Map<Int, Size> {
-  var by_step = Map<Int, Size>()
-  for at in places {
-    for each in @places.value_at(at).excesses {
-      by_step.get_or_insert(each.position, 0) += each.amount
-    }
+pub fn by_step(entries: [Entry]) -> Map<u32, Size> {
+  var totals = Map<u32, Size>()
+  for each in entries {
+    if each.excess > 0 { totals.get_or_insert(each.position, 0) += each.excess }
   }
 
-  by_step
+  totals
 }
 
-// How much sooner the steps would have ended, had just these places had no excess.
-pub fn ExcessLog.saving_from_curing(self, places: [Int]) -> i128 {
-  var is_cured = List.filled(@places.size, false)
-  for at in places { is_cured[at] = true }
-
+// How much sooner the steps would have ended, had just some of the reports no excess.
+pub fn ExcessLog.saving_from_curing(self, is_cured: fn(Entry) -> Bool) -> i128 {
   var ends = @steps.map(step => step.cured)
-  for at in 0..@places.size {
-    if is_cured[at] { continue }
-    for each in @places.value_at(at).excesses {
-      ends[each.position] = max(ends[each.position], each.compute)
+  for _, machine in @machines {
+    for each in machine.entries {
+      if each.excess > 0 and each.compute > ends[each.position] and not is_cured(each) {
+        ends[each.position] = each.compute
+      }
     }
   }
 

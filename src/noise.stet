@@ -21,7 +21,7 @@ fn suspect_table(found: Analysis, rows: [Row]) -> Text {
   var lines: List<List<Text>> = [
     ["suspect", "kind", "waiting", "share", "steps", "first", "last", "every", "saving"],
   ]
-  for row in rows {
+  for at, row in rows {
     bad = bad_steps(found.excesses, row)
     lines.push([
       row.suspect.title(),
@@ -32,7 +32,7 @@ fn suspect_table(found: Analysis, rows: [Row]) -> Text {
       "{bad[0]}",
       "{bad[bad.size - 1]}",
       if usual_gap(bad) is some(gap) { "{gap}" } else { "-" },
-      micros(found.excesses.saving_from_curing(row.places)),
+      micros(saving_from_curing(rows[at..at + 1], found.excesses)),
     ])
   }
 
@@ -58,7 +58,7 @@ fn the_rest(found: Analysis, rows: [Row]) -> i128 {
 // Returns their numbers, in order. Steps with little excess are left out, or else jitter would hide
 // when the trouble began and how often it comes.
 fn bad_steps(log: ExcessLog, row: Row) -> List<Int> {
-  by_step = log.excess_by_step(row.places)
+  by_step = excess.by_step(row.reports)
   worst = sorted.smallest(by_step.values(), forgiven_steps + 1, (a, b) => a > b)
   by_step
     .filter((_, amount) => worst.size <= forgiven_steps or 4 * amount >= worst[forgiven_steps])
@@ -78,9 +78,19 @@ expect usual_gap([7, 10]) == 3
 expect usual_gap([0, 10, 20, 21]) == 10
 expect usual_gap([0, 10, 20, 21, 23]) == none
 
+// The excess that a machine and a region share is all in one row.
+fn saving_from_curing(rows: [Row], log: ExcessLog) -> i128 {
+  var pairs = Set<(u32, u32)>()
+  for row in rows {
+    for each in row.reports { pairs.add((each.machine, each.region)) }
+  }
+
+  log.saving_from_curing(each => pairs.has((each.machine, each.region)))
+}
+
 fn conclusion(found: Analysis, rows: [Row]) -> Text {
   if rows.is_empty() { return "No suspect stands out." }
 
-  saving = found.excesses.saving_from_curing(rows.flat_map(row => row.places))
+  saving = saving_from_curing(rows, found.excesses)
   "Curing every suspect would save {micros(saving)}, or {percent(saving, found.elapsed)} of the run time."
 }

@@ -1,6 +1,6 @@
 // Finds the machines and regions that the noise gathers on, and gives each its reports with excess.
-import ./contrast { stand_out, stand_out_beyond_any }
-import ./excess { ExcessLog, Place, Places }
+import ./contrast { might_stand_out, stand_out, stand_out_beyond_any }
+import ./excess { Entry, ExcessLog, Tally }
 import ./report { Name }
 
 pub type Suspect = machine(Name) | region(Name) | undecided(machine: Name, region: Name)
@@ -20,8 +20,8 @@ pub fn Suspect.kind(self) -> Str {
   }
 }
 
-// `waiting` is the microseconds that the excess at its places caused.
-pub data Row { suspect: Suspect, places: Places = [], waiting: i128 = 0 }
+// Each of its reports has excess, and `waiting` is the microseconds that they caused with it.
+pub data Row { suspect: Suspect, reports: List<Entry>, waiting: i128 }
 
 const max_listed = 20
 const min_listed_share = 5  // thousandths of all the waiting
@@ -36,70 +36,51 @@ pub fn listed(log: ExcessLog, all_waiting: i128) -> List<Row> {
 }
 
 fn all_rows(log: ExcessLog) -> List<Row> {
-  leads = Leads.of(log)
-  var rows = Map<Suspect, Row>()
-  for at in 0..log.places.size {
-    excesses = log.places.value_at(at).excesses
-    if excesses.is_empty() { continue }
-    suspect = leads.suspect_for(log.places.key_at(at), log) else continue
-    edit row = rows.get_or_insert_by(suspect, () => Row { suspect })
-    row.places.push(at)
-    row.waiting += excesses.sum(each => i128(each.waiting))
+  regions = suspect_regions(log)
+  var by_suspect = Map<Suspect, List<Entry>>()
+  for machine, own in log.machines {
+    is_suspect =
+      is_machine_suspect(own.entries.filter(each => not regions.has(each.region)), log.total)
+    for at, shared in own.entries.group_by(each => each.region) {
+      region = log.regions.key_at(at)
+      suspect: Suspect = match (is_suspect, regions.has(at)) {
+        (true, false) => :machine(machine)
+        (false, true) => :region(region)
+        (false, false) if not stand_out(shared, log.total) => continue
+        else => :undecided(machine, region)
+      }
+
+      by_suspect.get_or_insert(suspect, []).append(shared.filter(each => each.excess > 0))
+    }
   }
 
-  rows.values()
-}
-
-// The suspect regions and machines, and the pairs of other ones whose shared reports stand out.
-data Leads { regions: Set<u32>, machines: Set<u32>, pairs: Set<(u32, u32)> }
-
-fn Leads.of(log: ExcessLog) -> Leads {
-  var places = List.filled_by(log.places.size, at => at)
-  regions = groups_where(log, places, place => place.region, own => is_region_suspect(log, own))
-
-  places.retain(at => not regions.has(log.places.key_at(at).region))
-  machines = groups_where(log, places, place => place.machine, own => is_machine_suspect(log, own))
-
-  places.retain(at => not machines.has(log.places.key_at(at).machine))
-  pairs =
-    groups_where(log, places, place => (place.machine, place.region), own => stand_out(log, own))
-
-  Leads { regions, machines, pairs }
-}
-
-fn is_region_suspect(log: ExcessLog, places: [Int]) -> Bool {
-  stand_out_beyond_any(log, places, place => place.machine)
-}
-
-fn is_machine_suspect(log: ExcessLog, places: [Int]) -> Bool {
-  stand_out_beyond_any(log, places, place => place.region)
-    or places
-      .group_by(at => log.places.key_at(at).rank)
-      .any((_, own) => stand_out_beyond_any(log, own, place => place.region))
-}
-
-// Groups the places by a key, and returns the keys of the groups that pass.
-fn groups_where<K: Key + Copy>(
-  log: ExcessLog,
-  places: [Int],
-  key: fn(Place) -> K,
-  passes: fn([Int]) -> Bool,
-) -> Set<K> {
-  var keys = Set<K>()
-  for each, group in places.group_by(at => key(log.places.key_at(at))) {
-    if passes(group) { keys.add(each) }
+  var rows = List<Row>()
+  for (suspect, reports) in take by_suspect.into_list() {
+    waiting = reports.sum(each => i128(each.waiting))
+    rows.push(Row { suspect, reports, waiting })
   }
 
-  keys
+  rows
 }
 
-fn Leads.suspect_for(self, place: Place, log: ExcessLog) -> Suspect? {
-  machine = log.machines.key_at(place.machine)
-  region = log.regions.key_at(place.region)
-  match (@machines.has(place.machine), @regions.has(place.region)) {
-    (true, false) => :machine(machine)
-    (false, true) => :region(region)
-    (false, false) if not @pairs.has((place.machine, place.region)) => none
-    else => :undecided(machine, region)
+// Returns their positions in the log's `regions`.
+fn suspect_regions(log: ExcessLog) -> Set<u32> {
+  is_possible = log.regions.map((_, own) => might_stand_out(own, log.total))
+  var by_region = Map<u32, List<Entry>>()
+  for _, machine in log.machines {
+    for each in machine.entries {
+      if is_possible[each.region] { by_region.get_or_insert(each.region, []).push(each) }
+    }
   }
+
+  by_region.retain((_, own) => stand_out_beyond_any(own, log.total, each => each.machine))
+  Set.of(by_region.keys())
+}
+
+// `entries` leaves out the suspect regions.
+fn is_machine_suspect(entries: [Entry], total: Tally) -> Bool {
+  stand_out_beyond_any(entries, total, each => each.region)
+    or entries
+      .group_by(each => each.rank)
+      .any((_, own) => stand_out_beyond_any(own, total, each => each.region))
 }
