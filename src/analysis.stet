@@ -2,7 +2,7 @@
 // restart needs no special handling. The steps are read twice, and only one is in memory at a time.
 import ./blame { Evidence, Observations, Verdict }
 import ./crews { Crews }
-import ./excess { ExcessLog }
+import ./excess { ExcessLog, has_excess }
 import ./fit { is_out_of_proportion, upper_median }
 import ./ledger { Culprit, Ledger }
 import ./report { Name, Number, StepKey, Timing }
@@ -10,7 +10,7 @@ import ./savings { Savings, slowest_time }
 import ./selection { Selection }
 import ./state { State }
 import ./steps { Step }
-import ./waiting
+import ./suspects { Row }
 
 // The times are in microseconds, and cover only the complete steps.
 pub type Analysis {
@@ -40,6 +40,10 @@ pub type Analysis {
   claim every name: Name {
     @ledger.owed_by(:machine(name))
       <= @counted.sum(step => if is_out_of_proportion(name, step) { waiting_in(step) } else { 0 })
+  }
+  // Nor does any other machine have excess in the noise.
+  claim every name: Name {
+    if has_excess(@excesses.on_machine(name)) { @has_grounds_against(name) }
   }
   // Nor is replacing machines credited with ending a step before a worker that's in proportion.
   claim @savings.replacing
@@ -138,12 +142,12 @@ fn Analysis.add_step(edit self, number: Number, timings: [Timing]) {
 
   position = @complete
   verdict = @evidence.judge(position, timings)
-  split = waiting.split(timings, verdict.fit)
-  @ledger.add_step(position, timings, verdict, split)
-  @excesses.add_step(number, timings, verdict, split.shares)
+  shares = @ledger.add_step(position, timings, verdict)
+  @excesses.add_step(number, timings, verdict, shares)
   @crews.add_step(position, timings, verdict, @evidence)
   estimated = savings.estimate(timings, verdict)
   prove 0 <= estimated.rebalancing <= estimated.limit <= slowest_time(timings)
+  prove estimated.replacing <= slowest_time(timings) - savings.slowest_in_proportion(timings)
   @savings.add(estimated)
   @lines.push((verdict.fit.base, verdict.fit.slope))
   elapsed = timings.map(each => each.compute + each.wait).max() else panic("a step has workers")
@@ -178,4 +182,16 @@ pub fn Analysis.is_confirmed(self, culprit: Culprit, partners: [Name]) -> Bool {
     :region(name) => @evidence.regions.slowed_healthy_partners(name, @evidence.machines)
     :load(_) | :undecided(_, _) => false
   }
+}
+
+// Returns the rows that `noise` lists.
+pub fn Analysis.suspects(self) -> List<Row> {
+  // **No row names a machine whose workers were only ever slow in proportion to their load.**
+  claim every row in result {
+    every name: Name {
+      if row.suspect.names_machine(name) { @has_grounds_against(name) }
+    }
+  }
+
+  suspects.listed(@excesses, @waiting)
 }

@@ -93,6 +93,10 @@ pub spec fn Verdict.is_fair_to(self, timings: [Timing]) -> Bool {
 
 pub fn Evidence.judge(self, position: Int, timings: [Timing]) -> Verdict {
   claim result.is_fair_to(timings)
+  claim every worker in timings {
+    if is_in_proportion(worker, timings) { result.fit.pace(worker) is :usual }
+  }
+
   claim every at, worker in timings {
     if result.causes[at] is :region { @workers.has_grounds_against(worker.region) }
   }

@@ -1,6 +1,6 @@
 // Whether some reports stand out from all the others by their excess. `total` covers them both.
 import sorted
-import ./excess { Entry, Tally }
+import ./excess { Entry, Tally, steps_with_excess }
 
 // Anything can have a few hiccups, so this many of the worst steps don't count against it.
 pub const forgiven_steps = 4
@@ -18,14 +18,20 @@ fn tally(entries: [Entry]) -> Tally {
 pub fn might_stand_out(own: Tally, total: Tally) -> Bool { is_far_above_others(own, 0, total) }
 
 pub fn stand_out(entries: [Entry], total: Tally) -> Bool {
+  claim if result { steps_with_excess(entries).size >= 5 }
+
   own = tally(entries)
-  entries.size > forgiven_steps
-    and might_stand_out(own, total)
-    and is_far_above_others(own, forgiven(excess.by_step(entries).values()), total)
+  if entries.size <= forgiven_steps or not might_stand_out(own, total) { return false }
+
+  steps = excess.by_step(entries)
+  proof pigeonhole(steps.keys(), step => step, steps_with_excess(entries))
+  steps.size > forgiven_steps and is_far_above_others(own, forgiven(steps.values()), total)
 }
 
 // Whether they stand out, and still do whichever one partner's reports are left out.
 pub fn stand_out_beyond_any(entries: [Entry], total: Tally, partner: fn(Entry) -> u32) -> Bool {
+  claim if result { steps_with_excess(entries).size >= 5 }
+
   if not stand_out(entries, total) { return false }
 
   own = tally(entries)

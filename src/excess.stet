@@ -1,6 +1,7 @@
 // Keeps the overruns that a summary puts down to noise, and where each worker did its computing, so
 // that suspects can be found without reading the steps again. All times are in microseconds.
 import ./blame { Verdict }
+import ./fit { is_in_proportion, is_out_of_proportion }
 import ./report { Name, Number, Timing }
 import ./waiting { Share }
 
@@ -14,6 +15,25 @@ pub data Entry {
   compute: Int,
   excess: Size,
   waiting: Int,  // what its excess caused
+}
+
+pub spec fn has_excess(entries: [Entry]) -> Bool {
+  any each in entries { each.excess > 0 }
+}
+
+// Their positions, each one once.
+pub spec fn steps_with_excess(entries: [Entry]) -> [u32] {
+  claim result.all_distinct(step => step)
+  claim every step: u32 {
+    result.has(step) == any each in entries { each.position == step and each.excess > 0 }
+  }
+
+  claim result.is_empty() or has_excess(entries)
+
+  last = entries.last() else return []
+  earlier = steps_with_excess(entries[..entries.size - 1])
+  if last.excess == 0 or earlier.has(last.position) { return earlier }
+  earlier + [last.position]
 }
 
 // What some reports add up to.
@@ -35,6 +55,8 @@ pub type MachineLog {
 }
 
 fn MachineLog.add(edit self, entry: Entry) {
+  claim has_excess(@entries) == (has_excess(old @entries) or entry.excess > 0)
+
   if entry.excess == 0 and @latest.get(entry.rank) is some(at) {
     edit last = @entries[at]
     if last.excess == 0
@@ -61,6 +83,24 @@ pub type ExcessLog {
 
 pub fn ExcessLog.new() -> ExcessLog { ExcessLog {} }
 
+pub spec fn ExcessLog.on_machine(self, name: Name) -> [Entry] {
+  if @machines.get(name) is some(machine) { machine.entries } else { [] }
+}
+
+pub spec fn ExcessLog.in_region(self, name: Name) -> [Entry] {
+  opaque
+
+  claim every _, machine in @machines {
+    every each in machine.entries {
+      if @regions.position(name) == Int(each.region) { result.has(each) }
+    }
+  }
+
+  @machines.values()
+    .flat_map(machine => machine.entries)
+    .filter(each => @regions.position(name) == Int(each.region))
+}
+
 pub fn ExcessLog.add_step(
   edit self,
   number: Number,
@@ -68,6 +108,16 @@ pub fn ExcessLog.add_step(
   verdict: Verdict,
   shares: [Share],
 ) {
+  proved require every each in timings {
+    if is_in_proportion(each, timings) { verdict.fit.pace(each) is :usual }
+  }
+
+  claim every name: Name {
+    if has_excess(@on_machine(name)) {
+      has_excess((old self).on_machine(name)) or is_out_of_proportion(name, timings)
+    }
+  }
+
   var finish = Finish { number, actual: 0, cured: 0 }
   for rank, timing in timings {
     excess = excess_of(rank, timing, verdict)
@@ -97,8 +147,28 @@ fn excess_of(rank: Int, timing: Timing, verdict: Verdict) -> Size {
   Int(timing.compute - verdict.fit.usual_cost(timing.particles))
 }
 
+// Gathers the entries of some regions. `is_wanted` is in the order of `regions`.
+pub fn ExcessLog.by_region(self, is_wanted: [Bool]) -> Map<u32, List<Entry>> {
+  require is_wanted.size == @regions.size
+  claim every region, entries in result {
+    region < @regions.size
+      and every each in entries { @in_region(@regions.key_at(region)).has(each) }
+  }
+
+  var groups = Map<u32, List<Entry>>()
+  for _, machine in @machines {
+    for each in machine.entries {
+      if is_wanted[each.region] { groups.get_or_insert(each.region, []).push(each) }
+    }
+  }
+
+  groups
+}
+
 // Returns the excess in each step that has any, by its position.
 pub fn by_step(entries: [Entry]) -> Map<u32, Size> {
+  claim every step: u32 { result.has(step) == steps_with_excess(entries).has(step) }
+
   var totals = Map<u32, Size>()
   for each in entries {
     if each.excess > 0 { totals.get_or_insert(each.position, 0) += each.excess }

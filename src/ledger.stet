@@ -2,7 +2,7 @@
 import ./blame { Cause, Verdict }
 import ./fit { Fit, is_in_proportion, is_out_of_proportion }
 import ./report { Name, Timing }
-import ./waiting { Split }
+import ./waiting { Share }
 
 pub type Culprit =
   | machine(Name)
@@ -70,14 +70,13 @@ spec fn chargeable_for(rank: Int, machine: Name, timings: [Timing], fit: Fit) ->
   waiting.split(timings, fit).shares[rank].overrun
 }
 
+// Returns the waiting that each worker caused.
 pub fn Ledger.add_step(
   edit self,
   position: Int,
   timings: [Timing],
   verdict: Verdict,
-  split: Split,
-) {
-  proved require not timings.is_empty() and identical(split, waiting.split(timings, verdict.fit))
+) -> List<Share> {
   claim @total() == old @total() + timings.sum(each => each.wait)
 
   // A machine only pays for a worker whose overrun was blamed on it.
@@ -110,6 +109,7 @@ pub fn Ledger.add_step(
     }
   }
 
+  split = waiting.split(timings, verdict.fit)
   all_particles = timings.sum(each => i128(each.particles))
   @other += split.other
 
@@ -153,6 +153,8 @@ pub fn Ledger.add_step(
       partner,
     })
   }
+
+  split.shares
 }
 
 // Returns who pays for a worker's overrun, and their partner.

@@ -12,7 +12,7 @@ import ./units { micros, percent }
 
 pub fn explain(state: State, scope: Scope) -> Text fails NotFound {
   summary.reply_about(state, scope, found => {
-    rows = suspects.listed(found.excesses, found.waiting)
+    rows = found.suspects()
     "\n{suspect_table(found, rows)}\n{conclusion(found, rows)}\n"
   })
 }

@@ -6,7 +6,6 @@ import ./ledger { Charge, Culprit }
 import ./questions { NotFound, Scope }
 import ./selection { Selection }
 import ./state { State }
-import ./suspects
 import ./units { micros, percent }
 import ./report
 
@@ -111,7 +110,7 @@ fn stragglers(found: Analysis) -> Text {
 }
 
 fn noise_hint(found: Analysis) -> Text? {
-  rows = suspects.listed(found.excesses, found.waiting)
+  rows = found.suspects()
   leader = try rows.first()
   share = percent(leader.waiting, found.waiting)
   "The noise hides suspects, led by {leader.suspect.title()} with {share} of the waiting. Ask noise.\n"

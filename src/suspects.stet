@@ -1,6 +1,6 @@
 // Finds the machines and regions that the noise gathers on, and gives each its reports with excess.
 import ./contrast { might_stand_out, stand_out, stand_out_beyond_any }
-import ./excess { Entry, ExcessLog, Tally }
+import ./excess { Entry, ExcessLog, Tally, steps_with_excess }
 import ./report { Name }
 
 pub type Suspect = machine(Name) | region(Name) | undecided(machine: Name, region: Name)
@@ -20,14 +20,48 @@ pub fn Suspect.kind(self) -> Str {
   }
 }
 
+pub spec fn Suspect.names_machine(self, name: Name) -> Bool {
+  match self {
+    :machine(machine) | :undecided(machine, _) => machine == name
+    :region(_) => false
+  }
+}
+
+// Whether each machine or region that it names had excess in at least five steps.
+pub spec fn Suspect.has_enough_steps(self, log: ExcessLog) -> Bool {
+  match self {
+    :machine(name) => spans_five_steps(log.on_machine(name))
+    :region(name) => spans_five_steps(log.in_region(name))
+    :undecided(machine, region) =>
+      spans_five_steps(log.on_machine(machine)) and spans_five_steps(log.in_region(region))
+  }
+}
+
+spec fn spans_five_steps(entries: [Entry]) -> Bool { steps_with_excess(entries).size >= 5 }
+
+proof fn more_reports_span_no_fewer(fewer: [Entry], more: [Entry]) {
+  require every each in fewer { more.has(each) }
+  claim if spans_five_steps(fewer) { spans_five_steps(more) }
+
+  pigeonhole(steps_with_excess(fewer), step => step, steps_with_excess(more))
+}
+
 // Each of its reports has excess, and `waiting` is the microseconds that they caused with it.
-pub data Row { suspect: Suspect, reports: List<Entry>, waiting: i128 }
+pub data Row { suspect: Suspect, reports: List<Entry> = [], waiting: i128 = 0 }
+
+fn Row.add(edit self, entries: [Entry]) {
+  @reports.append(entries.filter(each => each.excess > 0))
+  @waiting += entries.sum(each => i128(each.waiting))
+}
 
 const max_listed = 20
 const min_listed_share = 5  // thousandths of all the waiting
 
 // Returns the rows that are worth listing, from the costliest.
 pub fn listed(log: ExcessLog, all_waiting: i128) -> List<Row> {
+  // **Nothing is named that had excess in fewer than five steps.**
+  claim every row in result { row.suspect.has_enough_steps(log) }
+
   var rows = all_rows(log)
   rows.retain(row => row.waiting > 0 and row.waiting * 1000 >= all_waiting * min_listed_share)
   rows.sort_by(row => (-row.waiting, row.suspect.title(), row.suspect.kind()))
@@ -36,51 +70,61 @@ pub fn listed(log: ExcessLog, all_waiting: i128) -> List<Row> {
 }
 
 fn all_rows(log: ExcessLog) -> List<Row> {
+  claim every row in result { row.suspect.has_enough_steps(log) }
+
   regions = suspect_regions(log)
-  var by_suspect = Map<Suspect, List<Entry>>()
+  var rows = Map<Suspect, Row>()
   for machine, own in log.machines {
-    is_suspect =
-      is_machine_suspect(own.entries.filter(each => not regions.has(each.region)), log.total)
-    for at, shared in own.entries.group_by(each => each.region) {
-      region = log.regions.key_at(at)
-      suspect: Suspect = match (is_suspect, regions.has(at)) {
+    invariant every _, row in rows { row.suspect.has_enough_steps(log) }
+
+    is_suspect = is_machine_suspect(own.entries, regions, log.total)
+    for region, shared in own.entries.group_by(each => each.region) {
+      invariant every _, row in rows { row.suspect.has_enough_steps(log) }
+
+      name = log.regions.key_at(region)
+      suspect: Suspect = match (is_suspect, regions.has(region)) {
         (true, false) => :machine(machine)
-        (false, true) => :region(region)
+        (false, true) => :region(name)
         (false, false) if not stand_out(shared, log.total) => continue
-        else => :undecided(machine, region)
+        else => :undecided(machine, name)
       }
 
-      by_suspect.get_or_insert(suspect, []).append(shared.filter(each => each.excess > 0))
+      proof more_reports_span_no_fewer(shared, log.on_machine(machine))
+      proof more_reports_span_no_fewer(shared, log.in_region(name))
+      prove suspect.has_enough_steps(log)
+      rows.get_or_insert_by(suspect, () => Row { suspect }).add(shared)
     }
   }
 
-  var rows = List<Row>()
-  for (suspect, reports) in take by_suspect.into_list() {
-    waiting = reports.sum(each => i128(each.waiting))
-    rows.push(Row { suspect, reports, waiting })
-  }
-
-  rows
+  rows.values()
 }
 
 // Returns their positions in the log's `regions`.
 fn suspect_regions(log: ExcessLog) -> Set<u32> {
-  is_possible = log.regions.map((_, own) => might_stand_out(own, log.total))
-  var by_region = Map<u32, List<Entry>>()
-  for _, machine in log.machines {
-    for each in machine.entries {
-      if is_possible[each.region] { by_region.get_or_insert(each.region, []).push(each) }
-    }
+  claim every region in result {
+    region < log.regions.size and spans_five_steps(log.in_region(log.regions.key_at(region)))
   }
 
-  by_region.retain((_, own) => stand_out_beyond_any(own, log.total, each => each.machine))
-  Set.of(by_region.keys())
+  var suspects = Set<u32>()
+  for region, own in log.by_region(log.regions.map((_, own) => might_stand_out(own, log.total))) {
+    proof more_reports_span_no_fewer(own, log.in_region(log.regions.key_at(region)))
+    if stand_out_beyond_any(own, log.total, each => each.machine) { suspects.add(region) }
+  }
+
+  suspects
 }
 
-// `entries` leaves out the suspect regions.
-fn is_machine_suspect(entries: [Entry], total: Tally) -> Bool {
-  stand_out_beyond_any(entries, total, each => each.region)
-    or entries
-      .group_by(each => each.rank)
-      .any((_, own) => stand_out_beyond_any(own, total, each => each.region))
+fn is_machine_suspect(entries: [Entry], regions: Set<u32>, total: Tally) -> Bool {
+  claim if result { spans_five_steps(entries) }
+
+  elsewhere = entries.filter(each => not regions.has(each.region))
+  proof more_reports_span_no_fewer(elsewhere, entries)
+  if stand_out_beyond_any(elsewhere, total, each => each.region) { return true }
+
+  for _, of_worker in elsewhere.group_by(each => each.rank) {
+    proof more_reports_span_no_fewer(of_worker, entries)
+    if stand_out_beyond_any(of_worker, total, each => each.region) { return true }
+  }
+
+  false
 }
