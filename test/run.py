@@ -38,6 +38,7 @@ def check_largest_steps(server):
         reports = [f"report {run} {10**15} {step} {rank} 10000 {rank:064} {rank:064} {numbers()}" for rank in range(10_000)]
         server.send(reports, per_datagram=200, per_burst=200)
     assert "6 complete, 0 incomplete" in server.summary(run)[0]
+    assert server.ask(f"noise {run}")[-3].startswith("the rest - ")
     assert len(server.ask(f"step {run} {10**15}")) == 13
 
 
@@ -52,6 +53,20 @@ def check_partly_slow_machine(server):
     summary = server.summary("part")
     assert stragglers(summary) == ["m1 slow machine"], summary
     assert any(row.endswith("on 4 of 8 workers in 8 regions, confirmed") for row in summary), summary
+
+
+def check_flaring_worker(server):
+    """Its region is new in each step, so each of 30,000 has to be left out in turn."""
+    reports = []
+    for step in range(30_000):
+        slowest = 4_000_000 if step % 10 == 0 else 1_000_000
+        for rank in range(4):
+            compute = slowest if rank == 1 else 1_000_000
+            reports.append(f"report flare 1 {step} {rank} 4 m{rank} g{step + rank} 1000 {compute} {slowest - compute}")
+    server.send(reports, per_datagram=500, per_burst=500)
+    assert "The noise hides suspects, led by m1 with 100.0% of the waiting. Ask noise." in server.summary("flare")
+    rows = server.ask("noise flare")[3:-2]
+    assert rows == ["m1 machine 7.50 h 100.0% 3000 0 29990 10 2.50 h", "the rest - 0 s 0.0%"], rows
 
 
 def check_long_run(server, steps):
@@ -76,6 +91,7 @@ with Server() as server:
     assert server.summary("m31") == shown, "a kill changed the summary"
     check_largest_steps(server)
     check_partly_slow_machine(server)
+    check_flaring_worker(server)
     check_long_run(server, int(os.environ.get("LONG_STEPS", 1_000)))
     server.process.terminate()
     assert server.process.wait(20) == 0, "the server didn't stop cleanly"
