@@ -64,6 +64,7 @@ Connect by TCP, with `nc` or demo/ask.py, and send a line. Each reply ends with 
 
     runs                                      every run and its attempts
     summary RUN [attempt N] [from N] [to N]   the costliest stragglers, and savings
+    noise RUN [attempt N] [from N] [to N]     the suspects that hide in a summary's noise
     steps RUN [attempt N] [from N] [to N]     each step's label
     step RUN STEP [attempt N]                 one step's slowest workers
     status                                    how many reports were saved or lost
@@ -103,10 +104,47 @@ Waiting is added up over all the workers, but savings are in elapsed time. Rebal
 
 Slowness is relative, so it can't be seen if half of the workers or more share it. Nor can it if most workers are nearly idle, since their overhead then sets the median time per particle. Either way its waiting goes to uneven load or noise, and rebalancing may be credited with too much.
 
-Slowness that never makes a spell of five slow steps close together stays noise. So a large share of noise can hide a real fault, such as a machine that's slow in every tenth step, or on a different worker each time. Use `step` to see who was slow.
+Slowness that never makes a spell of five slow steps close together stays noise. So a large share of noise can hide a real fault, such as a machine that's slow in every tenth step, or on a different worker each time. If `noise` finds one, the summary says so after its stragglers, as in `The noise hides suspects, led by m1 with 37.5% of the waiting. Ask noise.`
+
+## Looking into the noise
+`noise` looks at the same steps as a summary, for the machines and regions that its noise gathers on. Here m1 took 4x in every tenth step:
+
+```
+Run m31, steps 0-199: 200 complete, 0 incomplete. Only complete steps count below.
+
+suspect   kind       waiting   share  steps  first  last  every    saving
+m1        machine  24.00 min  100.0%     20      0   190     10  1.00 min
+the rest  -              0 s    0.0%
+
+Curing every suspect would save 1.00 min, or 23.1% of the run time.
+```
+
+A report's **excess** is its time over its usual cost, if that's more than 7% and the summary puts it down to noise. Some reports **stand out** if their excess, less that of their four worst steps, is over three times as large a share of their COMPUTE as all other reports' excess is of theirs. With no other COMPUTE, they don't.
+
+- A region is a suspect if its reports stand out, and still do whichever one machine is left out.
+- A machine is a suspect if, leaving out suspect regions, its reports or one worker's stand out, and still do whichever one further region is left out.
+
+Reports that are left out count among the others. A report with excess goes to the row of its machine or its region, if just one is a suspect. It goes to an undecided row, such as `m1 or g8`, if both are, or if neither is but the reports that they share stand out.
+
+| Column | Meaning |
+|-|-|
+| kind | `machine`, `region` or `undecided` |
+| waiting, share | What the row's reports caused after their usual cost, and its share of all the waiting |
+| steps, first, last | How many bad steps it had, the first and the last. A step is bad if the row has excess in it, and at least a quarter as much as in its fifth worst, if it has five. |
+| every | The gap in step numbers from one bad step to the next, if over half of the gaps are the same, or else `-` |
+| saving | How much sooner the steps' slowest workers would have finished, had just the row's reports taken their usual cost |
+
+It lists up to 20 rows that caused some waiting, and at least 0.5% of it, from the costliest. `the rest` is all the other noise. The last line cures all the listed rows together, which can save more than their sum, since one can hide another. With none listed, it's `No suspect stands out.`
+
+Its limits:
+- A suspect is a lead, and is never confirmed. A machine may just hold several regions that flare together. Move the work to find out.
+- A worse suspect can hide a milder one, since its excess counts among the others. Equal ones hide each other too: a fault that about a third of the workers share can't stand out. Cure the worst, or narrow the steps, and ask again.
+- A worker that's over its usual cost by 7% or less has no excess, however long that lasts. Four bad steps never make a suspect, however bad they were.
 
 ## Size
 Reports are saved about 50 ms after they arrive, take about 25 bytes each on disk, and are never removed. A data folder holds up to 100,000 attempts. A summary reads about a million reports a second, so use `from` to look at the end of a long run. It also needs up to about 200 bytes of memory for each slow report. With 30 million reports from 10,000 workers, of which 44% were slow, it has taken 50 to 127 s, and 2.5 GB.
+
+Looking for suspects makes a long summary take about a fifth longer, and `noise` takes about as long as a summary. Both need about 65 bytes for each report with excess, and for each time that a worker changes its region. With 30 million reports whose regions moved in every step, that came to 2 GB.
 
 A summary runs to its end even if its reader has left, and slows down the others meanwhile. So wait for a long one, since asking again only adds to the work.
 
@@ -117,7 +155,7 @@ The server asks for a 1 MB receive buffer, so set `net.core.rmem_max` to at leas
 ## What's proved
 These are about the figures behind a reply. Printing them is only tested. The proofs take the store's word for what its tables hold, and don't rule out a panic.
 
-- **Load is never a machine's fault.** A worker is slow only in proportion to its load if it has particles, and at least half of the workers with particles took as long for each one, or longer. If all of a machine's workers are, in every step that counts, no row of a summary names that machine, even as undecided. In each step, a slow machine is charged only for its workers that were out of proportion, and only for the part of their share that's over their usual cost. The saving from replacing never has a step end before a worker that was in proportion had finished.
+- **Load is never a machine's fault.** A worker is slow only in proportion to its load if it has particles, and at least half of the workers with particles took as long for each one, or longer. If all of a machine's workers are, in every step that counts, no row of a summary or of `noise` names that machine, even as undecided. In each step, a slow machine is charged only for its workers that were out of proportion, and only for the part of their share that's over their usual cost. The saving from replacing never has a step end before a worker that was in proportion had finished.
 - **A step is complete** exactly when every rank has reported and no reports disagree.
 - **The right steps count, once each.** A question selects just the saved steps of its run and range: all of the attempt that it names, or else those where no later attempt has reported that step or an earlier one. No step number is read twice. The analysis of a selection adds up the waiting and savings of all its complete steps, and is given no other step, even as evidence. This relies on the record of each attempt's first and last step. Every change is proved to keep that right, but a data folder isn't checked when it's opened.
 - **Waiting is counted once.** The totals by cause add up to exactly the waiting that was reported in those steps, and no worker's share is negative.
@@ -126,8 +164,10 @@ These are about the figures behind a reply. Printing them is only tested. The pr
 - **No change to the saved data** removes a step, replaces a timing or clears a conflict.
 - **Passing regions.** A region isn't listed as costly if each worker that it was slow on also had a spell with at least as many slow steps in regions that aren't found costly. A spell is five or more slow steps, each within five of the one before. Finding the slow reports, and filing them by worker and region, is only tested.
 - **Enough evidence.** The reports that are offered to confirm blame are found to be enough exactly when they cover five different steps, whichever one partner is left out. A machine's partners are its regions, and a region's are its machines. Choosing those reports, and that `confirmed` depends on the answer, are only tested.
+- **Five steps for a suspect.** Each machine or region that a row of `noise` names has excess on record in at least five different steps. Working out a report's excess, and filing it by its step, machine and region, are only tested.
 
 ## What's only tested
+- Which suspects `noise` finds, that it finds any, and all its figures. They're compared with a slow, plain version of its rules, on made-up runs. `the rest` is the summary's noise less the listed rows, so the table adds up to it by construction.
 - That the right machine or region is blamed, that anything is blamed at all, and whether blame is confirmed. So are the count of slow workers, the usual cost, that a fixed overhead or an n log n cost isn't taken for slowness, and how large each share is. The tests use made-up runs, and no real simulation's, so nothing shows that an estimate would come true. Their faults range from 1.1x to 10x and start and stop at any step, with restarts and lost reports.
 - That a region that was slow on just one worker isn't called costly, if that worker was slow as often with any other regions.
 - That five slow steps close together on one worker are never all put down to noise.
