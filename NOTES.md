@@ -1,7 +1,8 @@
 # Notes
 
 ## Open questions
-None.
+- Should a missing rank be last seen before a restart, which may have moved it? The ticket doesn't mention restarts. For now `step` looks back over the steps that `steps` would list: those that still stand, from any attempt, or else just those of the attempt that's named. So just after a restart, naming the attempt can turn `Last seen on` into `Not seen lately`.
+- Should a report in a conflicting step tell where a rank was last seen? For now none does. Only the first of two reports that disagree is saved, and not whose they were, so using that step would break rule 6.
 
 ## Rules that must always hold
 1. A worker that is slow only in proportion to its load is never blamed on its machine.
@@ -18,6 +19,8 @@ None.
 12. Before rounding, the rows of `noise`, with `the rest`, add up to exactly the summary's noise for the same steps.
 13. A machine whose workers are slow only in proportion to their load is never named by `noise`, even as undecided.
 14. `noise` names no machine or region that had excess in fewer than five steps.
+15. Each rank in a `Missing ranks:` line is in exactly one of the lines after it, and no other rank is in any.
+16. A missing rank is only listed under a machine that it has reported from.
 
 ## Other rules
 - A restart is recognized only by its larger attempt number, and never guessed from step numbers.
@@ -46,7 +49,7 @@ None.
 - A suspect that's too small to list, or is past the twentieth row, is still a suspect when reports are given to rows. Its own waiting is in `the rest`.
 - Rows of `noise` that tie are in the ASCII order of the name that's shown, so `g10` is before `g8`. A machine is before a region of the same name.
 - The summary's line about the noise comes after any "and 2 more".
-- `steps` lists about 1,000 rows, and then says where to go on from. `step` lists ten workers.
+- `steps` lists about 1,000 rows, and then says where to go on from. `step` lists ten workers of a complete step.
 - A malformed line is skipped, and the rest of its datagram is read.
 - Reports are dropped if 200,000 are waiting to be saved, if saving fails four times, if what's already saved of their own step stays unreadable, or if there's no room for their attempt. `status` counts them, from when the server started. It can't count datagrams that never reached the server.
 - An unknown command, a line over 512 bytes or an hour of silence closes a reader's connection.
