@@ -5,6 +5,7 @@ import ./history { Attempt }
 import ./questions { NotFound, Scope }
 import ./report { Number }
 import ./selection { abandoned_steps, kept_steps, Range, Visit }
+import ./sightings
 import ./state { State }
 import ./steps { Step }
 import ./units
@@ -66,16 +67,17 @@ pub fn step(state: State, scope: Scope) -> Text fails NotFound {
 
   Visit { attempt, number, step } = selected.walk(state).first()
     else return "Step {selected.range.text()} is incomplete. None of its reports arrived.\n"
-  "Step {number} of attempt {attempt.number} is {label(attempt, number, step)}.\n{details(step)}"
+  heading = "Step {number} of attempt {attempt.number} is {label(attempt, number, step)}.\n"
+  heading + details(state, scope, number, step)
 }
 
-fn details(saved: Step) -> Text {
+fn details(state: State, scope: Scope, number: Number, saved: Step) -> Text fails NotFound {
   if saved.has_conflict {
     return "Its reports disagree. Was the run restarted with the same attempt number?\n"
   }
 
-  timings = saved.complete_timings()
-    else return "Missing ranks: {saved.missing_ranks().map(rank => "{rank}").join(" ")}\n"
+  timings =
+    saved.complete_timings() else return missing_lines(state, scope, number, saved.missing_ranks())
 
   fitted = Fit.of(timings)
   shares = waiting.split(timings, fitted).shares
@@ -101,4 +103,20 @@ fn details(saved: Step) -> Text {
 
   workers = unicode.format_table(rows, [:left, :left, :left, :right, :right, :right, :right])
   "Usual cost: {units.cost_line(fitted.base, fitted.slope)}\n{workers}"
+}
+
+fn missing_lines(state: State, scope: Scope, number: Number, missing: [Int]) -> Text
+    fails NotFound {
+  groups = sightings.group_by_machine(state, scope, number, missing)
+  var lines = ranks_line("Missing ranks", missing)
+  for place, ranks in groups {
+    if place is some(machine) { lines += ranks_line("Last seen on {machine}", ranks) }
+  }
+
+  if groups.get(none) is some(ranks) { lines += ranks_line("Not seen lately", ranks) }
+  lines
+}
+
+fn ranks_line(title: Str, ranks: [Int]) -> Text {
+  "{title}: {ranks.map(rank => "{rank}").join(" ")}\n"
 }

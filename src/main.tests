@@ -203,8 +203,12 @@ test "one step shows how its workers compare with the usual cost, or why it can'
 
     send(even_report(1, 3, 1) + even_step(1, 4) + "report m31 1 4 0 3 n0 r0 100 901 5")
     expect ask("step m31 2") == ["Step 2 is incomplete. None of its reports arrived."]
-    expect ask("step m31 3 attempt 1")
-      == ["Step 3 of attempt 1 is incomplete.", "Missing ranks: 0 2"]
+    expect ask("step m31 3 attempt 1") == [
+      "Step 3 of attempt 1 is incomplete.",
+      "Missing ranks: 0 2",
+      "Last seen on n0: 0",
+      "Last seen on n2: 2",
+    ]
     expect ask("step m31 4") == [
       "Step 4 of attempt 1 is conflicting.",
       "Its reports disagree. Was the run restarted with the same attempt number?",

@@ -1,13 +1,13 @@
 // The reports of one step of one attempt.
 import server/store
-import ./report { Rank, Report, StepKey, Timing, WorkerCount }
+import ./report { Name, Rank, Report, StepKey, Timing, WorkerCount }
 
 // Only a complete step is analyzed. A step is conflicting if two reports contradict each other,
 // which is what a restart looks like when it wasn't given a new attempt number.
 pub type Label = complete | incomplete | conflicting
 
-// Which of two conflicting timings is kept depends on their order, so `timings` is private, and is
-// only given out for a complete step.
+// Which of two conflicting timings is kept depends on their order, so `timings` is private, and
+// nothing in a timing is given out if the step has a conflict.
 pub type Step {
   pub readonly workers: WorkerCount,
   timings: Map<Rank, Timing> = Map(),
@@ -76,6 +76,11 @@ pub fn Step.missing_ranks(self) -> List<Int> {
   claim result == range_list(0, @workers).filter(rank => not @timings.has(rank))
 
   List.filled_by(@workers, rank => rank).filter(rank => not @timings.has(rank))
+}
+
+// Returns none if the rank hasn't reported, or if the step has a conflict.
+pub fn Step.machine_of(self, rank: Rank) -> Name? {
+  if @has_conflict { none } else { @timings.get(rank)?.machine }
 }
 
 pub spec fn Step.is_complete(self) -> Bool {
@@ -174,6 +179,7 @@ pub proof fn same_reports_give_same_step(
   claim one.label() == other.label()
   claim one.reported_count() == other.reported_count()
   claim one.missing_ranks() == other.missing_ranks()
+  claim every rank: Rank { one.machine_of(rank) == other.machine_of(rank) }
   claim one.complete_timings() == other.complete_timings()
 
   prove every rank: Rank { one.timings.has(rank) == other.timings.has(rank) }
