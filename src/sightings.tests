@@ -1,3 +1,4 @@
+import random
 import ./cluster { Cluster }
 import ./listings
 import ./questions
@@ -89,4 +90,102 @@ test "every machine is listed" {
   state = run_on((_, rank) => "n{rank}", (step, rank) => step == 50 and rank < 31)
   expect ask(state, "step m31 50")[2..]
     == List.filled_by(31, rank => "Last seen on n{rank}: {rank}")
+}
+
+fn sent(attempt: Int, step: Int, rank: Int, machine: Str, workers: Int = 2) -> Report {
+  report.parse("report m31 {attempt} {step} {rank} {workers} {machine} core 100 900 5")
+}
+
+test "the 100 steps are step numbers, however few were reported" {
+  last = each(101, 1_000_000_000_000_000)
+  state =
+    state_with([sent(1, last - 101, 1, "a"), sent(1, last - 1, 0, "b"), sent(1, last, 0, "b")])
+  expect ask(state, "step m31 {last - 101}")[2..] == ["Not seen lately: 0"]
+  expect ask(state, "step m31 {last - 1}")[2..] == ["Last seen on a: 1"]
+  expect ask(state, "step m31 {last}")[2..] == ["Not seen lately: 1"]
+}
+
+test "a conflicting step is passed over, whichever of its reports came first" {
+  (first, second) = each(("b", "c"), ("c", "b"))
+  state = state_with([
+    sent(1, 0, 1, "a"),
+    sent(1, 1, 1, first),
+    sent(1, 1, 1, second),
+    sent(1, 2, 0, "d"),
+  ])
+  expect ask(state, "step m31 2")[2..] == ["Last seen on a: 1"]
+}
+
+test "a step that a restart abandoned only counts if its attempt is named" {
+  state = state_with([
+    sent(1, 0, 1, "kept"),
+    sent(1, 1, 1, "abandoned"),
+    sent(1, 2, 0, "other"),
+    sent(2, 1, 0, "other"),
+    sent(2, 2, 0, "other"),
+  ])
+  expect ask(state, "step m31 2")[2..] == ["Last seen on kept: 1"]
+  expect ask(state, "step m31 2 attempt 1")[2..] == ["Last seen on abandoned: 1"]
+  expect ask(state, "step m31 2 attempt 2")[2..] == ["Not seen lately: 1"]
+}
+
+// A slow, plain version of the rules, which reads the reports and not what was saved of them.
+fn plain_title(reports: [Report], named: Int?, number: Int, rank: Int) -> Text {
+  usable = reports.filter(one => {
+    (_, attempt, step) = one.key
+    is_abandoned = reports.any(other => other.key.1 > attempt and other.key.2 <= step)
+    counts = if named is none { not is_abandoned } else { named == attempt }
+    together = reports.filter(other => other.key == one.key)
+    all_agree =
+      together.all(a => together.all(b => a.workers == b.workers and (a.rank != b.rank or a == b)))
+    one.rank == rank and 1 <= number - step <= 100 and counts and all_agree
+  })
+
+  latest = usable.max_by(one => one.key.2) else return "Not seen lately:"
+  "Last seen on {latest.timing.machine}:"
+}
+
+fn plain_lines(reports: [Report], named: Int?, number: Int, missing: [Int]) -> List<Text> {
+  var lines = List<Text>()
+  for rank in missing.sorted() {
+    title = plain_title(reports, named, number, rank)
+    if lines.find_where(line => line.starts_with(title)) is some(at) {
+      lines[at] += " {rank}"
+    } else {
+      lines.push("{title} {rank}")
+    }
+  }
+
+  lines.sorted_by(line => line.starts_with("Not seen"))
+}
+
+const drawn_steps: List<Int> = [0, 1, 2, 100, 101, 102]
+
+test "the new lines match a plain version, with moves, restarts and conflicts" (seed: u32) {
+  var rng = random.new(seed), reports = List<Report>()
+  for attempt in 0..3 {
+    for step in drawn_steps[rng.below(drawn_steps.size)..] {
+      workers = 4 + rng.below(3)
+      for _ in 0..=rng.below(4) {
+        reports.push(sent(attempt, step, rng.below(workers), "n{rng.below(3)}", workers))
+      }
+    }
+  }
+
+  rng.shuffle(edit reports)
+  state = state_with(reports)
+  attempts: List<Number?> = [none, 0, 1, 2]
+  for attempt in attempts {
+    for number in drawn_steps {
+      scope = Scope { run: "m31", attempt, from: number, to: number }
+      reply = listings.step(state, scope) catch :step { continue }
+      lines = reply.lines().map(line => Text(line))
+      if lines.size > 1 and lines[1].strip_prefix("Missing ranks: ") is some(listed) {
+        missing = listed.words().map(word => word.to_int() else panic("it's a rank"))
+        expect lines[2..] == plain_lines(reports, attempt, number, missing)
+      } else {
+        expect not reply.contains("seen")
+      }
+    }
+  }
 }
