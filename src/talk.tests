@@ -102,6 +102,19 @@ test "wherever the files are damaged, a step that can't be read is never taken f
   })
 }
 
+test "a rank isn't called unseen because the steps before it can't be read" {
+  with_saved(small_run, () => {
+    send("report m31 1 60 0 2 m0 g0 1000 1000000 0")
+    invert_files()
+    expect ask("steps m31 from 60").contains("1/2")
+    expect ask("step m31 60") == refusal
+
+    invert_files()
+    reply = simulate(only: [:error, :slow], () => ask("step m31 60", 10m))
+    expect reply.ends_with("Missing ranks: 1\nLast seen on m0: 1\n.\n")
+  })
+}
+
 test "readers who are kept waiting each get one version, with the reports that came meanwhile" {
   with_saved(small_run, () => {
     invert_files()

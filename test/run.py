@@ -7,6 +7,7 @@ length of the long run, to measure a larger one by hand.
 import os
 import random
 import sys
+import time
 from pathlib import Path
 
 sys.dont_write_bytecode = True
@@ -40,6 +41,19 @@ def check_largest_steps(server):
     assert "6 complete, 0 incomplete" in server.summary(run)[0]
     assert server.ask(f"noise {run}")[-3].startswith("the rest - ")
     assert len(server.ask(f"step {run} {10**15}")) == 13
+
+
+def check_most_missing_ranks(server):
+    """All but one of 10,000 machines go silent, after 100 steps that all have to be read."""
+    line = lambda step, rank: f"report gone 1 {step} {rank} 10000 {step + rank:064} {rank:064} 1000 1000000 0"
+    for step in range(100):
+        server.send([line(step, rank) for rank in range(10_000)], per_datagram=250, per_burst=250)
+    server.send([line(100, 0)])
+    server.wait_until("saved", server.sent)
+    began = time.monotonic()
+    reply = server.ask("step gone 100")
+    print(f"{reply[0]} ({time.monotonic() - began:.2f} s)")
+    assert reply[2:] == [f"Last seen on {99 + rank:064}: {rank}" for rank in range(1, 10_000)], reply[2:5]
 
 
 def check_partly_slow_machine(server):
@@ -90,6 +104,7 @@ with Server() as server:
 with Server() as server:
     assert server.summary("m31") == shown, "a kill changed the summary"
     check_largest_steps(server)
+    check_most_missing_ranks(server)
     check_partly_slow_machine(server)
     check_flaring_worker(server)
     check_long_run(server, int(os.environ.get("LONG_STEPS", 1_000)))
