@@ -3,7 +3,7 @@ import unicode
 import ./fit { Fit }
 import ./history { Attempt }
 import ./questions { NotFound, Scope }
-import ./report { Number }
+import ./report { Number, Rank }
 import ./selection { abandoned_steps, kept_steps, Range, Visit }
 import ./sightings
 import ./state { State }
@@ -105,7 +105,7 @@ fn details(state: State, scope: Scope, number: Number, saved: Step) -> Text fail
   "Usual cost: {units.cost_line(fitted.base, fitted.slope)}\n{workers}"
 }
 
-fn missing_lines(state: State, scope: Scope, number: Number, missing: [Int]) -> Text
+fn missing_lines(state: State, scope: Scope, number: Number, missing: [Rank]) -> Text
     fails NotFound {
   groups = sightings.group_by_machine(state, scope, number, missing)
   var lines = ranks_line("Missing ranks", missing)
@@ -117,6 +117,6 @@ fn missing_lines(state: State, scope: Scope, number: Number, missing: [Int]) -> 
   lines
 }
 
-fn ranks_line(title: Str, ranks: [Int]) -> Text {
+fn ranks_line(title: Str, ranks: [Rank]) -> Text {
   "{title}: {ranks.map(rank => "{rank}").join(" ")}\n"
 }

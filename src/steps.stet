@@ -72,14 +72,15 @@ pub fn Step.label(self) -> Label {
 
 pub fn Step.reported_count(self) -> Size { @timings.size }
 
-pub fn Step.missing_ranks(self) -> List<Int> {
+pub fn Step.missing_ranks(self) -> List<Rank> {
   claim result == range_list(0, @workers).filter(rank => not @timings.has(rank))
 
-  List.filled_by(@workers, rank => rank).filter(rank => not @timings.has(rank))
+  List.filled_by(@workers, rank => Rank(rank)).filter(rank => not @timings.has(rank))
 }
 
-// Returns none if the rank hasn't reported, or if the step has a conflict.
 pub fn Step.machine_of(self, rank: Rank) -> Name? {
+  claim (result is none) == (@has_conflict or not @timings.has(rank))
+
   if @has_conflict { none } else { @timings.get(rank)?.machine }
 }
 
