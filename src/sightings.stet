@@ -55,7 +55,6 @@ fn last_machines(state: State, scope: Scope, number: Number, ranks: [Rank]) -> M
   selected = selection.select(state, recent)
   spec saved = selected.saved_steps(state)
   for visit in selected.walk(state) {
-    invariant identical(_rest.all(), saved)
     invariant every rank in ranks {
       machines.get(rank) == last_so_far(saved, _rest.visited, rank)
     }
@@ -157,7 +156,6 @@ proof fn last_is_latest(
   claim was_last_seen(state, scope, number, rank, last_so_far(saved, saved.size, rank))
 
   if saved.find_last_where(row => row.1.machine_of(rank) is not none) is some(at) {
-    prove sighting(state, scope, number, rank, saved[at].0) == last_so_far(saved, saved.size, rank)
     prove every later: StepKey {
       later.2 <= saved[at].0.2 or sighting(state, scope, number, rank, later) is none
     }
