@@ -76,6 +76,23 @@ A step is **complete**, **incomplete**, or **conflicting** if two of its reports
 
 A report doesn't say where its attempt began. So if all the reports of a restart's first step are lost, the abandoned copy of that step counts. And if an attempt resumes from a checkpoint that an earlier restart had abandoned, the steps between are listed as having no reports.
 
+## Finding missing ranks
+If some of a step's reports are missing, `step` says where those ranks were last seen:
+
+```
+Step 150 of attempt 1 is incomplete.
+Missing ranks: 3 8 9 24
+Last seen on m1: 8 9
+Last seen on m3: 24
+Not seen lately: 3
+```
+
+A rank was **last seen** on the machine in its latest report from the 100 step numbers before this one. Incomplete steps count, but conflicting ones don't. Every such machine is listed, in the order of its lowest missing rank, and any ranks that have none come last.
+
+These lines only tell where a rank last was. It may have moved since, or its datagram may just have been lost.
+
+After a restart, `step` looks back over the steps that still stand, even those of an earlier attempt. If you name an attempt, it looks at just that attempt's steps, abandoned or not.
+
 ## Reading a summary
 Each step gets its own **usual cost**, a line through the workers' times that's fitted by medians. A worker is always allowed the median time per particle. A heavy load is allowed more, up to n log n, as far as the heaviest workers take more. A lone heavy load gets that benefit too, so a 1.2x fault there can go unnoticed, and there's no flag to say that the cost is linear. A worker is slow if it takes 15% longer than usual, and a machine or a region is only blamed after five slow steps close together.
 
@@ -146,6 +163,8 @@ Reports are saved about 50 ms after they arrive, take about 25 bytes each on dis
 
 Looking for suspects makes a long summary take about a fifth longer, and `noise` takes about as long as a summary. Both need about 65 bytes for each report with excess, and for each time that a worker changes its region. With 30 million reports whose regions moved in every step, that came to 2 GB.
 
+To find missing ranks, `step` reads up to 100 earlier steps. With 10,000 workers, that takes about a second.
+
 A summary runs to its end even if its reader has left, and slows down the others meanwhile. So wait for a long one, since asking again only adds to the work.
 
 While it wrote two summaries of that size, one after the other, the server lost none of 6.9 million datagrams that came 1,000 every 25 ms. slow/loss.py repeats that measurement. It was made over loopback.
@@ -165,8 +184,10 @@ These are about the figures behind a reply. Printing them is only tested. The pr
 - **Passing regions.** A region isn't listed as costly if each worker that it was slow on also had a spell with at least as many slow steps in regions that aren't found costly. A spell is five or more slow steps, each within five of the one before. Finding the slow reports, and filing them by worker and region, is only tested.
 - **Enough evidence.** The reports that are offered to confirm blame are found to be enough exactly when they cover five different steps, whichever one partner is left out. A machine's partners are its regions, and a region's are its machines. Choosing those reports, and that `confirmed` depends on the answer, are only tested.
 - **Five steps for a suspect.** Each machine or region that a row of `noise` names has excess on record in at least five different steps. Working out a report's excess, and filing it by its step, machine and region, are only tested.
+- **Missing ranks.** When a step's missing ranks are grouped by machine, each is in exactly one group, and no other rank is in any. That's the group of the machine that it was last seen on, or of those not seen lately if there's none. So it has reported from that machine in this run. This too relies on the record of each attempt's first and last step.
 
 ## What's only tested
+- That `step` groups the missing ranks of the step that was asked about, isn't refused for doing so, and prints each group once, in order. Its lines are compared with a slow, plain version of the rules.
 - Which suspects `noise` finds, that it finds any, and all its figures. They're compared with a slow, plain version of its rules, on made-up runs. `the rest` is the summary's noise less the listed rows, so the table adds up to it by construction.
 - That the right machine or region is blamed, that anything is blamed at all, and whether blame is confirmed. So are the count of slow workers, the usual cost, that a fixed overhead or an n log n cost isn't taken for slowness, and how large each share is. The tests use made-up runs, and no real simulation's, so nothing shows that an estimate would come true. Their faults range from 1.1x to 10x and start and stop at any step, with restarts and lost reports.
 - That a region that was slow on just one worker isn't called costly, if that worker was slow as often with any other regions.
