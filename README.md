@@ -172,19 +172,25 @@ While it wrote two summaries of that size, one after the other, the server lost 
 The server asks for a 1 MB receive buffer, so set `net.core.rmem_max` to at least that. More doesn't help. The buffer held about 2,500 datagrams, and 10,000 sent at once overflowed it. With thousands of workers, put a machine's reports in one datagram, or spread them out.
 
 ## What's proved
-These are about the figures behind a reply. Printing them is only tested. The proofs take the store's word for what its tables hold, and don't rule out a panic.
+These are about the figures behind a reply. Printing them is only tested. The proofs don't rule out a panic, and they trust the data folder, including its record of each attempt's first and last step. Every change is proved to keep that record right, but it isn't checked when a folder is opened.
 
-- **Load is never a machine's fault.** A worker is slow only in proportion to its load if it has particles, and at least half of the workers with particles took as long for each one, or longer. If all of a machine's workers are, in every step that counts, no row of a summary or of `noise` names that machine, even as undecided. In each step, a slow machine is charged only for its workers that were out of proportion, and only for the part of their share that's over their usual cost. The saving from replacing never has a step end before a worker that was in proportion had finished.
+- **A worker that's slow only in proportion to its load is never blamed on its machine.** That means a worker that has particles, and took no longer for each one than at least half of the workers with particles did.
+  - If all of a machine's workers are like that in every step that counts, no row of a summary or of `noise` names the machine, even as undecided.
+  - A slow machine is never charged for such a worker's share of the waiting, and replacing it is never credited with making such a worker faster.
+  - For its other workers, it's charged only for the waiting that they caused after their usual cost. That is only tested, as are the allowances for a fixed overhead and for n log n.
 - **A step is complete** exactly when every rank has reported and no reports disagree.
-- **The right steps count, once each.** A question selects just the saved steps of its run and range: all of the attempt that it names, or else those where no later attempt has reported that step or an earlier one. No step number is read twice. The analysis of a selection adds up the waiting and savings of all its complete steps, and is given no other step, even as evidence. This relies on the record of each attempt's first and last step. Every change is proved to keep that right, but a data folder isn't checked when it's opened.
-- **Waiting is counted once.** The totals by cause add up to exactly the waiting that was reported in those steps, and no worker's share is negative.
-- **The estimates.** A perfect balance saves the time from each step's mean finish, rounded up, to its last. Rebalancing never saves more than that. It saves just that in a step where each worker took exactly its usual cost or was put down to a costly region. Replacing saves nothing in a step where no machine is blamed, and doing both saves at least as much as replacing. No estimate is negative, or more than the steps took. Each is the sum over the steps of a formula in src/savings_rules.stet, given the usual cost and the blame.
-- **Order and repeats.** Recording the same reports in any order, with any repeats, gives the same attempts and steps, with the same labels, counts and missing ranks, and the same timings in complete steps. That supposes that none is dropped.
+- **The right steps count, once each.** A question selects just the saved steps of its run and range that no restart has abandoned. If it names an attempt, it selects that attempt's instead, abandoned or not. No step number is selected twice. The waiting and savings are added up over all the complete steps among them, and no other step is used, even as evidence.
+- **Waiting is counted once.** The totals by cause add up to exactly the waiting that was reported in those steps, and no worker's share is negative. That it goes to the right cause is only tested.
+- **A summary's estimates stay within bounds.** None is negative, or more than the steps took. Each follows its formula in src/savings_rules.stet, but those depend on the usual cost and the blame, which are only tested. So an estimate can still be much too high or too low.
+  - A perfect balance saves the time from each step's mean finish to its last.
+  - Rebalancing never saves more than that. It saves all of that in a step where each worker took exactly its usual cost or was put down to a costly region.
+  - Replacing saves nothing in a step where no machine is blamed, and doing both saves at least as much as replacing.
+- **Order and repeats don't matter,** as long as no report is dropped. The same reports give the same attempts and steps, with the same labels, counts and missing ranks, and the same timings in complete steps.
 - **No change to the saved data** removes a step, replaces a timing or clears a conflict.
-- **Passing regions.** A region isn't listed as costly if each worker that it was slow on also had a spell with at least as many slow steps in regions that aren't found costly. A spell is five or more slow steps, each within five of the one before. Finding the slow reports, and filing them by worker and region, is only tested.
-- **Enough evidence.** The reports that are offered to confirm blame are found to be enough exactly when they cover five different steps, whichever one partner is left out. A machine's partners are its regions, and a region's are its machines. Choosing those reports, and that `confirmed` depends on the answer, are only tested.
-- **Five steps for a suspect.** Each machine or region that a row of `noise` names has excess on record in at least five different steps. Working out a report's excess, and filing it by its step, machine and region, are only tested.
-- **Missing ranks.** When a step's missing ranks are grouped by machine, each is in exactly one group, and no other rank is in any. That's the group of the machine that it was last seen on, or of those not seen lately if there's none. So it has reported from that machine in this run. This too relies on the record of each attempt's first and last step.
+- **A region isn't blamed for passing through slow workers.** A summary doesn't call it costly if each worker that it was slow on also had a spell with at least as many slow steps in regions that aren't found costly. A spell is five or more slow steps, each within five complete steps of the one before. Finding the slow reports, and filing them by worker and region, is only tested.
+- **Confirming blame takes five steps of evidence,** whichever one region is left out of a machine's evidence, or one machine out of a region's. Only the counting of those steps is proved. Choosing the evidence, and that `confirmed` depends on the count, are only tested.
+- **A suspect takes five steps.** Each machine or region that a row of `noise` names has excess on record in at least five different steps. Working out a report's excess, and filing it by its step, machine and region, are only tested.
+- **Each missing rank is listed in just one place,** and no other rank is listed. It's under the machine that it was last seen on, which is one that it has reported from in this run, or under `Not seen lately` if there's none. Only the grouping is proved, and `step`'s use of it is tested.
 
 ## What's only tested
 - That `step` groups the missing ranks of the step that was asked about, isn't refused for doing so, and prints each group once, in order. Its lines are compared with a slow, plain version of the rules.
