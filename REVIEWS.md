@@ -45,3 +45,46 @@ README.md or NOTES.md allows each of these, but they could mislead.
 - 600 runs with particles and times from 0 to 10^12 gave no panic or refusal. Malformed lines and questions were refused, and a datagram of 65,507 bytes was read.
 - A summary of 200,000 steps took 3 s, and one of 149 steps of 10,000 workers with the longest names took 9 s. Eight summaries at once agreed, and none of the 187,500 datagrams that came meanwhile was lost.
 - What had been shown survived a kill, and a restart through a link to the folder. SIGTERM during a summary lost nothing. A second server on the same port or folder was refused. Files that were cut short, before a start or while in use, never gave a wrong answer.
+
+## 2027-01-08, of 9cecf13
+This second review looked where the first didn't: at costly regions that sit side by side, at light and idle workers, and at collecting under strain. I found four more bugs, all in the analysis. The code hasn't changed, so the five above still stand, and the numbers go on from them.
+
+Each was seen on the built server. Unless said otherwise, a run is as in the review above. Bugs 6 to 8 also show with 1% random jitter.
+
+### Bugs, worst first
+6. **A costly region's waiting is charged to each healthy machine that it visits, if its neighbors are mildly costly.**
+   - Input: whoever holds g0-g5 takes 1.2 s. Whoever holds g6 takes 4 s in the even steps. No machine has a fault.
+   - Right: g6 is the costliest straggler, and replacing saves nothing. The slowness followed g6 over eight machines for 100 slow steps, and each machine ran normally in all the 175 steps without these regions. README.md says that the explanation with more slow steps wins. It lets a healthy machine answer for a worker that only lags, but this one took 4x. If g5 is healthy, g6 is confirmed with 88.7%, and rebalancing saves 61.2%.
+   - Got: the first eight rows are healthy machines, as in `m0 slow machine 2.60 h 11.5% 13 4.00x usual time on 7 of 8 workers in 1 region, unconfirmed`. Replacing them is promised `4.67 min 53.8%`. Costly regions get `0 s`, and so does rebalancing. `noise` has no suspect.
+   - If g6 takes 5 s in every tenth step instead, the same eight machines get 66.5%, on two or three steps each. `noise` has no suspect, though it finds g6 if g5 is healthy.
+7. **A dense core that fills a machine is never found, however often it moves.**
+   - Input: whoever holds g0-g7 takes 2 s. No machine has a fault.
+   - Right: g0-g7 are costly regions, and rebalancing saves 3.23 min, or 48.4%. They were slow in all 200 steps, on eight machines that were never slow without them. So the evidence doesn't point to both equally, which is README.md's meaning of undecided. With just g0-g5 costly, or with one name for all eight regions, the blame is right, and confirmed.
+   - Got: 100% undecided, in 20 rows like `m0 or g0 undecided 12.92 min 1.6% 25`, `and 44 more`. Rebalancing saves `0 s`. It's still all undecided after 800 steps, when the core has been on all 32 machines.
+   - It also happens with two costly regions of four workers each. With one worker on each machine, and two costly regions that move on by one rank every 25 steps, 87.5% is undecided and rebalancing saves `0 s`.
+8. **Rebalancing is promised 42% where it makes the run 31% longer, if a slow machine has a light load.**
+   - Input: m1 is 4x slow and has been given less to make up for it, so its workers have 250 particles and take 1 s. Rank 100 has 3,000 particles and takes 3 s.
+   - Right: rebalancing saves nothing. README.md says that it gives each worker the same amount of work, which is 984 particles, and m1 takes 3.94 s over those. I sent that run too, and it took 13.12 min in place of 10.00 min. NOTES.md lets a light worker go unblamed, but gives no such limit for the estimate.
+   - Got: `rebalancing the work 4.22 min 42.2%`. Neither the summary nor `noise` mentions m1.
+9. **`noise` names a healthy machine for paying the same fixed overhead as the others.** This one is small.
+   - Input: every worker takes exactly 0.5 s plus 0.5 ms per particle. m0's workers have 200 particles, and m1's have 600.
+   - Right: no suspect. All the times are on one line, and README.md says that a fixed overhead isn't taken for slowness.
+   - Got: `The noise hides suspects, led by m1 with 1.1% of the waiting. Ask noise.` There, m1 is a machine with 200 bad steps.
+
+### Gaps for the owner to decide
+README.md or NOTES.md allows each of these, or doesn't say, but they could mislead.
+
+- **A healthy machine is `confirmed` when a core is costly for only part of a run.** Rank r holds g((r + 2 × (t div 25)) mod 256), and g0-g7 take 2 s in steps 100-149. m31 is confirmed with 75.0% of the waiting, though its regions only ran normally elsewhere before or after that time. Of 600 random runs with adjacent costly regions and no faulty machine, 67 confirmed a machine. The reports can't always settle this, but the owner pulls a node on that word.
+- **Two confirmed slow machines can be worth `0 s` to replace.** m1 and m2 take 2x, and the regions move just once, by eight ranks, at step 100. Half of the waiting is undecided, and every estimate but the perfect balance is `0 s`. Replacing the two would halve the run.
+- **Two slow machines that share one region pass for that region.** With m2 and m3 at 2x and rank r always in g(r div 16), g1 is an unconfirmed costly region, and rebalancing is promised 46.9%. README.md gives this limit for one worker only.
+- **A rank that has no particles, such as one that writes the output, spoils the answers.** If rank 0 has none and takes 0.9 s, and rank 100 has 1,800 and takes 1.8 s, the waiting is all uneven load, yet rebalancing saves `0 s`. Sharing among the others would save 44%. If rank 0 takes 1.5 s and the others are equal, m0 is a confirmed slow machine.
+- **A report that's cut short within WAIT is saved as it stands.** A line that ended in `8000000` was split over two datagrams after `80`, as a buffered sender might do. Its step was complete, with 80 us of waiting. Only a malformed line in `status` hints at it.
+
+### What else I tried, and found sound
+- On 600 random runs with adjacent slow workers and no costly region, no region was confirmed.
+- Nothing was lost in 8 s of 5,000 one-worker steps a second, or of 500 steps a second from 256 workers, or when steps of 10,000 workers trickled in over 5 s each. SIGTERM with about 96,000 steps still to save lost none.
+- With 100,000 attempts at one run, each question took under a second. Reports for further attempts were dropped, and counted.
+- I flipped one bit in each of 24 places across the data folder. Each time the summary was unchanged or refused, or the server wouldn't start. When it did start, it went on collecting.
+- While writes failed, reports were counted as dropped and never shown. Saving resumed by itself, and a restart listed the same runs.
+- Summaries of 4 million reports took 4 to 8 s, even with 45% of them slow at random, or with new region names every six steps. `status` was answered within 50 ms meanwhile.
+- Several questions at once on a half-closed connection, CRLF, lines of 512 and 513 bytes, the names `.` and `error:`, and a restart with half as many workers were all handled as README.md and NOTES.md say.
