@@ -1,0 +1,101 @@
+// Whether a summary points to the right cure, in runs where one cause could pass for another.
+import random
+import ./questions { Scope }
+import ./report { Report, Timing }
+import ./state { State }
+import ./summary
+
+// What a worker does in one step.
+data Job { region: Int, micros: Int, particles: Int = 1000 }
+
+// With eight workers to a machine, m1 has ranks 8 to 15. Each time is off by up to `jitter`
+// percent.
+data Run {
+  workers: Int = 256,
+  per_machine: Int = 8,
+  steps: Int = 200,
+  jitter: Int = 0,
+  seed: u32 = 0,
+}
+
+// `job` is given a step and a rank.
+fn Run.state(self, job: fn(Int, Int) -> Job) -> State {
+  var state = State(), rng = random.new(@seed)
+  for step in 0..@steps {
+    timings = List.filled_by(@workers, rank => {
+      Job { region, micros, particles } = job(step, rank)
+      reach = micros * @jitter / 100
+      compute = micros - reach + rng.below(2 * reach + 1)
+      Timing { machine: "m{rank / @per_machine}", region: "g{region}", particles, compute, wait: 0 }
+    })
+
+    slowest = timings.map(each => each.compute).max() else panic("there are workers")
+    reports = List.filled_by(@workers, rank => {
+      timing = Timing { ..timings[rank], wait: slowest - timings[rank].compute }
+      Report { key: ("m31", 1, step), rank, workers: @workers, timing }
+    })
+
+    expect state.record(reports[0].key, reports)
+  }
+
+  state
+}
+
+// A reply's lines, with one space between columns.
+data Reply { lines: List<Text> }
+
+fn Reply.of(text: Str) -> Reply {
+  Reply { lines: text.lines().map(line => line.words().list().join(" ")) }
+}
+
+fn Run.summary(self, job: fn(Int, Int) -> Job) -> Reply {
+  Reply.of(summary.summarize(@state(job), Scope { run: "m31" }))
+}
+
+// The rows of its first table, with any line about the noise.
+fn Reply.rows(self) -> List<Text> {
+  copy @lines.split_where(line => line.is_empty()).list()[1][1..]
+}
+
+// The machines that those rows name.
+fn Reply.machines(self) -> Set<Text> {
+  var named = Set<Text>()
+  for row in @rows() {
+    for word in row.words() {
+      if word.strip_prefix("m")?.to_int() is not none { named.add(word) }
+    }
+  }
+
+  named
+}
+
+fn percent_in(line: Str) -> F64 {
+  word = line.words().first_where(each => each.ends_with("%")) else panic("the line has no share")
+  word.trim_suffix("%").to_float() else panic("a share is a number")
+}
+
+// The percentage in the line that begins with `title`.
+fn Reply.share(self, title: Str) -> F64 {
+  percent_in(@lines.first_where(line => line.starts_with(title)) else panic("there's no such line"))
+}
+
+// g0 costs 1.2x, and is on m0 and m1 from the step `arrival` on. m0 takes 4x from `failure` on.
+fn shared_region(step: Int, rank: Int, arrival: Int, failure: Int) -> Job {
+  region = (rank / 16 + (if step < arrival { 1 } else { 0 })) % 16
+  usual = if region == 0 { 1_200_000 } else { 1_000_000 }
+  Job { region, micros: if rank < 8 and step >= failure { 4 * usual } else { usual } }
+}
+
+test "a machine that's 4x slow is named, though it shares a costly region" {
+  (arrival, failure) = each((20, 50), (0, 0))
+  reply =
+    Run { jitter: each(0, 1) }.summary((step, rank) => shared_region(step, rank, arrival, failure))
+  expect reply.machines().keys() == ["m0"]
+  expect reply.rows()[0].starts_with("m0 or g0 undecided") and percent_in(reply.rows()[0]) >= 93.0
+  expect reply.share("rebalancing") <= 17.0
+}
+
+test "if that machine stays healthy, the region has all of the waiting" {
+  rows = Run {}.summary((step, rank) => shared_region(step, rank, 20, 200)).rows()
+  expect rows == ["g0 costly region 2.67 h 100.0% 200 1.20x usual time on 4 machines, confirmed"]
+}
