@@ -99,3 +99,54 @@ test "if that machine stays healthy, the region has all of the waiting" {
   rows = Run {}.summary((step, rank) => shared_region(step, rank, 20, 200)).rows()
   expect rows == ["g0 costly region 2.67 h 100.0% 200 1.20x usual time on 4 machines, confirmed"]
 }
+
+fn pick(edit rng: random.Rng, choices: [Int]) -> Int { choices[rng.below(choices.size)] }
+
+// g0 has `width` workers, and ends up on the first ranks. Some or all of m0's workers turn slow.
+test "whatever its region costs, a slow machine is named, and rebalancing isn't said to cure it" (
+  seed: u32,
+) {
+  var rng = random.new(seed)
+  width = pick(edit rng, [8, 12, 16, 24])
+  cost = pick(edit rng, [110, 120, 200, 500])
+  slowdown = pick(edit rng, [125, 200, 400, 1000])
+  slow_workers = pick(edit rng, [1, 3, 6, 8, 8])
+
+  // A region that fits on m0 has to have run elsewhere, or nothing shows what it costs.
+  arrival = if width == 8 { 6 + rng.below(10) } else { rng.below(2) * 10 }
+  failure = rng.below(2) * rng.below(30)
+  reply = Run { workers: 96, steps: 40, jitter: rng.below(2), seed }.summary((step, rank) => {
+    region = (rank + (if step < arrival { 48 } else { 0 })) % 96 / width
+    usual = 10_000 * (if region == 0 { cost } else { 100 })
+    is_slow = rank < slow_workers and step >= failure
+    Job { region, micros: if is_slow { usual * slowdown / 100 } else { usual } }
+  })
+
+  expect reply.machines().keys() == ["m0"]
+
+  // With equal work, each step would shrink as g0's cost does to the mean.
+  mean_cost = F64(width * cost + (96 - width) * 100) / 96.0
+  expect reply.share("rebalancing") <= 100.0 * (1.0 - mean_cost / F64(cost)) + 1.0
+}
+
+// With an overhead, a light load takes longer for each particle than a heavy one.
+test "no machine is named for a region's own ups and downs, or for its uneven loads" (seed: u32) {
+  var rng = random.new(seed)
+  width = pick(edit rng, [12, 16, 24])
+  arrival = rng.below(2) * 10
+  costs = List.filled_by(4, _ => pick(edit rng, [200, 300, 500]))
+  loads = List.filled_by(3, _ => pick(edit rng, [600, 1000, 1000, 1400]))
+  overhead = pick(edit rng, [0, 200_000])
+  reply = Run { workers: 96, steps: 40, jitter: 1, seed }.summary((step, rank) => {
+    place = (rank + (if step < arrival { 48 } else { 0 })) % 96
+    (particles, cost) = if place < width {
+      (loads[place / 8], costs[step / 10])
+    } else {
+      (1000, 100)
+    }
+
+    Job { region: place / width, particles, micros: (overhead + 500 * particles) * cost / 100 }
+  })
+
+  expect reply.machines().is_empty() and reply.share("g0 costly region") > 50.0
+}
