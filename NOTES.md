@@ -37,6 +37,8 @@
 - One worker's slowness is its machine's once it has been slow with at least two regions that run normally elsewhere, at a time when it's still slow. If its regions were only ever on slow workers, or were slow whenever it was, the waiting is undecided.
 - A worker's spell that nothing else explains is undecided, and never noise.
 - A region whose slowness is partly a slow worker's needs five slow steps of its own to be costly. If both are steadily slow, the steps that they share are undecided.
+- A region's typical report in a step is found among those that are behind: each machine's median, and then the median of those, taking the faster of a middle two. Another is slower than it only as far as it took longer both for its load and outright.
+- How slow, or how uneven, a region got away from a machine is its fifth worst among the steps of its costly spells in which it wasn't slow on that machine. Reports that a slow worker explains are left out.
 - A region that would be costly is undecided instead, if each worker in its costly spells had at least as many slow steps, within one spell, with regions that aren't costly. That spell may be at any time in the steps that were asked about.
 - To confirm a machine, either one of its workers is at fault, or in one spell at least five of its reports from regions that run normally elsewhere were behind, and those were three quarters of them. A region is only confirmed in the second way.
 - The evidence in rule 9 is that worker's slow steps with regions that run normally elsewhere, or else those reports that were behind, from all such spells together. A step counts once, however many reports it has.

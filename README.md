@@ -111,7 +111,12 @@ A worker is one rank on one machine. Slowness that stays on the same workers whi
 
 If one worker is slow and its region has never moved, the reports can't settle which is at fault. Where the machine's other workers are healthy and the region is that worker's alone, it's listed as an unconfirmed costly region. Where it shares the region with healthy workers, it's undecided. Move the region to find out.
 
-A healthy region can also be called costly if a worker is slow only while it holds that region, or if its workers' other slowness was with regions that are called costly too. Where a worker and a region could each explain the slowness, the one that covers more slow steps wins. How slow those steps were isn't compared, so one mildly slow step after a move can make a whole spell the machine's, though it can't confirm that.
+A healthy region can also be called costly if a worker is slow only while it holds that region, or if its workers' other slowness was with regions that are called costly too. Where a worker and a region could each explain the slowness, the one that covers more slow steps wins. That choice doesn't go by how slow the steps were, so one mildly slow step after a move can make a whole spell the machine's, though it can't confirm that.
+
+A costly region doesn't answer for a worker that's slow even for that region. If a worker has a spell of taking 15% longer than its region's other workers in the same steps, that waiting is undecided, as in `m0 or g0`. So is a whole machine's, if it has a region to itself and takes 15% longer than the region did on other machines. This has limits:
+- The region still gets the blame if it was as uneven, or as slow, for five steps on other machines. So two slow machines that only ever have it in turn can hide each other, as can slow machines that are over half of those that share it.
+- It also gets the blame for a worker's slow steps that make no spell, so `noise` doesn't see those.
+- A healthy machine is named, as undecided, if the region was at its costliest only while it was there.
 
 A machine may answer for a worker that only lags, by 7% or more. So a healthy machine can be listed, if a costly region makes most of its other workers slow.
 

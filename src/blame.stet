@@ -1,6 +1,7 @@
 // Decides why a worker took longer than the usual cost of its load.
 import ./fit { Fit, is_in_proportion }
 import ./report { Name, Rank, Timing }
+import ./slowness
 import ./spells { Sighting, Spell, Trails }
 import ./workers { Finding, Findings, SlowReports }
 
@@ -57,8 +58,10 @@ pub fn Observations.observe(edit self, position: Int, timings: [Timing]) {
     partner: each.name,
   }))
 
+  paces = on_machines.map(each => each.pace)
+  measured = slowness.measure(timings, paces, fit)
   for rank, timing in timings {
-    @slow.observe(position, rank, timing, on_machines[rank].pace)
+    @slow.observe(position, rank, timing, paces[rank], measured[rank])
   }
 }
 
@@ -74,7 +77,7 @@ pub fn Evidence.of(take observed: Observations) -> Evidence {
   claim result.steps == old observed.steps
 
   Observations { machines, regions, slow, steps } = take observed
-  findings = Findings.of(slow, regions)
+  findings = Findings.of(slow, machines, regions)
   Evidence { machines, regions, workers: findings, steps }
 }
 
@@ -116,7 +119,7 @@ fn Evidence.explain(self, position: Int, rank: Rank, timing: Timing) -> Cause {
 
   on_machine = @machines.spell_at(timing.machine, position)
   in_region = @regions.spell_at(timing.region, position)
-  worker = @workers.about(position, rank)
+  (worker, standing) = @workers.about(position, rank)
   cause = weigh(
     with_worker(case_against(on_machine, timing.region, in_region), worker),
     case_against(in_region, timing.machine, on_machine),
@@ -126,7 +129,8 @@ fn Evidence.explain(self, position: Int, rank: Rank, timing: Timing) -> Cause {
     :undecided
   } else if in_region is some(spell) and @workers.is_passing(timing.region, spell) {
     sparing_region(worker, cause)
-  } else if cause is :region and not @workers.is_costly(timing.region) {
+  } else if cause is :region
+      and (standing is :beyond_region or not @workers.is_costly(timing.region)) {
     :undecided
   } else {
     cause

@@ -41,7 +41,7 @@ pub fn Crews.add_step(
     edit crew = @by_machine.get_or_insert_by(timing.machine, () => Crew {})
     edit member = crew.members.get_or_insert(rank, Member {})
     member.steps += 1
-    if cause is :machine and evidence.workers.about(position, rank) is :slow(_) {
+    if cause is :machine and evidence.workers.about(position, rank).0 is :slow(_) {
       member.is_at_fault = true
     }
 

@@ -57,10 +57,10 @@ fn Reply.rows(self) -> List<Text> {
   copy @lines.split_where(line => line.is_empty()).list()[1][1..]
 }
 
-// The machines that those rows name.
+// The machines that the table names.
 fn Reply.machines(self) -> Set<Text> {
   var named = Set<Text>()
-  for row in @rows() {
+  for row in @rows().filter(each => not each.starts_with("The noise hides")) {
     for word in row.words() {
       if word.strip_prefix("m")?.to_int() is not none { named.add(word) }
     }
@@ -103,9 +103,7 @@ test "if that machine stays healthy, the region has all of the waiting" {
 fn pick(edit rng: random.Rng, choices: [Int]) -> Int { choices[rng.below(choices.size)] }
 
 // g0 has `width` workers, and ends up on the first ranks. Some or all of m0's workers turn slow.
-test "whatever its region costs, a slow machine is named, and rebalancing isn't said to cure it" (
-  seed: u32,
-) {
+fn expect_slow_machine_named(seed: u32) {
   var rng = random.new(seed)
   width = pick(edit rng, [8, 12, 16, 24])
   cost = pick(edit rng, [110, 120, 200, 500])
@@ -127,6 +125,16 @@ test "whatever its region costs, a slow machine is named, and rebalancing isn't 
   // With equal work, each step would shrink as g0's cost does to the mean.
   mean_cost = F64(width * cost + (96 - width) * 100) / 96.0
   expect reply.share("rebalancing") <= 100.0 * (1.0 - mean_cost / F64(cost)) + 1.0
+}
+
+test "whatever its region costs, a slow machine is named, and rebalancing isn't said to cure it" (
+  seed: u32,
+) {
+  expect_slow_machine_named(seed)
+}
+
+test "a slow machine's healthy workers don't make a region look slow on another machine" {
+  expect_slow_machine_named(1_399_245_905)
 }
 
 // With an overhead, a light load takes longer for each particle than a heavy one.

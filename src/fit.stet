@@ -133,6 +133,11 @@ pub fn Fit.pace(self, timing: Timing) -> Pace {
   if exceeds(timing.compute, allowed, slow_margin) { :slow } else { :lagging }
 }
 
+// Whether one ratio of times is as far over another as a slow worker is over its usual cost.
+pub fn is_slow_beside(ratio: F32, other: F32) -> Bool {
+  ratio * 100.0 > other * F32(100 + slow_margin)
+}
+
 fn exceeds(time: i128, limit: i128, percent: Int) -> Bool { time * 100 > limit * (100 + percent) }
 
 // This rounds up, as `rate` does, so that rounding never counts against a worker.

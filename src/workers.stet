@@ -2,10 +2,11 @@
 // workers share it. A slow report can be in a spell of its worker's and in one of its region's, and
 // a region that meets a few slow workers in a row looks much like a costly one. So the longest
 // spells take their reports first, and another only counts if what's left of it is still a spell.
-part alibis
+part alibis, standings
 
-import ./fit { Pace }
+import ./fit { Pace, is_slow_beside }
 import ./report { Name, Rank, Timing }
+import ./slowness { Slowness }
 import ./spells { Spell, Trails, is_most, max_gap, min_steps, spells_in }
 import ./witnesses { Witness }
 
@@ -25,9 +26,11 @@ data SlowReport {
   worker: u32,         // its position in `lagging_steps`
   region: u32,         // its position in `regions`
   lagging_steps: Int,  // how many its worker has had so far
+  slowness: Slowness,
   taken_by: Side? = none,
   is_region_costly: Bool = false,
   finding: Finding = :nothing,
+  standing: Standing = :unknown,
 }
 
 // A worker's clock stops while it lags. Otherwise one that hovers around the limit would have
@@ -46,7 +49,14 @@ pub type SlowReports {
 pub fn SlowReports.new() -> SlowReports { SlowReports {} }
 
 // Call this for each report of each step, in order.
-pub fn SlowReports.observe(edit self, position: Int, rank: Rank, timing: Timing, pace: Pace) {
+pub fn SlowReports.observe(
+  edit self,
+  position: Int,
+  rank: Rank,
+  timing: Timing,
+  pace: Pace,
+  slowness: Slowness,
+) {
   if pace is :usual { return }
   worker = @lagging_steps.position_or_insert(Worker { machine: timing.machine, rank }, 0)
   if pace is :lagging {
@@ -60,6 +70,7 @@ pub fn SlowReports.observe(edit self, position: Int, rank: Rank, timing: Timing,
     worker: u32(worker),
     region: u32(@regions.position(timing.region) else panic("it was just added")),
     lagging_steps: @lagging_steps.value_at(worker),
+    slowness,
   })
 }
 
@@ -77,7 +88,7 @@ pub spec fn Findings.has_grounds_against(self, region: Name) -> Bool {
     and not was_only_passing(u32(at), @slow.reports, @costly)
 }
 
-pub fn Findings.of(take slow: SlowReports, regions: Trails) -> Findings {
+pub fn Findings.of(take slow: SlowReports, machines: Trails, regions: Trails) -> Findings {
   of_workers = slow.worker_spells()
   of_regions = slow.region_spells(regions)
   for spell in of_workers { slow.take_matched(spell, regions) }
@@ -95,20 +106,22 @@ pub fn Findings.of(take slow: SlowReports, regions: Trails) -> Findings {
   }
 
   borne_out = slow.judge_workers(regions)
+  slow.compare_with_regions(machines)
   costly = still_costly(slow.reports, accused)
   Findings { slow, passing, costly, borne_out }
 }
 
-pub fn Findings.about(self, position: Int, rank: Rank) -> Finding {
+pub fn Findings.about(self, position: Int, rank: Rank) -> (Finding, Standing) {
   (reports, workers) = (@slow.reports[..], @slow.lagging_steps)
   at = reports.partition_point(
     each => (each.position, workers.key_at(each.worker).rank) < (position, rank)
   )
-  found = reports.get(at) else return :nothing
-  if found.position == position and workers.key_at(found.worker).rank == rank {
-    found.finding
+  if reports.get(at) is some(found)
+      and found.position == position
+      and workers.key_at(found.worker).rank == rank {
+    (found.finding, found.standing)
   } else {
-    :nothing
+    (:nothing, :unknown)
   }
 }
 
@@ -128,6 +141,10 @@ pub fn Findings.is_borne_out(self, machine: Name) -> Bool { @borne_out.has(machi
 
 fn SlowReports.witness(self, id: Int) -> Witness {
   Witness { position: u32(@reports[id].position), partner: @reports[id].region }
+}
+
+fn SlowReports.worker_of(self, id: Int) -> read Worker {
+  @lagging_steps.key_at(@reports[id].worker)
 }
 
 fn SlowReports.region_of(self, id: Int) -> read Name { @regions.key_at(@reports[id].region) }
