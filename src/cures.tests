@@ -1,9 +1,12 @@
 // Whether a summary points to the right cure, in runs where one cause could pass for another.
 import random
+import ./noise
 import ./questions { Scope }
 import ./report { Report, Timing }
 import ./state { State }
 import ./summary
+
+const whole_run: Scope = Scope { run: "m31" }
 
 // What a worker does in one step.
 data Job { region: Int, micros: Int, particles: Int = 1000 }
@@ -48,9 +51,9 @@ fn Reply.of(text: Str) -> Reply {
   Reply { lines: text.lines().map(line => line.words().list().join(" ")) }
 }
 
-fn Run.summary(self, job: fn(Int, Int) -> Job) -> Reply {
-  Reply.of(summary.summarize(@state(job), Scope { run: "m31" }))
-}
+fn summary_of(state: State) -> Reply { Reply.of(summary.summarize(state, whole_run)) }
+
+fn Run.summary(self, job: fn(Int, Int) -> Job) -> Reply { summary_of(@state(job)) }
 
 // The rows of its first table, with any line about the noise.
 fn Reply.rows(self) -> List<Text> {
@@ -67,6 +70,11 @@ fn Reply.machines(self) -> Set<Text> {
   }
 
   named
+}
+
+fn Reply.confirmed_regions(self) -> Set<Text> {
+  rows = @rows().filter(row => row.contains("costly region") and row.ends_with(", confirmed"))
+  Set.of(rows.map(row => "{row.cut(' ').0}"))
 }
 
 fn percent_in(line: Str) -> F64 {
@@ -157,4 +165,75 @@ test "no machine is named for a region's own ups and downs, or for its uneven lo
   })
 
   expect reply.machines().is_empty() and reply.share("g0 costly region") > 50.0
+}
+
+// The regions move along by one machine every 25 steps. `ms` is given a step and a region.
+fn Run.touring(self, ms: fn(Int, Int) -> Int) -> State {
+  @state((step, rank) => {
+    region = (rank + 8 * (step / 25)) % @workers
+    Job { region, micros: 1000 * ms(step, region) }
+  })
+}
+
+fn regions_from(first: Int, count: Size) -> Set<Text> {
+  Set.of(List.filled_by(count, at => "g{first + at}"))
+}
+
+// g0 to g5 cost 1.2x, and g6 takes `ms` in every `period`th step.
+fn flaring_beside_costly(jitter: Int, period: Int, ms: Int) -> State {
+  Run { jitter }.touring((step, region) => match region {
+    0..6 => 1200
+    6 if step % period == 0 => ms
+    else => 1000
+  })
+}
+
+test "healthy machines aren't charged for a region that visits them with costly neighbors" {
+  jitter = each(0, 1)
+  reply = summary_of(flaring_beside_costly(jitter, 2, 4000))
+  expect reply.machines().is_empty() and reply.confirmed_regions() == regions_from(0, 7)
+  expect reply.lines.has("replacing the slow machines 0 s 0.0%")
+  if jitter == 0 {
+    expect reply.rows()[0].starts_with("g6 costly region 20.03 h 88.6%")
+    expect reply.share("rebalancing") == 61.1
+  } else {
+    expect 85.0 < reply.share("g6") < 90.0 and 59.0 < reply.share("rebalancing") < 62.0
+  }
+}
+
+test "if its flares are too rare for a spell, noise finds it" {
+  jitter = each(0, 1)
+  state = flaring_beside_costly(jitter, 10, 5000)
+  reply = summary_of(state)
+  expect reply.machines().is_empty() and reply.confirmed_regions() == regions_from(0, 6)
+
+  suspects = Reply.of(noise.explain(state, whole_run)).rows()
+  expect suspects.size == 2 and suspects[0].starts_with("g6 region")
+  expect if jitter == 0 {
+    percent_in(suspects[0]) == 66.5
+  } else {
+    63.0 < percent_in(suspects[0]) < 68.0
+  }
+}
+
+// Six regions take 2 s, and begin on m1, whose rank 14 always takes `ms`.
+fn one_beside_six_costly(jitter: Int, ms: Int) -> Reply {
+  Run { workers: 32, steps: 40, jitter }.summary((step, rank) => {
+    region = (rank + 8 * (step / 10)) % 32
+    Job {
+      region,
+      micros: 1000 * (if rank == 14 { ms } else if 8 <= region < 14 { 2000 } else { 1000 }),
+    }
+  })
+}
+
+test "workers in costly regions don't count as a machine's slow workers" {
+  jitter = each(0, 1)
+  lagging = one_beside_six_costly(jitter, 1080)
+  expect lagging.machines().is_empty() and lagging.confirmed_regions() == regions_from(8, 6)
+
+  slow = one_beside_six_costly(jitter, 1500)
+  expect slow.machines().keys() == ["m1"] and slow.confirmed_regions() == regions_from(8, 6)
+  expect slow.rows()
+    .any(row => row.starts_with("m1 slow machine") and row.contains("on 1 of 8 workers"))
 }
