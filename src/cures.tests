@@ -237,3 +237,46 @@ test "workers in costly regions don't count as a machine's slow workers" {
   expect slow.rows()
     .any(row => row.starts_with("m1 slow machine") and row.contains("on 1 of 8 workers"))
 }
+
+// Neighboring costly regions tour healthy machines. Each has its own cost, which some only pay in
+// every few steps. Returns the summary, and the regions.
+fn draw_touring_core(seed: u32) -> (Reply, Set<Text>) {
+  var rng = random.new(seed)
+  run = Run {
+    workers: 96,
+    per_machine: pick(edit rng, [1, 4, 8, 8]),
+    steps: 60,
+    jitter: rng.below(2),
+    seed,
+  }
+
+  width = pick(edit rng, [1, 1, 2, 4])
+  costs = List.filled_by(1 + rng.below(12 / width), _ => pick(edit rng, [1200, 1200, 2000, 4000]))
+  periods = costs.map(_ => pick(edit rng, [1, 1, 1, 1, 2, 3]))
+  stay = pick(edit rng, [1, 6, 12])
+  shift = pick(edit rng, [5, 8, 8, 11, 16])
+  reply = run.summary((step, rank) => {
+    region = (rank + shift * (step / stay)) % 96 / width
+    is_costly = region < costs.size and step % periods[region] == 0
+    Job { region, micros: 1000 * (if is_costly { costs[region] } else { 1000 }) }
+  })
+
+  (reply, regions_from(0, costs.size))
+}
+
+test "whichever costly regions tour together, no healthy machine is charged" (seed: u32) {
+  (reply, _) = draw_touring_core(seed)
+  expect reply.lines.has("slow machine 0 s 0.0%")
+  expect reply.lines.has("replacing the slow machines 0 s 0.0%")
+}
+
+// g0 has all of m0 and most of m1. Rank 14 lags, or is slow too seldom for a spell.
+test "nor is one that a costly region mostly fills, and never leaves" {
+  (ms, period) = each((1080, 1), (5000, 10))
+  reply = Run { workers: 64, steps: 60, jitter: each(0, 1) }.summary((step, rank) => {
+    if rank < 14 { return Job { region: 0, micros: 2_000_000 } }
+    Job { region: rank, micros: 1000 * (if rank == 14 and step % period == 0 { ms } else { 1000 }) }
+  })
+
+  expect reply.machines().is_empty() and reply.rows()[0].starts_with("g0 costly region")
+}
