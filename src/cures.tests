@@ -280,3 +280,39 @@ test "nor is one that a costly region mostly fills, and never leaves" {
 
   expect reply.machines().is_empty() and reply.rows()[0].starts_with("g0 costly region")
 }
+
+// The core has eight workers, in regions of `width` each, and moves on after `stay` steps.
+fn dense_core(jitter: Int, width: Int, stay: Int) -> Reply {
+  Run { jitter }.summary((step, rank) => {
+    place = (rank + 8 * (step / stay)) % 256
+    Job { region: place / width, micros: if place < 8 { 2_000_000 } else { 1_000_000 } }
+  })
+}
+
+test "a dense core that fills a machine is found once it has moved" {
+  (jitter, width) = (each(0, 1), each(1, 4))
+  reply = dense_core(jitter, width, each(25, 100))
+  expect reply.rows().size == 8 / width and reply.confirmed_regions() == regions_from(0, 8 / width)
+  if jitter == 0 {
+    expect reply.rows().all(row => percent_in(row) == 12.5 * F64(width))
+    expect reply.lines.has("rebalancing the work 3.23 min 48.4%")
+  } else {
+    expect 47.0 < reply.share("rebalancing") < 49.0
+  }
+}
+
+test "until then, it passes for an unconfirmed slow machine" {
+  expect dense_core(0, 1, 200).rows()
+    == ["m0 slow machine 13.78 h 100.0% 200 2.00x usual time in 8 regions, unconfirmed"]
+}
+
+test "two slow machines that hand their regions on don't pass for a dense core" {
+  reply = Run { jitter: each(0, 1) }.summary((step, rank) => Job {
+    region: (rank + 8 * (step / 25)) % 256,
+    micros: if 8 <= rank < 24 { 2_000_000 } else { 1_000_000 },
+  })
+
+  expect reply.rows().size == 2 and reply.machines().keys().sorted() == ["m1", "m2"]
+  expect reply.rows().all(row => row.contains("slow machine") and row.ends_with(", confirmed"))
+  expect (reply.share("replacing") - 50.0).abs() < 0.15
+}
