@@ -281,6 +281,14 @@ test "nor is one that a costly region mostly fills, and never leaves" {
   expect reply.machines().is_empty() and reply.rows()[0].starts_with("g0 costly region")
 }
 
+test "any core that tours healthy machines is confirmed, and rebalancing is said to cure it" (
+  seed: u32,
+) {
+  (reply, costly) = draw_touring_core(seed)
+  expect reply.machines().is_empty() and reply.confirmed_regions() == costly
+  expect reply.share("rebalancing") >= reply.share("a perfect balance") - 1.5
+}
+
 // The core has eight workers, in regions of `width` each, and moves on after `stay` steps.
 fn dense_core(jitter: Int, width: Int, stay: Int) -> Reply {
   Run { jitter }.summary((step, rank) => {
