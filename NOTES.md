@@ -38,11 +38,12 @@
 - A worker's spell that nothing else explains is undecided, and never noise.
 - A region whose slowness is partly a slow worker's needs five slow steps of its own to be costly. If both are steadily slow, the steps that they share are undecided.
 - A region's typical report in a step is found among those that are behind: each machine's median, and then the median of those, taking the faster of a middle two. Another is slower than it only as far as it took longer both for its load and outright.
-- How slow, or how uneven, a region got away from a machine is its fifth worst among the steps of its costly spells in which it wasn't slow on that machine. Reports that a slow worker explains are left out.
+- How slow, or how uneven, a region got away from a machine is its fifth worst among the steps of its costly spells in which it wasn't slow on that machine. Reports are left out if a slow worker explains them, or if their machine's spell outlasts the region's.
+- A costly region accounts for a slow report that's within 15% of it by those measures. For its machine, that report then counts as usual. If the region has had no five such steps, it only accounts for a report where its spell takes in other machines, and the machine's spell neither takes in other regions nor outlasts it.
 - A region that would be costly is undecided instead, if each worker in its costly spells had at least as many slow steps, within one spell, with regions that aren't costly. That spell may be at any time in the steps that were asked about.
 - To confirm a machine, either one of its workers is at fault, or in one spell at least five of its reports from regions that run normally elsewhere were behind, and those were three quarters of them. A region is only confirmed in the second way.
 - The evidence in rule 9 is that worker's slow steps with regions that run normally elsewhere, or else those reports that were behind, from all such spells together. A step counts once, however many reports it has.
-- "4 of 8 workers" counts the ranks that a machine had in the steps where it was blamed. One is slow if it was blamed on its own evidence, or was behind along with three quarters of the machine in at least half of those steps.
+- "4 of 8 workers" counts the ranks that a machine had in the steps where it was blamed. One is slow if it was blamed on its own evidence, or was behind along with three quarters of the machine in at least half of those steps. Steps that its region accounts for don't count as behind.
 - A summary uses only the steps that it was asked about as evidence, so a narrow range can be undecided where the whole run isn't.
 - A summary lists at most 20 stragglers, and leaves out loads that caused under 0.5% of the waiting. "and 2 more" counts just the rows that the limit of 20 cut, and is absent if it cut none. The totals by cause include everything.
 - No saving is estimated for curing slowness that's undecided. An unconfirmed machine does count as one to replace.

@@ -118,7 +118,9 @@ A costly region doesn't answer for a worker that's slow even for that region. If
 - It also gets the blame for a worker's slow steps that make no spell, so `noise` doesn't see those.
 - A healthy machine is named, as undecided, if the region was at its costliest only while it was there.
 
-A machine may answer for a worker that only lags, by 7% or more. So a healthy machine can be listed, if a costly region makes most of its other workers slow.
+Once a costly region has been as slow for five steps on other machines, its slowness is no evidence against the machine that it's on. So a dense core is found when it moves, even if it fills each machine that it visits. Two machines that are each slow just while they hold the same regions look like such a core. And a region that's only costly now and then can stay undecided, if its workers were slow as often with its neighbors.
+
+A machine may answer for a worker that only lags, by 7% or more. So a healthy machine can be listed, if most of its other workers are behind for regions that haven't been shown to be costly.
 
 Blame on a machine is **confirmed** once it has been slow in regions that ran normally elsewhere, and that evidence still covers five steps, whichever one region is left out of it. Where the evidence is a worker at fault, that worker's steps are counted alone. Likewise, the evidence that confirms a region must still cover five steps, whichever one machine is left out. Until then, an unconfirmed machine may just hold all of a dense core.
 

@@ -78,7 +78,7 @@ pub fn Evidence.of(take observed: Observations) -> Evidence {
 
   Observations { machines, regions, slow, steps } = take observed
   findings = Findings.of(slow, machines, regions)
-  Evidence { machines, regions, workers: findings, steps }
+  Evidence { machines: findings.excusing(machines), regions, workers: findings, steps }
 }
 
 // `causes` is in the order of the timings.
@@ -117,9 +117,14 @@ pub fn Evidence.judge(self, position: Int, timings: [Timing]) -> Verdict {
 fn Evidence.explain(self, position: Int, rank: Rank, timing: Timing) -> Cause {
   claim if result is :region { @workers.has_grounds_against(timing.region) }
 
-  on_machine = @machines.spell_at(timing.machine, position)
-  in_region = @regions.spell_at(timing.region, position)
   (worker, standing) = @workers.about(position, rank)
+  on_machine = if standing is :within_region {
+    none
+  } else {
+    @machines.spell_at(timing.machine, position)
+  }
+
+  in_region = @regions.spell_at(timing.region, position)
   cause = weigh(
     with_worker(case_against(on_machine, timing.region, in_region), worker),
     case_against(in_region, timing.machine, on_machine),

@@ -148,6 +148,7 @@ fn expect_nothing_healthy_blamed(trouble: Trouble) {
         // A machine answers for all of its workers when three quarters of them are behind.
         neighbors = timings.filter(each => each.machine == timings[rank].machine)
         expect neighbors.count(each => verdict.fit.pace(each) is not :usual) >= 6
+        expect List.filled_by(8, at => "w{rank / 8 * 8 + at}").any(name => galaxy.has_fault(name))
       }
 
       expect cause is not :region or galaxy.has_fault(timings[rank].region)
@@ -220,6 +221,16 @@ test "a worker that's given one costly region after another isn't slow" {
 
 test "a costly region that passes over a slow worker is undecided only while it's there" {
   expect blamed(eight_to_a_machine(slow(["w8", "r16"]))) == ["n1", "n1 or r16", "r16"]
+}
+
+// r0 has all of n0 and n1.
+test "a slow machine doesn't show what a region costs on another" {
+  faults = [
+    Fault { name: "n0", percent: 400, from: 15, until: 47 },
+    Fault { name: "n1", percent: 200, until: 36, period: 2 },
+  ]
+  galaxy = eight_to_a_machine(faults, moves_by: 1, moves_every: 40)
+  expect blamed(Galaxy { ..galaxy, steps: 80, workers_per_region: 16 }) == ["n0", "n1", "n1 or r0"]
 }
 
 test "a healthy region isn't costly for passing through slow workers between two costly ones" {

@@ -41,11 +41,12 @@ pub fn Crews.add_step(
     edit crew = @by_machine.get_or_insert_by(timing.machine, () => Crew {})
     edit member = crew.members.get_or_insert(rank, Member {})
     member.steps += 1
-    if cause is :machine and evidence.workers.about(position, rank).0 is :slow(_) {
-      member.is_at_fault = true
-    }
+    if cause is :noise { continue }
 
-    if cause is not :noise and evidence.machines.spell_at(timing.machine, position) is not none {
+    (finding, standing) = evidence.workers.about(position, rank)
+    if cause is :machine and finding is :slow(_) { member.is_at_fault = true }
+    if standing is not :within_region
+        and evidence.machines.spell_at(timing.machine, position) is not none {
       member.shared_steps += 1
     }
   }

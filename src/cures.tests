@@ -239,8 +239,9 @@ test "workers in costly regions don't count as a machine's slow workers" {
 }
 
 // Neighboring costly regions tour healthy machines. Each has its own cost, which some only pay in
-// every few steps. Returns the summary, and the regions.
-fn draw_touring_core(seed: u32) -> (Reply, Set<Text>) {
+// every few steps. Returns the summary, and for each region whether it was slow in more steps than
+// any worker.
+fn draw_touring_core(seed: u32) -> (Reply, List<Bool>) {
   var rng = random.new(seed)
   run = Run {
     workers: 96,
@@ -255,17 +256,20 @@ fn draw_touring_core(seed: u32) -> (Reply, Set<Text>) {
   periods = costs.map(_ => pick(edit rng, [1, 1, 1, 1, 2, 3]))
   stay = pick(edit rng, [1, 6, 12])
   shift = pick(edit rng, [5, 8, 8, 11, 16])
+  var slow_steps = List.filled(run.workers, 0)
   reply = run.summary((step, rank) => {
     region = (rank + shift * (step / stay)) % 96 / width
     is_costly = region < costs.size and step % periods[region] == 0
+    if is_costly { slow_steps[rank] += 1 }
     Job { region, micros: 1000 * (if is_costly { costs[region] } else { 1000 }) }
   })
 
-  (reply, regions_from(0, costs.size))
+  (reply, periods.map(period => slow_steps.all(steps => steps < run.steps / period)))
 }
 
+// With the seed 79, a worker has three of the regions in turn, and is slow more often than one is.
 test "whichever costly regions tour together, no healthy machine is charged" (seed: u32) {
-  (reply, _) = draw_touring_core(seed)
+  (reply, _) = draw_touring_core(each(seed, 79))
   expect reply.lines.has("slow machine 0 s 0.0%")
   expect reply.lines.has("replacing the slow machines 0 s 0.0%")
 }
@@ -284,8 +288,13 @@ test "nor is one that a costly region mostly fills, and never leaves" {
 test "any core that tours healthy machines is confirmed, and rebalancing is said to cure it" (
   seed: u32,
 ) {
-  (reply, costly) = draw_touring_core(seed)
-  expect reply.machines().is_empty() and reply.confirmed_regions() == costly
+  (reply, outlasts_workers) = draw_touring_core(seed)
+  confirmed = reply.confirmed_regions()
+  for region, is_clear in outlasts_workers { expect not is_clear or confirmed.has("g{region}") }
+
+  // A region may be undecided if its workers were slow just as often.
+  if outlasts_workers.has(false) { return }
+  expect reply.machines().is_empty() and confirmed.size == outlasts_workers.size
   expect reply.share("rebalancing") >= reply.share("a perfect balance") - 1.5
 }
 

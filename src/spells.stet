@@ -2,7 +2,7 @@
 // are the regions that it hosts, and a region's are the machines that it runs on. A *position*
 // counts only the steps that are analyzed.
 import ./fit { Pace }
-import ./report { Name }
+import ./report { Name, Rank }
 import ./witnesses { Witness }
 
 // A spell is at least `min_steps` slow steps, each within `max_gap` positions of the one before.
@@ -27,6 +27,9 @@ pub fn spells_in(reports: [Int], time: fn(Int) -> Int) -> List<List<Int>> {
 // One worker in one step.
 pub data Sighting { name: Str, partner: Str, pace: Pace }
 
+// What a spell keeps of a sighting. `partner` is a position in its trail's `partners`.
+data Seen { position: u32, partner: u32, rank: u16, pace: Pace }
+
 // Counts reports, and those of them that weren't at the usual pace.
 data Tally { behind: Int = 0, total: Int = 0 }
 
@@ -43,9 +46,9 @@ pub fn is_most(part: Int, whole: Int) -> Bool { 4 * part >= 3 * whole }
 // How each partner has fared, and all of them together.
 type Partners { each: Map<Text, Tally> = Map(), all: Tally = Tally {} }
 
-fn Partners.count(edit self, sighting: Sighting) {
-  @each.get_or_insert(sighting.partner, Tally {}).count(sighting.pace)
-  @all.count(sighting.pace)
+fn Partners.count(edit self, partner: Str, pace: Pace) {
+  @each.get_or_insert(partner, Tally {}).count(pace)
+  @all.count(pace)
 }
 
 fn Partners.other_than(self, partner: Str) -> Tally {
@@ -68,7 +71,7 @@ fn Partners.among(self, is_wanted: fn(Str) -> Bool) -> Tally {
 pub type Spell {
   positions: List<Int>,
   partners: Partners = Partners {},
-  behind: List<Witness> = [],  // Each one's partner is a position in its trail's `partners`.
+  seen: List<Seen> = [],  // in the order of their positions, and then of their ranks
 } where not positions.is_empty()
 
 pub fn Spell.first(self) -> Int { @positions[0] }
@@ -101,7 +104,12 @@ pub fn Spell.is_steady(self) -> Bool { is_most(@positions.size, @last() - @first
 // The last of the spells may still be too short to count.
 type Trail { spells: List<Spell> = [], partners: Partners = Partners {} }
 
-fn Trail.add_slow_step(edit self, position: Int, sightings: [Sighting]) {
+// A step is slow if one of its workers is slow, and most of them are behind.
+fn Trail.add_step_if_slow(edit self, workers: [Seen]) {
+  behind = workers.count(each => each.pace is not :usual)
+  if not (workers.any(each => each.pace is :slow) and is_most(behind, workers.size)) { return }
+
+  position = Int(workers[0].position)
   if edit @spells.last() is some(spell) and position - spell.last() <= max_gap {
     spell.positions.push(position)
   } else {
@@ -110,12 +118,11 @@ fn Trail.add_slow_step(edit self, position: Int, sightings: [Sighting]) {
   }
 
   edit latest = @spells[@spells.size - 1]
-  for sighting in sightings {
-    latest.partners.count(sighting)
-    if sighting.pace is :usual { continue }
-    partner = @partners.each.position(sighting.partner) else panic("the trail has counted it")
-    latest.behind.push(Witness { position: u32(position), partner: u32(partner) })
+  for each in workers {
+    latest.partners.count(@partners.each.key_at(each.partner), each.pace)
   }
+
+  latest.seen.extend(workers)
 }
 
 // What has been seen of every machine, or of every region.
@@ -123,23 +130,55 @@ pub type Trails { by_name: Map<Text, Trail> = Map() }
 
 pub fn Trails.new() -> Trails { Trails {} }
 
-// Call this once for each step, in order. A step is slow for a name if one of its workers is slow,
-// and most of them are behind.
+// Call this once for each step, in order. The sightings are in the order of their ranks.
 pub fn Trails.observe(edit self, position: Int, sightings: [Sighting]) {
-  var suspects = Map<Text, List<Sighting>>()
-  for sighting in sightings {
-    @by_name.get_or_insert_by(sighting.name, () => Trail {}).partners.count(sighting)
-    if sighting.pace is :slow { suspects[sighting.name] = [] }
+  var suspects = Map<Text, List<Int>>()
+  for each in sightings {
+    @by_name.get_or_insert_by(each.name, () => Trail {}).partners.count(each.partner, each.pace)
+    if each.pace is :slow { suspects[each.name] = [] }
   }
 
-  for sighting in sightings {
-    if edit suspects.get(sighting.name) is some(workers) { workers.push(sighting) }
+  for rank, each in sightings {
+    if edit suspects.get(each.name) is some(ranks) { ranks.push(rank) }
   }
 
-  for name, workers in suspects {
-    if not is_most(workers.count(each => each.pace is not :usual), workers.size) { continue }
+  for name, ranks in suspects {
     edit trail = @by_name.get(name) else panic("every name was added above")
-    trail.add_slow_step(position, workers)
+    workers = ranks.map(rank => {
+      partner =
+        trail.partners.each.position(sightings[rank].partner) else panic("it was counted above")
+      Seen {
+        position: u32(position),
+        partner: u32(partner),
+        rank: u16(rank),
+        pace: sightings[rank].pace,
+      }
+    })
+
+    trail.add_step_if_slow(workers)
+  }
+}
+
+// Counts a slow report as if it had kept the usual pace. After the last one, call
+// `find_spells_afresh`.
+pub fn Trails.excuse(edit self, name: Name, partner: Name, position: Int, rank: Rank) {
+  edit trail = @by_name.get(name) else panic("the report was observed")
+  edit tally = trail.partners.each.get(partner) else panic("the report was observed")
+  tally.behind -= 1
+  trail.partners.all.behind -= 1
+
+  edit spell =
+    trail.spells.get(trail.spells.partition_point(each => each.last() < position)) else return
+  wanted = (u32(position), u16(rank))
+  edit found = spell.seen[spell.seen.partition_point(each => (each.position, each.rank) < wanted)]
+  if (found.position, found.rank) == wanted { found.pace = :usual }
+}
+
+pub fn Trails.find_spells_afresh(edit self) {
+  for _, edit trail in @by_name {
+    for spell in replace(edit trail.spells, []) {
+      for workers in spell.seen.chunks_by(each => each.position) { trail.add_step_if_slow(workers) }
+    }
   }
 }
 
@@ -173,9 +212,12 @@ pub fn Trails.slowed_healthy_partners(self, name: Name, partners: Trails) -> Boo
   telling = trail.spells.flat_map(spell => {
     healthy = spell.partners.among(each => partners.is_usual_without(each, name))
     if spell.positions.size < min_steps or not healthy.shows_slowness() { return List<Witness>() }
-    spell.behind.filter(
-      each => partners.is_usual_without(trail.partners.each.key_at(each.partner), name)
-    )
+    spell.seen
+      .filter(
+        each => each.pace is not :usual
+          and partners.is_usual_without(trail.partners.each.key_at(each.partner), name)
+      )
+      .map(each => Witness { position: each.position, partner: each.partner })
   })
 
   witnesses.are_enough(telling)

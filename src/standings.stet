@@ -5,14 +5,24 @@ part of workers
 // How a slow report compares with what its region costs on other machines.
 pub type Standing =
   | unknown
+  | within_region  // Its region accounts for it, so it's no evidence against its machine.
   | beyond_region  // Its worker had a spell of being slow even for its region.
 
-fn SlowReports.compare_with_regions(edit self, machines: Trails) {
+// Returns one for each report, in order.
+fn SlowReports.standings(
+  self,
+  costly: Set<u32>,
+  machines: Trails,
+  regions: Trails,
+) -> List<Standing> {
+  var standings = List.filled(@reports.size, Standing.unknown), beyond = Ids()
   for ids in @grouped_by(each => if each.is_region_costly { each.region } else { none }) {
-    telling = ids.filter(id => @reports[id].taken_by != :worker)
+    if not costly.has(@reports[ids[0]].region) { continue }
+
+    telling = ids.filter(id => @shows_regions_cost(id, machines, regions))
     over_usual = @peaks(telling, each => each.over_usual)
     over_region = @peaks(telling, each => each.over_region)
-    for machine, own in ids.group_by(id => @worker_of(id).machine) {
+    for _, own in ids.group_by(id => @worker_of(id).machine) {
       stay = own.map(id => @reports[id].position)
       elsewhere = Elsewhere {
         over_usual: reached_outside(stay, over_usual),
@@ -20,19 +30,40 @@ fn SlowReports.compare_with_regions(edit self, machines: Trails) {
       }
 
       for id in own {
-        on_machine = machines.spell_at(machine, @reports[id].position)
-        @reports[id].standing = standing_of(@reports[id].slowness, elsewhere, on_machine)
+        standing = @standing_of(id, elsewhere, machines, regions)
+        if standing is :beyond_region { beyond.push(id) } else { standings[id] = standing }
       }
     }
   }
 
-  // As anywhere else, a few slow steps aren't a spell.
-  for ids in @grouped_by(each => if each.standing is :beyond_region { each.worker } else { none }) {
-    for id in ids { @reports[id].standing = :unknown }
+  // As anywhere else, it takes a spell to raise suspicion.
+  for _, ids in beyond.sorted().group_by(id => @reports[id].worker) {
     for spell in @spells_among(ids) {
-      for id in spell { @reports[id].standing = :beyond_region }
+      for id in spell { standings[id] = :beyond_region }
     }
   }
+
+  standings
+}
+
+// Takes what the regions account for out of the evidence against machines. Otherwise a few costly
+// regions side by side would give a spell to each machine that they visit.
+pub fn Findings.excusing(self, take machines: Trails) -> Trails {
+  for id, each in @slow.reports {
+    if @standings[id] is not :within_region { continue }
+    worker = @slow.worker_of(id)
+    machines.excuse(worker.machine, @slow.region_of(id), each.position, worker.rank)
+  }
+
+  machines.find_spells_afresh()
+  machines
+}
+
+// A report doesn't if its worker or its machine was slow anyway.
+fn SlowReports.shows_regions_cost(self, id: Int, machines: Trails, regions: Trails) -> Bool {
+  if @reports[id].taken_by == :worker { return false }
+  on_machine = machines.spell_at(@worker_of(id).machine, @reports[id].position) else return true
+  @region_spell(id, regions) is some(spell) and not on_machine.outlasts(spell)
 }
 
 // How slow a region got while it was away from some machine.
@@ -40,16 +71,29 @@ data Elsewhere { over_usual: F32?, over_region: F32 }
 
 // A region's cost may change, so other machines in the same step are the best guide to it. With
 // none, other steps are believed if the whole machine is slow.
-fn standing_of(own: Slowness, elsewhere: Elsewhere, on_machine: read Spell?) -> Standing {
+fn SlowReports.standing_of(
+  self,
+  id: Int,
+  elsewhere: Elsewhere,
+  machines: Trails,
+  regions: Trails,
+) -> Standing {
+  (own, machine) = (@reports[id].slowness, @worker_of(id).machine)
   if is_slow_beside(own.over_region, elsewhere.over_region) { return :beyond_region }
-  if on_machine is none { return :unknown }
 
-  reached = elsewhere.over_usual else return :unknown
-  if not own.is_shared and is_slow_beside(own.over_usual, reached) {
-    :beyond_region
-  } else {
-    :unknown
+  on_machine = machines.spell_at(machine, @reports[id].position)
+  if elsewhere.over_usual is some(reached) {
+    if own.is_shared or not is_slow_beside(own.over_usual, reached) { return :within_region }
+    return if on_machine is none { :unknown } else { :beyond_region }
   }
+
+  // It has hardly left this machine, so it may just be spread over several slow ones.
+  narrower = on_machine else return :unknown
+  wider = @region_spell(id, regions) else panic("a costly region's report is in a spell")
+  is_just_the_region = wider.goes_beyond(machine)
+    and not narrower.goes_beyond(@region_of(id))
+    and not narrower.outlasts(wider)
+  if is_just_the_region { :within_region } else { :unknown }
 }
 
 // The worst that a region did in one step.

@@ -30,7 +30,6 @@ data SlowReport {
   taken_by: Side? = none,
   is_region_costly: Bool = false,
   finding: Finding = :nothing,
-  standing: Standing = :unknown,
 }
 
 // A worker's clock stops while it lags. Otherwise one that hovers around the limit would have
@@ -79,6 +78,7 @@ pub type Findings {
   passing: Set<(Name, Int)>,  // each a region, and the first position of one of its spells
   costly: Set<u32>,           // positions in `slow.regions`
   borne_out: Set<Name>,       // the machines that have a worker at fault, with enough witnesses
+  standings: List<Standing>,  // in the order of `slow.reports`
 }
   claim every region in @costly { not was_only_passing(region, @slow.reports, @costly) }
 
@@ -106,9 +106,9 @@ pub fn Findings.of(take slow: SlowReports, machines: Trails, regions: Trails) ->
   }
 
   borne_out = slow.judge_workers(regions)
-  slow.compare_with_regions(machines)
   costly = still_costly(slow.reports, accused)
-  Findings { slow, passing, costly, borne_out }
+  standings = slow.standings(costly, machines, regions)
+  Findings { slow, passing, costly, borne_out, standings }
 }
 
 pub fn Findings.about(self, position: Int, rank: Rank) -> (Finding, Standing) {
@@ -119,7 +119,7 @@ pub fn Findings.about(self, position: Int, rank: Rank) -> (Finding, Standing) {
   if reports.get(at) is some(found)
       and found.position == position
       and workers.key_at(found.worker).rank == rank {
-    (found.finding, found.standing)
+    (found.finding, @standings[at])
   } else {
     (:nothing, :unknown)
   }
