@@ -167,10 +167,13 @@ test "no machine is named for a region's own ups and downs, or for its uneven lo
   expect reply.machines().is_empty() and reply.share("g0 costly region") > 50.0
 }
 
-// The regions move along by one machine every 25 steps. `ms` is given a step and a region.
+// Returns the region that one of 256 ranks holds. They move along by a machine every 25 steps.
+fn toured(step: Int, rank: Int) -> Int { (rank + 8 * (step / 25)) % 256 }
+
+// `ms` is given a step and a region.
 fn Run.touring(self, ms: fn(Int, Int) -> Int) -> State {
   @state((step, rank) => {
-    region = (rank + 8 * (step / 25)) % @workers
+    region = toured(step, rank)
     Job { region, micros: 1000 * ms(step, region) }
   })
 }
@@ -325,11 +328,40 @@ test "until then, it passes for an unconfirmed slow machine" {
 
 test "two slow machines that hand their regions on don't pass for a dense core" {
   reply = Run { jitter: each(0, 1) }.summary((step, rank) => Job {
-    region: (rank + 8 * (step / 25)) % 256,
+    region: toured(step, rank),
     micros: if 8 <= rank < 24 { 2_000_000 } else { 1_000_000 },
   })
 
   expect reply.rows().size == 2 and reply.machines().keys().sorted() == ["m1", "m2"]
   expect reply.rows().all(row => row.contains("slow machine") and row.ends_with(", confirmed"))
   expect (reply.share("replacing") - 50.0).abs() < 0.15
+}
+
+test "a slow machine with a heavy load is confirmed, though the other loads aren't quite equal" {
+  var rng = random.new(5)
+  is_drawn = each(false, true)
+  reply = Run { jitter: if is_drawn { 1 } else { 0 } }.summary((step, rank) => {
+    region = toured(step, rank)
+    if 8 <= rank < 16 { return Job { region, particles: 300_000, micros: 4_800_000 } }
+    spread = if is_drawn { rng.below(201) - 100 } else { rank }
+    micros = 1_000_000 + spread * (if is_drawn { 10 } else { 20 })
+    Job { region, particles: 100_000 + spread, micros }
+  })
+
+  first = reply.rows()[0]
+  expect first.starts_with("m1 slow machine") and first.ends_with(", confirmed")
+  expect first.contains("% 200 ") and 39.0 <= percent_in(first) <= 49.0
+}
+
+test "a cost that follows the loads up faster than n log n is still just uneven load" {
+  reply = Run { jitter: each(0, 1) }.summary((step, rank) => {
+    particles = 1000 + 4 * rank
+    micros = (1e6 * (F64(particles) / 1000.0).pow(1.5)).to_int() else panic("it's finite")
+    Job { region: toured(step, rank), particles, micros }
+  })
+
+  expect reply.rows().all(row => row.contains("uneven load") or row.starts_with("and "))
+  expect ["slow machine", "costly region", "undecided"].all(
+    cause => reply.lines.has("{cause} 0 s 0.0%")
+  )
 }
