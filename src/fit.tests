@@ -96,3 +96,20 @@ test "a heavy worker is slow if others with its load are faster, or n log n can'
   expect paces(light + [(100_000, 144_000)]).last() == :slow
   expect paces(light + [(100_000, 143_000)]).last() == :lagging
 }
+
+// The other loads differ by anything from nothing to a half, and the times have 1% of jitter.
+test "a heavy worker that's far over n log n is slow, however little the other loads differ" (
+  seed: u32,
+) {
+  var rng = random.new(seed)
+  spread = 1 + rng.below(50_000 >> rng.below(16))
+  heavy = 200_000 + rng.below(800_000)
+  n_log_n = F64(heavy) * F64(heavy).ln() / F64(100_000).ln()
+  loads = List.filled_by(each(60, 248), _ => 100_000 + rng.below(spread))
+  workers = (loads + List.filled(8, heavy)).map(load => {
+    cost = 10.0 * (if load == heavy { 1.4 * n_log_n } else { F64(load) })
+    (load, (cost * (0.99 + 0.02 * rng.float())).to_int() else panic("it's finite"))
+  })
+
+  expect paces(workers) == List.filled(loads.size, Pace.usual) + List.filled(8, Pace.slow)
+}
