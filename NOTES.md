@@ -32,6 +32,7 @@
 - Once two reports disagree, their step stays conflicting. `steps` then counts every rank that has reported, out of the largest WORKERS that any of them gave.
 - A step is slow for a machine or a region if one of its workers is slow, and three quarters of them are at least 7% over their usual cost. `step` calls a worker that's over by that much, but isn't slow, `lagging`.
 - A worker with less than the median load is only slow if it also takes 15% longer than the median load usually does.
+- In fitting the line, two loads within 1% of each other count as equal, and so as showing time in proportion to load. Two within 5% can show an overhead, but not a cost that grows faster than load.
 - The heaviest workers are those with at least half of the largest load, among the workers that n log n would put 7% over the median rate and that aren't slow even for that. Their median sets how much of n log n is usual. So a machine that holds all the heavy loads is only slow if it's 15% over n log n.
 - Slow steps are close together if each is within five complete steps of the one before.
 - One worker's slowness is its machine's once it has been slow with at least two regions that run normally elsewhere, at a time when it's still slow. If its regions were only ever on slow workers, or were slow whenever it was, the waiting is undecided.

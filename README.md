@@ -94,7 +94,7 @@ These lines only tell where a rank last was. It may have moved since, or its dat
 After a restart, `step` looks back over the steps that still stand, even those of an earlier attempt. If you name an attempt, it looks at just that attempt's steps, abandoned or not.
 
 ## Reading a summary
-Each step gets its own **usual cost**, a line through the workers' times that's fitted by medians. A worker is always allowed the median time per particle. A heavy load is allowed more, up to n log n, as far as the heaviest workers take more. A lone heavy load gets that benefit too, so a 1.2x fault there can go unnoticed, and there's no flag to say that the cost is linear. A worker is slow if it takes 15% longer than usual, and a machine or a region is only blamed after five slow steps close together.
+Each step gets its own **usual cost**, a line through the workers' times that's fitted by medians. A worker is always allowed the median time per particle. A heavy load is allowed more, up to n log n, as far as the heaviest workers take more. A lone heavy load gets that benefit too, so a 1.2x fault there can go unnoticed, and there's no flag to say that the cost is linear. The line itself can allow more than n log n, but only if most loads differ by over 5% and their times rise that steeply. Slow machines with heavy loads can pass for such a cost, if they have over a quarter of the workers. A worker is slow if it takes 15% longer than usual, and a machine or a region is only blamed after five slow steps close together.
 
 While workers wait, their waiting is shared equally among those that are still computing, and put down to one of these:
 

@@ -9,6 +9,11 @@ const picos_per_micro = 1_000_000
 const lagging_margin = 7
 const slow_margin = 15
 
+// How little two loads have to differ, in percent, for jitter to set the slope between them, and
+// for it to tilt that slope enough to excuse a heavy worker.
+const equal_load_margin = 1
+const close_load_margin = 5
+
 // Only a slow worker raises suspicion. One that's lagging can support it.
 pub type Pace = usual | lagging | slow
 
@@ -56,7 +61,7 @@ pub fn Fit.of(timings: [Timing]) -> Fit {
   median_rate = i128(median_rate_of(timings))
   loads = timings.map(each => i128(each.particles)).filter(load => load > 0)
 
-  // Among nearly equal loads a slope is mostly noise, so it's held between flat and quadratic.
+  // Whatever the workers show, the slope is held between flat and quadratic.
   slope = median_slope(timings, median_rate).clamp(0, 2 * median_rate)
   straight = Fit {
     base: upper_median(timings.map(each => each.compute - cost_at(slope, each.particles))),
@@ -210,8 +215,9 @@ fn median_slope(timings: [Timing], proportional: i128) -> i128 {
   half = points.size / 2
   slopes = List.filled_by(points.size - half, at => {
     (light, heavy) = (points[at], points[at + half])
-    if heavy.0 == light.0 { return proportional }
-    i128(heavy.1 - light.1) * picos_per_micro / (heavy.0 - light.0)
+    if not exceeds(heavy.0, light.0, equal_load_margin) { return proportional }
+    slope = i128(heavy.1 - light.1) * picos_per_micro / (heavy.0 - light.0)
+    if exceeds(heavy.0, light.0, close_load_margin) { slope } else { min(slope, proportional) }
   })
 
   lower_middle = (slopes.size - 1) / 2
