@@ -365,3 +365,17 @@ test "a cost that follows the loads up faster than n log n is still just uneven 
     cause => reply.lines.has("{cause} 0 s 0.0%")
   )
 }
+
+test "a light worker's overhead doesn't wipe out the estimate for rebalancing" {
+  reply = Run { jitter: each(0, 1) }.summary((step, rank) => {
+    particles = match rank {
+      0 => 200
+      9 => 1800
+      else => 1000
+    }
+
+    Job { region: toured(step, rank), particles, micros: 500_000 + 500 * particles }
+  })
+
+  expect 26.0 <= reply.share("rebalancing") <= reply.share("a perfect balance")
+}
