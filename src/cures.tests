@@ -379,3 +379,24 @@ test "a light worker's overhead doesn't wipe out the estimate for rebalancing" {
 
   expect 26.0 <= reply.share("rebalancing") <= reply.share("a perfect balance")
 }
+
+// A few workers have light loads, or none, and a few have heavy ones. A typical load takes 1 s.
+test "whatever the overhead, rebalancing is said to save about what equal loads would" (seed: u32) {
+  var rng = random.new(seed)
+  micros_each = 100 + rng.below(901)
+  overhead = 1000 * (1000 - micros_each)
+  spread = pick(edit rng, [1, 5, 40, 300])
+  var loads = List.filled_by(128, _ => 1000 + rng.below(spread))
+  for _ in 0..=rng.below(12) { loads[rng.below(128)] = max(rng.below(1100) - 100, 0) }
+  for _ in 0..=rng.below(3) { loads[rng.below(128)] = 1500 + rng.below(3000) }
+
+  reply = Run { workers: 128, steps: 10, jitter: rng.below(2), seed }.summary((_, rank) => Job {
+    region: rank,
+    particles: loads[rank],
+    micros: overhead + micros_each * loads[rank],
+  })
+
+  before = overhead + micros_each * (loads.max() else panic("there are workers"))
+  after = overhead + micros_each * loads.sum() / 128
+  expect (reply.share("rebalancing") - 100.0 * F64(before - after) / F64(before)).abs() < 2.0
+}
