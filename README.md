@@ -124,7 +124,9 @@ A machine may answer for a worker that only lags, by 7% or more. So a healthy ma
 
 Blame on a machine is **confirmed** once it has been slow in regions that ran normally elsewhere, and that evidence still covers five steps, whichever one region is left out of it. Where the evidence is a worker at fault, that worker's steps are counted alone. Likewise, the evidence that confirms a region must still cover five steps, whichever one machine is left out. Until then, an unconfirmed machine may just hold all of a dense core.
 
-Waiting is added up over all the workers, but savings are in elapsed time. Rebalancing means giving each worker the same amount of work, with a costly region's particles counting for more. A perfect balance would also give slow machines less.
+Waiting is added up over all the workers, but savings are in elapsed time. Rebalancing means giving each worker the same amount of work, with a costly region's particles counting for more. A perfect balance would also give slow machines less. A worker whose slowness is undecided is taken to stay that slow with any work, so the estimate can be too low until you've moved the work.
+
+A worker with less than the median load, if it isn't slow, is taken to be paying a fixed overhead, up to the time that the median load takes. So it's expected to keep up once it has a full share. A slow machine that has been given less work to make up for it looks just the same. It isn't blamed, and rebalancing is then promised too much, and could even make the run longer.
 
 Slowness is relative, so it can't be seen if half of the workers or more share it. Nor can it if most workers are nearly idle, since their overhead then sets the median time per particle. Either way its waiting goes to uneven load or noise, and rebalancing may be credited with too much.
 

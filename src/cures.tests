@@ -398,5 +398,10 @@ test "whatever the overhead, rebalancing is said to save about what equal loads 
 
   before = overhead + micros_each * (loads.max() else panic("there are workers"))
   after = overhead + micros_each * loads.sum() / 128
-  expect (reply.share("rebalancing") - 100.0 * F64(before - after) / F64(before)).abs() < 2.0
+  saved = 100.0 * F64(before - after) / F64(before)
+
+  // A heavy load is always allowed time in proportion, so its work counts for more than it is.
+  median = loads.filter(load => load > 0).sorted()[loads.count(load => load > 0) / 2]
+  padding = loads.sum(load => overhead * max(load - median, 0) / median) / 128
+  expect saved - 2.0 - 100.0 * F64(padding) / F64(before) < reply.share("rebalancing") < saved + 0.1
 }

@@ -84,7 +84,12 @@ pub fn estimate(timings: [Timing], verdict: Verdict) -> Savings {
     cause = verdict.causes[at]
     own_work = work(timing, cause, verdict.fit)
     rebalanced = max(rebalanced, time_for(fair_share, own_work, timing.compute, cause))
-    repaired = if cause is :machine { own_work } else { i128(timing.compute) }
+    repaired = if cause is :machine {
+      verdict.fit.usual_cost(timing.particles)
+    } else {
+      i128(timing.compute)
+    }
+
     replaced = max(replaced, repaired)
     with_both = max(with_both, time_for(fair_share, own_work, repaired, cause))
     repaired_computing += repaired
@@ -104,12 +109,17 @@ pub fn estimate(timings: [Timing], verdict: Verdict) -> Savings {
   }
 }
 
-// Returns the time that would move to other workers along with this one's particles.
+// Returns the part of a worker's time that rebalancing would swap for a fair share.
 fn work(timing: Timing, cause: Cause, fit: Fit) -> i128 {
   if cause is :region { return timing.compute }
 
   // The usual cost errs on the high side, so it isn't believed if the worker beat it by much.
-  min(fit.usual_cost(timing.particles), timing.compute + timing.compute / 8)
+  usual = min(fit.usual_cost(timing.particles), timing.compute + timing.compute / 8)
+  if timing.particles >= fit.median_load or fit.pace(timing) is :slow { return usual }
+
+  // A light worker may be paying an overhead that the line has missed. The usual cost of a typical
+  // load has that in it already, so the worker wouldn't pay it again on top of its share.
+  max(usual, min(timing.compute, fit.usual_cost(fit.median_load)))
 }
 
 // Returns how long a worker would take over `new_work`, given that it took `time` over `old_work`.

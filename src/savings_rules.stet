@@ -65,7 +65,11 @@ spec fn time_of(timings: [Timing], verdict: Verdict, rank: Int, is_replaced: Boo
 spec fn movable_work(timings: [Timing], verdict: Verdict, rank: Int) -> Int {
   worker = timings.get(rank) else return 0
   if verdict.causes.get(rank) == :region { return worker.compute }
-  min(verdict.fit.allowance(worker.particles), worker.compute * 9 / 8)
+  usual = min(verdict.fit.allowance(worker.particles), worker.compute * 9 / 8)
+  has_overhead =
+    worker.particles < verdict.fit.median_load and verdict.fit.pace(worker) is not :slow
+  with_overhead = min(worker.compute, verdict.fit.allowance(verdict.fit.median_load))
+  if has_overhead { max(usual, with_overhead) } else { usual }
 }
 
 spec fn even_share(timings: [Timing], verdict: Verdict) -> Int {
