@@ -46,8 +46,7 @@ pub type Analysis {
     if has_excess(@excesses.on_machine(name)) { @has_grounds_against(name) }
   }
   // Nor is replacing machines credited with ending a step before a worker that's in proportion.
-  claim @savings.replacing
-    <= @counted.sum(step => slowest_time(step) - savings.slowest_in_proportion(step))
+  claim @savings.replacing <= @counted.sum(step => time_out_of_proportion(step))
   // **A region isn't costly for passing through slow workers.**
   claim every name: Name {
     if @ledger.charges.has(:region(name)) { @evidence.workers.has_grounds_against(name) }
@@ -60,6 +59,13 @@ pub type Analysis {
   claim @savings.is_total_for(@verdicts)
 
 pub spec fn waiting_in(step: [Timing]) -> Int { step.sum(each => each.wait) }
+
+// How long a step went on after the last worker that's in proportion had finished.
+pub spec fn time_out_of_proportion(step: [Timing]) -> Int {
+  opaque
+
+  slowest_time(step) - savings.slowest_in_proportion(step)
+}
 
 pub spec fn Analysis.has_grounds_against(self, machine: Name) -> Bool {
   any step in @counted { is_out_of_proportion(machine, step) }
@@ -140,6 +146,10 @@ fn Analysis.add_step(edit self, number: Number, timings: [Timing]) {
 
   claim @counted == old @counted + [timings] and @conflicting == old @conflicting
 
+  spec allowed = @counted.sum(step => time_out_of_proportion(step))
+  prove @savings.replacing <= allowed
+  prove (@counted + [timings]).sum(step => time_out_of_proportion(step))
+    == allowed + time_out_of_proportion(timings)
   position = @complete
   verdict = @evidence.judge(position, timings)
   shares = @ledger.add_step(position, timings, verdict)
@@ -147,8 +157,9 @@ fn Analysis.add_step(edit self, number: Number, timings: [Timing]) {
   @crews.add_step(position, timings, verdict, @evidence)
   estimated = savings.estimate(timings, verdict)
   prove 0 <= estimated.rebalancing <= estimated.limit <= slowest_time(timings)
-  prove estimated.replacing <= slowest_time(timings) - savings.slowest_in_proportion(timings)
+  prove estimated.replacing <= time_out_of_proportion(timings)
   @savings.add(estimated)
+  prove @savings.replacing <= allowed + time_out_of_proportion(timings)
   @lines.push((verdict.fit.base, verdict.fit.slope))
   elapsed = timings.map(each => each.compute + each.wait).max() else panic("a step has workers")
   prove every each in timings { each.compute <= elapsed }
@@ -158,6 +169,8 @@ fn Analysis.add_step(edit self, number: Number, timings: [Timing]) {
   @complete += 1
   @counted = proof_only(@counted + [timings])
   @verdicts = proof_only(@verdicts + [(timings, verdict)])
+  prove @counted.sum(step => time_out_of_proportion(step))
+    == allowed + time_out_of_proportion(timings)
 }
 
 // Returns the median base and the median slope.
