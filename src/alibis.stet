@@ -112,6 +112,7 @@ fn without_alibi(reports: [SlowReport], accused: Set<u32>) -> Set<u32> {
   streaks = streaks_outside(reports, accused)
   var upheld = Set<u32>(), shared_steps = Map<(u32, u32), Int>()
   for at, each in reports {
+    // One worker without an alibi is enough, so a region that has been upheld stays so.
     invariant every region in upheld {
       accused.has(region) and not was_only_passing(region, reports, accused)
     }
