@@ -69,6 +69,21 @@ def check_partly_slow_machine(server):
     assert any(row.endswith("on 4 of 8 workers in 8 regions, confirmed") for row in summary), summary
 
 
+def check_dense_core(server):
+    """Regions of 16 workers fill 400 machines, and then 400 others. m0 is slow too, while it has one."""
+    for step in range(12):
+        reports = []
+        for rank in range(10_000):
+            region = (rank + 3_200 * (step // 6)) % 10_000 // 16
+            compute = 1_000_000 * (2 if region < 200 else 1) * (4 if rank < 8 and step < 6 else 1)
+            reports.append(f"report core 1 {step} {rank} 10000 m{rank // 8} g{region} 1000 {compute} {8_000_000 - compute}")
+        server.send(reports, per_datagram=500, per_burst=500)
+    summary = server.summary("core")
+    rows = stragglers(summary)
+    assert rows[0] == "m0 or g0" and rows[20:] == ["and 181 more"], summary
+    assert all(row.endswith("costly region") for row in rows[1:20]), summary
+
+
 def check_flaring_worker(server):
     """Its region is new in each step, so each of 30,000 has to be left out in turn."""
     reports = []
@@ -106,6 +121,7 @@ with Server() as server:
     check_largest_steps(server)
     check_most_missing_ranks(server)
     check_partly_slow_machine(server)
+    check_dense_core(server)
     check_flaring_worker(server)
     check_long_run(server, int(os.environ.get("LONG_STEPS", 1_000)))
     server.process.terminate()
