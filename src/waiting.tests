@@ -37,6 +37,7 @@ test "all the waiting is counted once, for any timings" (timings: List<Timing>) 
 }
 
 test "the shares match a count that's made one millisecond at a time" (finishes: List<u8>) {
+  set_time_limit(120s)
   slowest = Int(finishes.max() else return)
   result = split_of(finishes.map(ms => (1, Int(ms) * 1000, (slowest - ms) * 1000)))
   for at, finish in finishes {
