@@ -1,8 +1,7 @@
 # Notes
 
 ## Open questions
-- Should a missing rank be last seen before a restart, which may have moved it? The ticket doesn't mention restarts. For now `step` looks back over the steps that `steps` would list: those that still stand, from any attempt, or else just those of the attempt that's named. So just after a restart, naming the attempt can turn `Last seen on` into `Not seen lately`.
-- Should a report in a conflicting step tell where a rank was last seen? For now none does. Only the first of two reports that disagree is saved, and not whose they were, so using that step would break rule 6.
+None.
 
 ## Rules that must always hold
 1. A worker that is slow only in proportion to its load is never blamed on its machine.
@@ -47,6 +46,7 @@
 - "4 of 8 workers" counts the ranks that a machine had in the steps where it was blamed. One is slow if it was blamed on its own evidence, or was behind along with three quarters of the machine in at least half of those steps. Steps that its region accounts for don't count as behind.
 - A summary uses only the steps that it was asked about as evidence, so a narrow range can be undecided where the whole run isn't.
 - A summary lists at most 20 stragglers, and leaves out loads that caused under 0.5% of the waiting. "and 2 more" counts just the rows that the limit of 20 cut, and is absent if it cut none. The totals by cause include everything.
+- In the estimate for rebalancing, a light worker that's slow and blamed is taken to be as slow for each particle with a full share. If it's paying an overhead too, the estimate is too low.
 - No saving is estimated for curing slowness that's undecided. An unconfirmed machine does count as one to replace.
 - When a machine or a region is left out of some reports, the four worst steps are chosen afresh from what remains.
 - For a machine to be a suspect, the same reports have to stand out whichever region is left out: all of its own, or one and the same worker's. Its row then takes the excess of all its workers.

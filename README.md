@@ -33,7 +33,7 @@ noise                  22.33 min   1.9%
 communication           6.76 min   0.6%
 
 estimated saving from                     run time  share
-rebalancing the work                      1.48 min  18.0%
+rebalancing the work                      1.47 min  17.8%
 replacing the slow machines               27.76 ms   0.0%
 doing both                                3.89 min  47.2%
 a perfect balance, slow machines and all  4.67 min  56.7%
@@ -205,6 +205,8 @@ These are about the figures behind a reply. Printing them is only tested. The pr
 - That `step` groups the missing ranks of the step that was asked about, isn't refused for doing so, and prints each group once, in order. Its lines are compared with a slow, plain version of the rules.
 - Which suspects `noise` finds, that it finds any, and all its figures. They're compared with a slow, plain version of its rules, on made-up runs. `the rest` is the summary's noise less the listed rows, so the table adds up to it by construction.
 - That the right machine or region is blamed, that anything is blamed at all, and whether blame is confirmed. So are the count of slow workers, the usual cost, that a fixed overhead or an n log n cost isn't taken for slowness, and how large each share is. The tests use made-up runs, and no real simulation's, so nothing shows that an estimate would come true. Their faults range from 1.1x to 10x and start and stop at any step, with restarts and lost reports.
+- That a costly region doesn't hide a slow machine, that costly regions which move together are found and get no healthy machine charged, and that a slow, heavy worker is found however little the other loads differ.
+- That the estimate for rebalancing is close to what equal loads would take, in made-up runs with a fixed overhead. It can be a few percent low if the overhead is most of the time.
 - That a region that was slow on just one worker isn't called costly, if that worker was slow as often with any other regions.
 - That five slow steps close together on one worker are never all put down to noise.
 - Parsing reports and questions, passing reports to the store and a question's selection to the analysis, counting a summary's incomplete and abandoned steps, listing steps that lost all of their reports, and printing the replies.
