@@ -4,22 +4,18 @@
 None.
 
 ## Rules that must always hold
-1. A worker that is slow only in proportion to its load is never blamed on its machine.
+1. A worker that is slow only in proportion to its load is never blamed on its machine. If all of a machine's workers are like that, neither a summary nor `noise` names it, even as undecided.
 2. A step with a missing report is labeled incomplete, and never counts toward blame or savings.
 3. Steps that are repeated after a restart are kept apart from the abandoned attempt, and no step counts twice.
-4. Each microsecond of reported waiting is counted exactly once.
+4. Each microsecond of reported waiting is counted exactly once. So before rounding, the rows of `noise`, with `the rest`, add up to exactly the summary's noise for the same steps.
 5. The estimate for rebalancing never promises more than would be saved if all the workers finished together.
 6. Datagrams that arrive twice or out of order don't change what I'm told.
 7. Any report that I've been shown is still there after the collector crashes.
 8. A region isn't listed as costly if each worker that it was slow on also had a spell with at least as many slow steps in regions that aren't found costly.
-9. Blame is never confirmed on fewer than five steps of evidence beyond any one partner.
+9. Blame is never confirmed on fewer than five steps of evidence beyond any one partner, and `noise` names no machine or region that had excess in fewer than five steps.
 10. Each reply comes whole from one version of the saved reports. A step that couldn't be read is never taken for a missing one.
 11. Once saving has caught up, `received` equals `saved` plus `dropped`.
-12. Before rounding, the rows of `noise`, with `the rest`, add up to exactly the summary's noise for the same steps.
-13. A machine whose workers are slow only in proportion to their load is never named by `noise`, even as undecided.
-14. `noise` names no machine or region that had excess in fewer than five steps.
-15. Each rank in a `Missing ranks:` line is in exactly one of the lines after it, and no other rank is in any.
-16. A missing rank is only listed under a machine that it has reported from.
+12. Each rank in a `Missing ranks:` line is in exactly one of the lines after it, and only under a machine that it has reported from. No other rank is in any of those lines.
 
 ## Other rules
 - A restart is recognized only by its larger attempt number, and never guessed from step numbers.
