@@ -1,19 +1,13 @@
 import ./galaxy { Fault, Galaxy }
-
-fn evidence_from(steps: [List<Timing>]) -> Evidence {
-  var observed = Observations()
-  for position, timings in steps { observed.observe(position, timings) }
-
-  Evidence.of(observed)
-}
+import ./made_up { verdicts_on }
 
 // Returns everything that's blamed in any step.
 fn blamed(galaxy: Galaxy) -> List<Text> {
   steps = galaxy.run()
-  evidence = evidence_from(steps)
+  verdicts = verdicts_on(steps)
   var found = Set<Text>()
   for position, timings in steps {
-    for at, cause in evidence.judge(position, timings).causes {
+    for at, cause in verdicts[position].causes {
       match cause {
         :machine => found.add(timings[at].machine)
         :region => found.add(timings[at].region)
@@ -140,9 +134,9 @@ fn Galaxy.has_fault(self, name: Str) -> Bool { @faults.any(fault => fault.name =
 fn expect_nothing_healthy_blamed(trouble: Trouble) {
   galaxy = trouble.galaxy()
   steps = galaxy.run()
-  evidence = evidence_from(steps)
+  verdicts = verdicts_on(steps)
   for position, timings in steps {
-    verdict = evidence.judge(position, timings)
+    verdict = verdicts[position]
     for rank, cause in verdict.causes {
       if cause is :machine and not galaxy.has_fault("w{rank}") {
         // A machine answers for all of its workers when three quarters of them are behind.
@@ -187,8 +181,7 @@ test "a worker's slowness is its machine's, if its regions run normally elsewher
   trouble: Trouble,
 ) {
   steps = Trouble { ..trouble, regions: [] }.galaxy().run()
-  evidence = evidence_from(steps)
-  verdicts = List.filled_by(steps.size, step => evidence.judge(step, steps[step]))
+  verdicts = verdicts_on(steps)
   paces = List.filled_by(steps.size, step => steps[step].map(each => verdicts[step].fit.pace(each)))
   for rank in 0..48 {
     if not has_control(steps, paces, rank) { continue }
@@ -307,10 +300,8 @@ test "a costly region's pauses don't show that its worker is at fault" {
   faults = slow(["w1", "w2", "w3"]) + others
   steps =
     Galaxy { ..eight_to_a_machine(faults, moves_by: 1, moves_every: moves_every), steps: 90 }.run()
-  evidence = evidence_from(steps)
-  for position, timings in steps {
-    causes = evidence.judge(position, timings).causes
-    expect causes[0] is not :machine and not causes[5..].has(:machine)
+  for verdict in verdicts_on(steps) {
+    expect verdict.causes[0] is not :machine and not verdict.causes[5..].has(:machine)
   }
 }
 

@@ -1,12 +1,8 @@
 // Whether a summary points to the right cure, in runs where one cause could pass for another.
 import random
-import ./noise
-import ./questions { Scope }
+import ./made_up { reports_of }
+import ./replies { Reply, noise_of, percent_in, summary_of }
 import ./report { Report, Timing }
-import ./state { State }
-import ./summary
-
-const whole_run: Scope = Scope { run: "m31" }
 
 // What a worker does in one step.
 data Job { region: Int, micros: Int, particles: Int = 1000 }
@@ -22,9 +18,9 @@ data Run {
 }
 
 // `job` is given a step and a rank.
-fn Run.state(self, job: fn(Int, Int) -> Job) -> State {
-  var state = State(), rng = random.new(@seed)
-  for step in 0..@steps {
+fn Run.reports(self, job: fn(Int, Int) -> Job) -> List<Report> {
+  var rng = random.new(@seed)
+  reports_of(List.filled_by(@steps, step => {
     timings = List.filled_by(@workers, rank => {
       Job { region, micros, particles } = job(step, rank)
       reach = micros * @jitter / 100
@@ -33,59 +29,11 @@ fn Run.state(self, job: fn(Int, Int) -> Job) -> State {
     })
 
     slowest = timings.map(each => each.compute).max() else panic("there are workers")
-    reports = List.filled_by(@workers, rank => {
-      timing = Timing { ..timings[rank], wait: slowest - timings[rank].compute }
-      Report { key: ("m31", 1, step), rank, workers: @workers, timing }
-    })
-
-    expect state.record(reports[0].key, reports)
-  }
-
-  state
+    timings.map(each => Timing { ..each, wait: slowest - each.compute })
+  }))
 }
 
-// A reply's lines, with one space between columns.
-data Reply { lines: List<Text> }
-
-fn Reply.of(text: Str) -> Reply {
-  Reply { lines: text.lines().map(line => line.words().list().join(" ")) }
-}
-
-fn summary_of(state: State) -> Reply { Reply.of(summary.summarize(state, whole_run)) }
-
-fn Run.summary(self, job: fn(Int, Int) -> Job) -> Reply { summary_of(@state(job)) }
-
-// The rows of its first table, with any line about the noise.
-fn Reply.rows(self) -> List<Text> {
-  copy @lines.split_where(line => line.is_empty()).list()[1][1..]
-}
-
-// The machines that the table names.
-fn Reply.machines(self) -> Set<Text> {
-  var named = Set<Text>()
-  for row in @rows().filter(each => not each.starts_with("The noise hides")) {
-    for word in row.words() {
-      if word.strip_prefix("m")?.to_int() is not none { named.add(word) }
-    }
-  }
-
-  named
-}
-
-fn Reply.confirmed_regions(self) -> Set<Text> {
-  rows = @rows().filter(row => row.contains("costly region") and row.ends_with(", confirmed"))
-  Set.of(rows.map(row => "{row.cut(' ').0}"))
-}
-
-fn percent_in(line: Str) -> F64 {
-  word = line.words().first_where(each => each.ends_with("%")) else panic("the line has no share")
-  word.trim_suffix("%").to_float() else panic("a share is a number")
-}
-
-// The percentage in the line that begins with `title`.
-fn Reply.share(self, title: Str) -> F64 {
-  percent_in(@lines.first_where(line => line.starts_with(title)) else panic("there's no such line"))
-}
+fn Run.summary(self, job: fn(Int, Int) -> Job) -> Reply { summary_of(@reports(job)) }
 
 // g0 costs 1.2x, and is on m0 and m1 from the step `arrival` on. m0 takes 4x from `failure` on.
 fn shared_region(step: Int, rank: Int, arrival: Int, failure: Int) -> Job {
@@ -171,8 +119,8 @@ test "no machine is named for a region's own ups and downs, or for its uneven lo
 fn toured(step: Int, rank: Int) -> Int { (rank + 8 * (step / 25)) % 256 }
 
 // `ms` is given a step and a region.
-fn Run.touring(self, ms: fn(Int, Int) -> Int) -> State {
-  @state((step, rank) => {
+fn Run.touring(self, ms: fn(Int, Int) -> Int) -> List<Report> {
+  @reports((step, rank) => {
     region = toured(step, rank)
     Job { region, micros: 1000 * ms(step, region) }
   })
@@ -183,7 +131,7 @@ fn regions_from(first: Int, count: Size) -> Set<Text> {
 }
 
 // g0 to g5 cost 1.2x, and g6 takes `ms` in every `period`th step.
-fn flaring_beside_costly(jitter: Int, period: Int, ms: Int) -> State {
+fn flaring_beside_costly(jitter: Int, period: Int, ms: Int) -> List<Report> {
   Run { jitter }.touring((step, region) => match region {
     0..6 => 1200
     6 if step % period == 0 => ms
@@ -206,11 +154,11 @@ test "healthy machines aren't charged for a region that visits them with costly 
 
 test "if its flares are too rare for a spell, noise finds it" {
   jitter = each(0, 1)
-  state = flaring_beside_costly(jitter, 10, 5000)
-  reply = summary_of(state)
+  reports = flaring_beside_costly(jitter, 10, 5000)
+  reply = summary_of(reports)
   expect reply.machines().is_empty() and reply.confirmed_regions() == regions_from(0, 6)
 
-  suspects = Reply.of(noise.explain(state, whole_run)).rows()
+  suspects = noise_of(reports).rows()
   expect suspects.size == 2 and suspects[0].starts_with("g6 region")
   expect if jitter == 0 {
     percent_in(suspects[0]) == 66.5

@@ -1,4 +1,6 @@
 import random
+import ./made_up { state_with }
+import ./replies { Reply }
 import ./report { Report, Timing }
 import ./summary
 
@@ -10,7 +12,7 @@ fn add_step(edit state: State, attempt: Int, step: Int) {
 }
 
 fn listed(state: State, from: Number? = none) -> List<Text> {
-  steps(state, Scope { run: "m31", from }).lines()[1..].map(line => line.words().list().join(" "))
+  copy Reply.of(steps(state, Scope { run: "m31", from })).lines[1..]
 }
 
 test "the steps that stand are those that no later attempt went back before" (
@@ -44,17 +46,11 @@ test "a long list says where to go on from" {
   expect listed(state, from: 1000) == ["1000 1 1/1 complete"]
 }
 
-fn state_with(reports: [Report]) -> State {
-  var state = State()
-  for each in reports { expect state.record(each.key, [each]) }
-
-  state
-}
-
 test "reports that disagree about the number of workers are listed alike in either order" {
   one = report.parse("report m31 1 0 0 2 m0 g0 10 10 0")
   other = report.parse("report m31 1 0 1 3 m0 g1 10 10 0")
-  expect listed(state_with(each([one, other], [other, one]))) == ["0 1 2/3 conflicting"]
+  state = state_with(each([one, other], [other, one]), batch_size: 1)
+  expect listed(state) == ["0 1 2/3 conflicting"]
 }
 
 type Tiny = Int where 0 <= it <= 2
@@ -97,10 +93,6 @@ test "no reply depends on how reports were ordered, repeated or batched, even if
   var jumbled = reports + reports.filter(_ => rng.below(2) == 0)
   rng.shuffle(edit jumbled)
 
-  var state = State()
-  for batch in jumbled.chunks(1 + rng.below(8)) {
-    for key, together in batch.group_by(each => each.key) { expect state.record(key, together) }
-  }
-
-  expect every_reply(state) == every_reply(state_with(reports))
+  expect every_reply(state_with(jumbled, batch_size: 1 + rng.below(8)))
+    == every_reply(state_with(reports, batch_size: 1))
 }

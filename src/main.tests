@@ -3,6 +3,7 @@ import tasks
 import server/scenarios {
   checkpoint, power_loss, send_sigterm, set_disk_fault, start, udp_connect_to, wait, write_bytes,
 }
+import ./replies { Reply }
 
 with scenarios
 
@@ -21,7 +22,7 @@ fn send(datagram: Str, worker: Str = "worker") {
 fn ask(question: Str, reader: Str = "reader") -> List<Text> {
   reply = write_bytes(reader, "{question}\n", 10s).bytes().utf8_lossy()
   body = reply.strip_suffix("\n.\n") else panic("the reply has no end: {reply}")
-  body.lines().map(line => line.words().list().join(" "))
+  Reply.of(body).lines
 }
 
 test "runs are listed with the steps that they've reported" {

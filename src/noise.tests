@@ -1,10 +1,10 @@
 import random
 import ./cluster { Cluster, Late }
 import ./galaxy { Fault, Galaxy }
+import ./made_up { state_with, step_reports }
 import ./noise_model
+import ./replies { noise_of, summary_of, whole_run }
 import ./report { Report, Timing }
-
-const whole_run: Scope = Scope { run: "m31" }
 
 // At step 100, rank 8 hands g8 to rank 0, and takes g16.
 fn with_late(late: List<Late>) -> Cluster { Cluster { steps: 200, moves_every: 100, late } }
@@ -16,21 +16,10 @@ fn whole_machine(first: Late) -> List<Late> {
   List.filled_by(8, at => Late { ..first, rank: first.rank + at })
 }
 
-fn state_with(reports: [Report]) -> State {
-  var state = State()
-  for key, together in reports.group_by(each => each.key) { expect state.record(key, together) }
-
-  state
-}
-
-// Leaves one space between columns.
-fn lines_of(reply: Str) -> List<Text> { reply.lines().map(line => line.words().list().join(" ")) }
-
 // Returns the rows of the table, and then the last line.
 fn rows_of(reports: [Report], scope: Scope = whole_run) -> List<Text> {
-  lines = lines_of(explain(state_with(reports), scope))
-  sections = lines.split_where(line => line.is_empty()).list()
-  sections[1][1..] + sections[2]
+  reply = noise_of(reports, scope)
+  reply.rows() + reply.section(2)
 }
 
 test "a machine that flares in every tenth step is a suspect" {
@@ -106,7 +95,7 @@ test "incomplete and abandoned steps don't count" {
   var second = with_late([]).reports().filter(each => each.key.2 >= 150)
   for edit each in second { each.key.1 = 2 }
 
-  expect lines_of(explain(state_with(first + second), whole_run))[..2] == [
+  expect noise_of(first + second).lines[..2] == [
     "Run m31, steps 0-199: 199 complete, 1 incomplete. Only complete steps count below.",
     "Steps abandoned by a restart, and left out: 50",
   ]
@@ -115,24 +104,20 @@ test "incomplete and abandoned steps don't count" {
     == "m1 machine 22.80 min 100.0% 19 0 190 10 57.00 s"
 }
 
-fn summary_of(reports: [Report], scope: Scope = whole_run) -> List<Text> {
-  lines_of(summary.summarize(state_with(reports), scope))
-}
-
 test "a summary with no straggler points to the first suspect instead, if there is one" {
   reports = with_late(whole_machine(flare(8))).reports()
-  lines = summary_of(reports)
+  lines = summary_of(reports).lines
   expect lines[3..6]
     == ["", "The noise hides suspects, led by m1 with 100.0% of the waiting. Ask noise.", ""]
   expect lines.has("noise 24.00 min 100.0%")
-  expect summary_of(reports, Scope { ..whole_run, to: 39 })[3..6]
+  expect summary_of(reports, Scope { ..whole_run, to: 39 }).lines[3..6]
     == ["", "No straggler stands out.", ""]
 }
 
 test "a machine can be a straggler for its spell, and a suspect for its flares" {
   spell = whole_machine(Late { rank: 8, ms: 2000, to: 49 })
   reports = with_late(spell + whole_machine(Late { ..flare(8), from: 100 })).reports()
-  lines = summary_of(reports)
+  lines = summary_of(reports).lines
   expect lines[5].starts_with("m1 slow machine 20.00 min ")
   expect lines[6..8]
     == ["The noise hides suspects, led by m1 with 37.5% of the waiting. Ask noise.", ""]
@@ -142,7 +127,9 @@ test "a machine can be a straggler for its spell, and a suspect for its flares" 
 
 test "the line about the noise follows the count of the stragglers that were cut" {
   late = List.filled_by(22, at => Late { rank: 3 * at, ms: 2000 }) + [flare(1)]
-  expect summary_of(Cluster { steps: 50, workers: 64, moves_every: 50, late }.reports())[25..28]
+  expect summary_of(
+    Cluster { steps: 50, workers: 64, moves_every: 50, late }.reports()
+  ).lines[25..28]
     == [
       "and 2 more",
       "The noise hides suspects, led by m0 or g1 with 23.4% of the waiting. Ask noise.",
@@ -201,13 +188,7 @@ test "any run gets the plain version's rows, and each name in them had excess in
 ) {
   set_time_limit(120s)
   steps = draw_run(seed)
-  reports = steps.flat_map(((number, timings)) => List.filled_by(timings.size, rank => Report {
-    key: ("m31", 1, number),
-    rank,
-    workers: timings.size,
-    timing: timings[rank],
-  }))
-
+  reports = steps.flat_map(((number, timings)) => step_reports(number, timings))
   judged = noise_model.judge(steps)
   rows = rows_of(reports)
   expect rows == noise_model.expected_rows(judged)
@@ -244,7 +225,7 @@ test "a row is only listed if it caused some waiting, and at least 0.5% of it" {
 
   reports[0].timing.wait += 1
   expect rows_of(reports) == ["the rest - 31.00 min 0.5%", "No suspect stands out."]
-  expect summary_of(reports).has("No straggler stands out.")
+  expect summary_of(reports).lines.has("No straggler stands out.")
 
   for edit each in reports { each.timing.wait = 0 }
 

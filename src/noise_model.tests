@@ -1,6 +1,6 @@
 // A slow and plain version of `noise`, written from its rules. It shares only the summary's
 // verdicts and shares of waiting with the real one.
-import ./blame { Evidence, Observations }
+import ./made_up { verdicts_on }
 import ./report { Timing }
 import ./units { micros, percent }
 import ./waiting
@@ -11,12 +11,10 @@ pub data Judged { step: Int, rank: Int, timing: Timing, excess: Int, caused: Int
 
 // Each step is complete, and comes with its number.
 pub fn judge(steps: [(Int, List<Timing>)]) -> List<Judged> {
-  var observed = Observations(), all = List<Judged>()
-  for position, step in steps { observed.observe(position, step.1) }
-
-  evidence = Evidence.of(observed)
+  verdicts = verdicts_on(steps.map(step => step.1))
+  var all = List<Judged>()
   for position, (step, timings) in steps {
-    verdict = evidence.judge(position, timings)
+    verdict = verdicts[position]
     shares = waiting.split(timings, verdict.fit).shares
     for rank, timing in timings {
       is_noise = verdict.causes[rank] is :noise

@@ -1,14 +1,11 @@
-import ./blame { Evidence, Observations }
 import ./galaxy { Fault, Galaxy }
+import ./made_up { verdicts_on }
 
 // Returns the savings in the run's last step, in which a usual worker takes 100 ms.
 fn savings_in(galaxy: Galaxy) -> Savings {
   steps = galaxy.run()
-  var observed = Observations()
-  for position, timings in steps { observed.observe(position, timings) }
-
   last = steps.size - 1
-  estimate(steps[last], Evidence.of(observed).judge(last, steps[last]))
+  estimate(steps[last], verdicts_on(steps)[last])
 }
 
 fn ten_workers(faults: List<Fault>, heavy_regions: List<Text> = []) -> Galaxy {
@@ -53,6 +50,6 @@ test "if time is in exact proportion to load, rebalancing brings the step down t
 
   mean = (loads.sum(load => Int(load)) * micros_each).ceil_div(loads.size)
   saved = heaviest * micros_each - mean
-  expect estimate(timings, Evidence.of(Observations()).judge(0, timings))
+  expect estimate(timings, verdicts_on([timings])[0])
     == Savings { rebalancing: saved, replacing: 0, both: saved, limit: saved }
 }

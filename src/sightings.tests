@@ -1,16 +1,11 @@
 import random
 import ./cluster { Cluster }
 import ./listings
+import ./made_up { state_with }
 import ./questions
+import ./replies { whole_run }
 import ./report { Report }
 import ./summary
-
-fn state_with(reports: [Report]) -> State {
-  var state = State()
-  for key, together in reports.group_by(each => each.key) { expect state.record(key, together) }
-
-  state
-}
 
 // Steps 0-199 of 32 workers. Both functions are given a step and a rank.
 fn run_on(machine: fn(Int, Int) -> Text, is_lost: fn(Int, Int) -> Bool) -> State {
@@ -41,7 +36,6 @@ test "the machine that died is named, and only for the step that lacks it" {
   }
 
   expect ask(state, "step m31 198").size == 13
-  whole_run = Scope { run: "m31" }
   expect not listings.steps(state, whole_run).contains("seen")
   expect not summary.summarize(state, whole_run).contains("seen")
 }

@@ -2,48 +2,17 @@ import random
 import ./cluster { Cluster, Late }
 import ./fit { Fit }
 import ./galaxy { Fault, Galaxy }
+import ./made_up { reports_of, state_with }
+import ./replies { Reply, summary_of, whole_run }
 import ./report { Report }
 
-fn reports_of(galaxy: Galaxy, attempt: Int = 1, first_step: Int = 0) -> List<Report> {
-  var reports = List<Report>()
-  for at, timings in galaxy.run() {
-    for rank, timing in timings {
-      reports.push(Report {
-        key: ("m31", attempt, first_step + at),
-        rank,
-        workers: timings.size,
-        timing,
-      })
-    }
-  }
-
-  reports
-}
-
-fn state_with(reports: [Report]) -> State {
-  var state = State()
-  for each in reports { expect state.record(each.key, [each]) }
-
-  state
-}
-
-// Returns the summary's lines, with one space between columns.
-fn summary_of(reports: [Report], attempt: report.Number? = none) -> List<Text> {
-  text = summarize(state_with(reports), Scope { run: "m31", attempt })
-  text.lines().map(line => line.words().list().join(" "))
-}
-
-fn stragglers_in(lines: [Text]) -> List<Text> {
-  copy lines.split_where(line => line.is_empty()).list()[1][1..]
-}
-
-fn straggler_rows(galaxy: Galaxy) -> List<Text> { stragglers_in(summary_of(reports_of(galaxy))) }
+fn straggler_rows(galaxy: Galaxy) -> List<Text> { summary_of(reports_of(galaxy.run())).rows() }
 
 const slow_n5: List<Fault> = [Fault { name: "n5", percent: 150 }]
 
 // In each step, 11 workers wait 50 ms for n5.
 test "a summary names a slow machine, and the waiting that it caused" {
-  expect summary_of(reports_of(Galaxy { moves_every: 10, faults: slow_n5 })) == [
+  expect summary_of(reports_of(Galaxy { moves_every: 10, faults: slow_n5 }.run())).lines == [
     "Run m31, steps 0-39: 40 complete, 0 incomplete. Only complete steps count below.",
     "Usual cost: 10.00 us per particle + 0 s",
     "The steps took 6.00 s. Between them, the workers waited 22.00 s, or 30.6% of their time.",
@@ -93,83 +62,80 @@ fn with_heavy_regions(count: Size) -> Galaxy {
 }
 
 test "the list leaves out trifling loads, and stops at twenty" {
-  expect summary_of(reports_of(with_heavy_regions(201))).has("No straggler stands out.")
+  expect summary_of(reports_of(with_heavy_regions(201).run())).lines.has("No straggler stands out.")
 
   rows = straggler_rows(with_heavy_regions(22))
   expect rows.size == 21 and rows[20] == "and 2 more"
 }
 
 test "an incomplete or conflicting step adds nothing, however slow its workers were" {
-  good = reports_of(Galaxy { steps: 10 })
-  slow = reports_of(Galaxy { steps: 20, moves_every: 1, faults: slow_n5 }, first_step: 11)
+  good = reports_of(Galaxy { steps: 10 }.run())
+  slow = reports_of(Galaxy { steps: 20, moves_every: 1, faults: slow_n5 }.run(), first_step: 11)
   contradictions = slow.filter(each => each.key.2 >= 21).map(each => Report { ..each, workers: 13 })
-  lines =
+  reply =
     summary_of(good + slow.filter(each => each.key.2 >= 21 or each.rank != 0) + contradictions)
-  expect lines[0].starts_with("Run m31, steps 0-30: 10 complete, 11 incomplete, 10 conflicting.")
-  expect lines[1..] == summary_of(good)[1..]
-  expect summary_of(good[..1])[1] == "There's no complete step to analyze."
+  expect reply.lines[0].starts_with(
+    "Run m31, steps 0-30: 10 complete, 11 incomplete, 10 conflicting."
+  )
+  expect reply.lines[1..] == summary_of(good).lines[1..]
+  expect summary_of(good[..1]).lines[1] == "There's no complete step to analyze."
 }
 
 test "an abandoned attempt's stragglers are only shown to someone who asks for it" {
   faults = [Fault { name: "n5", percent: 150, from: 20 }]
-  reports = reports_of(Galaxy { moves_every: 5, faults })
-    + reports_of(Galaxy { steps: 5 }, attempt: 2, first_step: 20)
-  lines = summary_of(reports)
-  expect lines[0].starts_with("Run m31, steps 0-24: 25 complete, 0 incomplete.")
-  expect lines[1] == "Steps abandoned by a restart, and left out: 20"
-    and lines.has("No straggler stands out.")
+  reports = reports_of(Galaxy { moves_every: 5, faults }.run())
+    + reports_of(Galaxy { steps: 5 }.run(), attempt: 2, first_step: 20)
+  reply = summary_of(reports)
+  expect reply.lines[0].starts_with("Run m31, steps 0-24: 25 complete, 0 incomplete.")
+  expect reply.lines[1] == "Steps abandoned by a restart, and left out: 20"
+    and reply.lines.has("No straggler stands out.")
 
-  abandoned = summary_of(reports, attempt: 1)
+  abandoned = summary_of(reports, Scope { ..whole_run, attempt: 1 }).lines
   expect abandoned[1] == "Steps abandoned by a restart, and included: 20"
   expect abandoned.any(line => line.starts_with("n5 slow machine 11.00 s"))
 }
 
 test "the order of the reports, and repeats of them, make no difference" (seed: u32) {
   galaxy = Galaxy { steps: 8, machines: 6, moves_every: 2, faults: slow_n5, noise_percent: 9, seed }
-  reports = reports_of(galaxy) + reports_of(galaxy, attempt: 2, first_step: 5)
+  reports = reports_of(galaxy.run()) + reports_of(galaxy.run(), attempt: 2, first_step: 5)
   var rng = random.new(seed), jumbled = reports + reports[..30]
   rng.shuffle(edit jumbled)
-  expect summary_of(jumbled) == summary_of(reports)
+  expect summarize(state_with(jumbled, batch_size: 1), whole_run)
+    == summarize(state_with(reports, batch_size: 1), whole_run)
 }
 
 test "any timings can be summarized, and the causes add up to all the waiting" (
   timings: List<report.Timing>,
 ) {
   if timings.is_empty() { return }
-  var reports = List<Report>()
-  for step in 0..6 {
-    for rank, timing in timings {
-      reports.push(Report { key: ("m31", 1, step), rank, workers: timings.size, timing })
-    }
-  }
-
+  reports = reports_of(List.filled(6, timings))
   state = state_with(reports)
-  expect summarize(state, Scope { run: "m31" }).starts_with("Run m31, steps 0-5: 6 complete")
-  totals = analyze(state, selection.select(state, Scope { run: "m31" })).ledger
+  expect summarize(state, whole_run).starts_with("Run m31, steps 0-5: 6 complete")
+  totals = analyze(state, selection.select(state, whole_run)).ledger
   expect totals.charges.values().sum(charge => charge.waiting) + totals.noise + totals.other
     == reports.sum(each => i128(each.timing.wait))
 }
 
 test "a machine is to blame if only some of its workers are slow, however often regions move" {
-  lines = summary_of(Cluster { slow_ranks: [8, 9, 10, 11], moves_every: each(10, 2) }.reports())
-  expect stragglers_in(lines) == [
+  reply = summary_of(Cluster { slow_ranks: [8, 9, 10, 11], moves_every: each(10, 2) }.reports())
+  expect reply.rows() == [
     "m1 slow machine 11.20 min 100.0% 40 1.60x usual time on 4 of 8 workers in 16 regions, confirmed",
   ]
-  expect lines.has("rebalancing the work 0 s 0.0%")
-  expect lines.has("replacing the slow machines 24.00 s 37.5%")
+  expect reply.lines.has("rebalancing the work 0 s 0.0%")
+  expect reply.lines.has("replacing the slow machines 24.00 s 37.5%")
 }
 
 test "a machine is to blame for one slow worker" {
-  lines = summary_of(Cluster { slow_ranks: [8] }.reports())
-  expect stragglers_in(lines) == [
+  reply = summary_of(Cluster { slow_ranks: [8] }.reports())
+  expect reply.rows() == [
     "m1 slow machine 12.40 min 100.0% 40 1.60x usual time on 1 of 8 workers in 4 regions, confirmed",
   ]
-  expect lines.has("rebalancing the work 0 s 0.0%")
-  expect lines.has("replacing the slow machines 24.00 s 37.5%")
+  expect reply.lines.has("rebalancing the work 0 s 0.0%")
+  expect reply.lines.has("replacing the slow machines 24.00 s 37.5%")
 }
 
 test "a costly region that visits a slow worker's machine doesn't add to its slow workers" {
-  expect stragglers_in(summary_of(Cluster { slow_ranks: [8], costly_region: 20 }.reports())) == [
+  expect summary_of(Cluster { slow_ranks: [8], costly_region: 20 }.reports()).rows() == [
     "m1 slow machine 6.00 min 50.0% 40 1.60x usual time on 1 of 8 workers in 4 regions, confirmed",
     "g20 costly region 6.00 min 50.0% 40 1.60x usual time on 4 machines, confirmed",
   ]
@@ -183,29 +149,29 @@ test "a slow worker's machine is named even after a restart has replaced it" {
     if each.timing.machine == "m1" { each.timing.machine = "m4" }
   }
 
-  lines = summary_of(before + after)
-  expect stragglers_in(lines) == [
+  reply = summary_of(before + after)
+  expect reply.rows() == [
     "m1 slow machine 6.20 min 100.0% 20 1.60x usual time on 1 of 8 workers in 2 regions, confirmed",
   ]
-  expect lines.has("replacing the slow machines 12.00 s 23.1%")
+  expect reply.lines.has("replacing the slow machines 12.00 s 23.1%")
 }
 
 test "slowness that moves from worker to worker with a region is the region's" {
-  lines = summary_of(Cluster { costly_region: 8 }.reports())
-  expect stragglers_in(lines)
+  reply = summary_of(Cluster { costly_region: 8 }.reports())
+  expect reply.rows()
     == ["g8 costly region 12.40 min 100.0% 40 1.60x usual time on 4 machines, confirmed"]
-  expect lines.has("rebalancing the work 23.25 s 36.3%")
+  expect reply.lines.has("rebalancing the work 23.25 s 36.3%")
 }
 
 test "a worker that's always overloaded isn't blamed on its machine" {
-  lines = summary_of(Cluster { heavy_rank: 8 }.reports())
-  expect stragglers_in(lines)
+  reply = summary_of(Cluster { heavy_rank: 8 }.reports())
+  expect reply.rows()
     == [8, 16, 24, 0].map(region => "g{region} uneven load 3.10 min 25.0% 10 1.57x mean particles")
-  expect lines.has("slow machine 0 s 0.0%")
+  expect reply.lines.has("slow machine 0 s 0.0%")
 }
 
 test "a slow worker whose region has never moved passes for an unconfirmed costly region" {
-  expect stragglers_in(summary_of(Cluster { slow_ranks: [8], moves_every: 40 }.reports()))
+  expect summary_of(Cluster { slow_ranks: [8], moves_every: 40 }.reports()).rows()
     == ["g8 costly region 12.40 min 100.0% 40 1.60x usual time on 1 machine, unconfirmed"]
 }
 
@@ -258,12 +224,15 @@ test "slow workers are found when several workers share a region" {
 // Each step takes 310 ms, and its savings are as in savings.tests.
 test "each total and each estimate is printed in its own row" {
   faults = [Fault { name: "n0", percent: 150 }]
-  var reports = reports_of(Galaxy { machines: 10, moves_every: 10, faults, heavy_regions: ["r5"] })
+  var reports =
+    reports_of(Galaxy { machines: 10, moves_every: 10, faults, heavy_regions: ["r5"] }.run())
   for edit each in reports { each.timing.wait += 10_000 }
 
-  lines = summary_of(reports)
-  expect lines[2].starts_with("The steps took 12.40 s. Between them, the workers waited 1.23 min")
-  expect lines.last_items(12) == [
+  reply = summary_of(reports)
+  expect reply.lines[2].starts_with(
+    "The steps took 12.40 s. Between them, the workers waited 1.23 min"
+  )
+  expect reply.lines.last_items(12) == [
     "slow machine 8.00 s 10.8%",
     "uneven load 1.03 min 83.8%",
     "costly region 0 s 0.0%",
@@ -281,31 +250,31 @@ test "each total and each estimate is printed in its own row" {
 
 test "a worker with just the mean load isn't an uneven load" {
   sent = ["0 3 n0 light 100 1000 2000", "1 3 n1 mean 200 2000 1000", "2 3 n2 heavy 300 3000 0"]
-  lines = summary_of(sent.map(fields => report.parse("report m31 1 0 {fields}")))
-  expect stragglers_in(lines) == ["heavy uneven load 2.50 ms 83.3% 1 1.50x mean particles"]
-  expect lines.has("noise 500.00 us 16.7%")
+  reply = summary_of(sent.map(fields => report.parse("report m31 1 0 {fields}")))
+  expect reply.rows() == ["heavy uneven load 2.50 ms 83.3% 1 1.50x mean particles"]
+  expect reply.lines.has("noise 500.00 us 16.7%")
 }
 
 test "incomplete steps don't break up a spell" {
-  reports = reports_of(Galaxy { moves_every: 10, faults: slow_n5 })
-  expect stragglers_in(summary_of(reports.filter(each => each.key.2 % 8 == 0 or each.rank != 0)))
+  reports = reports_of(Galaxy { moves_every: 10, faults: slow_n5 }.run())
+  expect summary_of(reports.filter(each => each.key.2 % 8 == 0 or each.rank != 0)).rows()
     == ["n5 slow machine 2.75 s 100.0% 5 1.50x usual time in 4 regions, unconfirmed"]
 }
 
 test "a rank that moves to another machine is another worker" {
   var reports = Cluster { slow_ranks: [8], moves_every: 1 }.reports().filter(each => each.key.2 < 8)
-  expect stragglers_in(summary_of(reports))[0].starts_with("m1 slow machine")
+  expect summary_of(reports).rows()[0].starts_with("m1 slow machine")
 
   for edit each in reports {
     if each.key.2 >= 4 and each.timing.machine == "m1" { each.timing.machine = "m4" }
   }
 
-  expect summary_of(reports).has("No straggler stands out.")
+  expect summary_of(reports).lines.has("No straggler stands out.")
 }
 
 // n5 has ten times the particles, and the logarithm of 100,000 is 1.25 times that of 10,000.
 test "a heavy load whose cost grows as n log n isn't blamed on its machine" {
-  var reports = reports_of(Galaxy { moves_every: 10 })
+  var reports = reports_of(Galaxy { moves_every: 10 }.run())
   for edit each in reports {
     if each.timing.machine == "n5" {
       each.timing.particles = 100_000
@@ -315,10 +284,10 @@ test "a heavy load whose cost grows as n log n isn't blamed on its machine" {
     }
   }
 
-  lines = summary_of(reports)
-  expect lines.has("slow machine 0 s 0.0%") and lines.has("uneven load 8.43 min 100.0%")
-  expect lines.has("replacing the slow machines 0 s 0.0%")
-  expect lines.has("rebalancing the work 42.17 s 84.3%")
+  reply = summary_of(reports)
+  expect reply.lines.has("slow machine 0 s 0.0%") and reply.lines.has("uneven load 8.43 min 100.0%")
+  expect reply.lines.has("replacing the slow machines 0 s 0.0%")
+  expect reply.lines.has("rebalancing the work 42.17 s 84.3%")
 }
 
 // The region r0 has the workers w0 to w23, and n1 has w8 to w15.
@@ -338,12 +307,12 @@ test "a slow worker is listed even if it shares a region that has never moved" {
 test "a healthy worker that lags once doesn't confirm the blame on its machine" {
   lag = Fault { name: "w15", percent: 108, from: 20, until: 21 }
   galaxy = Galaxy { machines: 6, workers_per_machine: 8, faults: slow_workers_of_n1(7) + [lag] }
-  var reports = reports_of(galaxy)
+  var reports = reports_of(galaxy.run())
   for edit each in reports {
     if 15 <= each.rank < 24 { each.timing.region = "disk" }
   }
 
-  row = stragglers_in(summary_of(reports))[0]
+  row = summary_of(reports).rows()[0]
   expect row.starts_with("n1 slow machine") and row.ends_with(", unconfirmed")
 }
 
@@ -364,15 +333,17 @@ test "blame isn't confirmed while the slowness has never left its first partners
   count = 6 + rng.below(2)
   from = rng.below(40)
   hiccup = Fault { name: "w15", percent: 105 + rng.below(200), from, until: from + rng.below(5) }
-  var reports = reports_of(Galaxy {
-    machines: 6,
-    workers_per_machine: 8,
-    workers_per_region: 1 + rng.below(12),
-    moves_every: 1 + rng.below(40),
-    faults: slow_workers_of_n1(count) + [hiccup],
-    noise_percent: rng.below(10),
-    seed,
-  })
+  var reports = reports_of(
+    Galaxy {
+      machines: 6,
+      workers_per_machine: 8,
+      workers_per_region: 1 + rng.below(12),
+      moves_every: 1 + rng.below(40),
+      faults: slow_workers_of_n1(count) + [hiccup],
+      noise_percent: rng.below(10),
+      seed,
+    }.run()
+  )
 
   is_swapped = each(false, true)
   for edit each in reports {
@@ -380,7 +351,7 @@ test "blame isn't confirmed while the slowness has never left its first partners
     if is_swapped { swap(edit each.timing.machine, edit each.timing.region) }
   }
 
-  rows = stragglers_in(summary_of(reports))
+  rows = summary_of(reports).rows()
   expect rows[0].words().has("n1") and not rows.any(row => row.ends_with(", confirmed"))
 
   // With six slow workers of eight, it may be undecided.
@@ -400,8 +371,9 @@ test "a slow machine doesn't pay for another of its workers' load" {
   }
 
   // For 0.6 s 30 workers wait for both, and then for 1.4 s 31 wait for w9.
-  lines = summary_of(reports)
-  expect lines.has("slow machine 6.00 min 14.7%") and lines.has("uneven load 34.93 min 85.3%")
+  reply = summary_of(reports)
+  expect reply.lines.has("slow machine 6.00 min 14.7%")
+    and reply.lines.has("uneven load 34.93 min 85.3%")
 }
 
 // At step 100, rank 8 hands g8 to rank 0, and takes g16.
@@ -415,44 +387,38 @@ fn after_the_move(rank: Int, steps: Int) -> Late {
 
 fn stray_step(rank: Int) -> Late { Late { rank, ms: 1200, from: 101, to: 101 } }
 
-fn only_row(reports: [Report]) -> Text {
-  rows = stragglers_in(summary_of(reports))
-  expect rows.size == 1
-  rows[0]
-}
-
 test "one stray step doesn't confirm a machine" {
-  lines = summary_of(with_one_move([stray_step(8)]).reports())
-  expect stragglers_in(lines) == [
+  reply = summary_of(with_one_move([stray_step(8)]).reports())
+  expect reply.rows() == [
     "m1 slow machine 1.72 h 100.0% 101 2.98x usual time on 1 of 8 workers in 2 regions, unconfirmed",
   ]
-  expect lines.has("replacing the slow machines 3.34 min 50.0%")
+  expect reply.lines.has("replacing the slow machines 3.34 min 50.0%")
 }
 
 test "nor does a stray step on each of two workers, or on a machine's only worker" {
   two = with_one_move([stray_step(8), Late { rank: 9, ms: 3000, to: 99 }, stray_step(9)])
-  expect only_row(two.reports())
+  expect summary_of(two.reports()).only_row()
     == "m1 slow machine 1.67 h 100.0% 101 2.98x usual time on 2 of 8 workers in 4 regions, unconfirmed"
 
   alone = Cluster { ..with_one_move([stray_step(8)]), workers_per_machine: 1 }
-  expect only_row(alone.reports())
+  expect summary_of(alone.reports()).only_row()
     == "m8 slow machine 1.72 h 100.0% 101 2.98x usual time in 2 regions, unconfirmed"
 }
 
 test "one stray step doesn't confirm a region" {
-  expect only_row(with_one_move([stray_step(0)]).reports())
+  expect summary_of(with_one_move([stray_step(0)]).reports()).only_row()
     == "g8 costly region 1.72 h 100.0% 101 2.98x usual time on 2 machines, unconfirmed"
 }
 
 test "five steps with a second partner confirm blame, and four don't" {
   (rank, culprit) = each((8, "m1 slow machine"), (0, "g8 costly region"))
   (steps, certainty) = each((4, ", unconfirmed"), (5, ", confirmed"))
-  row = only_row(with_one_move([after_the_move(rank, steps)]).reports())
+  row = summary_of(with_one_move([after_the_move(rank, steps)]).reports()).only_row()
   expect row.starts_with(culprit) and row.ends_with(certainty)
 }
 
 test "a machine can be confirmed though no region has five of its slow steps" {
-  expect only_row(Cluster { steps: 8, moves_every: 1, slow_ranks: [8] }.reports())
+  expect summary_of(Cluster { steps: 8, moves_every: 1, slow_ranks: [8] }.reports()).only_row()
     == "m1 slow machine 2.48 min 100.0% 8 1.60x usual time on 1 of 8 workers in 4 regions, confirmed"
 }
 
@@ -525,13 +491,14 @@ test "whatever goes wrong, nothing is confirmed on fewer steps than that" (seed:
 
 test "two workers' steps aren't added up to confirm their machine" {
   late = [after_the_move(8, 3), Late { rank: 9, ms: 3000, from: 97 }]
-  expect only_row(with_one_move(late).reports())
+  expect summary_of(with_one_move(late).reports())
+    .only_row()
     .ends_with("2 of 8 workers in 4 regions, unconfirmed")
 }
 
 test "a region is confirmed by a spell on each of two machines, however far apart" {
   later = Late { rank: 0, ms: 3000, from: 150, to: 154 }
-  expect only_row(with_one_move([later]).reports())
+  expect summary_of(with_one_move([later]).reports()).only_row()
     == "g8 costly region 1.81 h 100.0% 105 3.00x usual time on 2 machines, confirmed"
 }
 
@@ -545,14 +512,14 @@ test "a partner that has never run elsewhere doesn't help a stray step to confir
     if rank == 8 { each.timing.region = "core" } else { each.timing.machine = "spare" }
   }
 
-  row = only_row(reports)
+  row = summary_of(reports).only_row()
   expect row.contains(culprit) and row.ends_with(", unconfirmed")
 }
 
 test "loads that are too small to list aren't counted as more stragglers" {
   trifling = Cluster { steps: 200, moves_every: 100, heavy_rank: 31, heavy_load: 1010 }
   one = Cluster { ..trifling, late: List.filled_by(8, at => Late { rank: 8 + at, ms: 2000 }) }
-  expect only_row(one.reports()).starts_with("m1 slow machine")
+  expect summary_of(one.reports()).only_row().starts_with("m1 slow machine")
 }
 
 test "nor do they add to the count of the rows that were cut" {
@@ -566,7 +533,7 @@ test "nor do they add to the count of the rows that were cut" {
     late,
   }
 
-  expect stragglers_in(summary_of(many.reports()))[20..] == ["and 2 more"]
+  expect summary_of(many.reports()).rows()[20..] == ["and 2 more"]
 }
 
 type Several = Int where 1 <= it <= 25
@@ -583,7 +550,7 @@ test "each straggler is either listed or counted as more, and nothing else is" (
     faults: List.filled_by(costly, at => Fault { name: "r{4 * at}", percent: 300 }),
   }
 
-  var reports = reports_of(galaxy)
+  var reports = reports_of(galaxy.run())
   for edit each in reports {
     if each.rank % 4 != 2 or each.rank / 4 >= trifling { continue }
     each.timing.particles += 10
@@ -591,7 +558,7 @@ test "each straggler is either listed or counted as more, and nothing else is" (
     each.timing.wait -= 100
   }
 
-  rows = stragglers_in(summary_of(reports))
+  rows = summary_of(reports).rows()
   expect rows.count(row => row.contains("costly region")) == min(costly, 20)
   expect if costly > 20 { rows[20..] == ["and {costly - 20} more"] } else { rows.size == costly }
 }

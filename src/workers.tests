@@ -1,11 +1,10 @@
 // Tries blame on whole runs, whose faults have any size, and start and stop at any time.
 import random
 import ./analysis
-import ./blame { Evidence, Observations }
 import ./fit { Fit }
 import ./galaxy { Fault, Galaxy }
-import ./questions { Scope }
-import ./report { Report }
+import ./made_up { step_reports, verdicts_on }
+import ./replies { whole_run }
 import ./selection
 import ./state { State }
 
@@ -79,18 +78,12 @@ fn Trial.draw(seed: u32, take faults: List<Fault> = []) -> Trial {
 }
 
 fn Trial.send(edit self, attempt: Int, step: Int, timings: [Timing], lost_rank: Int?) {
-  reports = List.filled_by(timings.size, rank => Report {
-    key: ("m31", attempt, step),
-    rank,
-    workers: timings.size,
-    timing: timings[rank],
-  })
-
+  reports = step_reports(step, timings, attempt)
   expect @state.record(reports[0].key, reports.filter(each => lost_rank != Int(each.rank)))
 }
 
 fn Trial.called_costly(self) -> List<Name> {
-  found = analysis.analyze(@state, selection.select(@state, Scope { run: "m31" }))
+  found = analysis.analyze(@state, selection.select(@state, whole_run))
   expect found.complete == @counted.size
   found.ledger.charges.keys()
     .filter_map(culprit => if culprit is :region(name) { some(name) } else { none })
@@ -170,11 +163,7 @@ fn draw_layout(seed: u32) -> Galaxy {
 
 test "no worker has five slow steps close together that are all put down to noise" (seed: u32) {
   steps = draw_layout(seed).run()
-  var observed = Observations()
-  for position, timings in steps { observed.observe(position, timings) }
-
-  evidence = Evidence.of(observed)
-  verdicts = List.filled_by(steps.size, position => evidence.judge(position, steps[position]))
+  verdicts = verdicts_on(steps)
   for rank, slow in slow_steps(steps) {
     unexplained = slow.filter(each => verdicts[each.0].causes[rank] is :noise)
     expect not has_spell_outside(unexplained, [], 5)
