@@ -1,7 +1,6 @@
 import random
 import ./cluster { Cluster, Late }
-import ./galaxy { Fault, Galaxy }
-import ./made_up { state_with, step_reports }
+import ./made_up { Fault, Run, plain, state_with, step_reports }
 import ./noise_model
 import ./replies { noise_of, summary_of, whole_run }
 import ./report { Report, Timing }
@@ -139,18 +138,18 @@ test "the line about the noise follows the count of the stragglers that were cut
 
 // A worker, a machine or a region that's slow now and then, or only a little.
 fn draw_fault(edit rng: random.Rng) -> Fault {
-  Fault {
-    name: "{["w", "n", "r"][rng.below(3)]}{rng.below(3)}",
-    percent: [112, 150, 300, 400][rng.below(4)],
-    from: rng.below(20),
-    period: [1, 6, 6, 7, 8][rng.below(5)],
-  }
+  name = "{["w", "m", "g"][rng.below(3)]}{rng.below(3)}"
+  percent = [112, 150, 300, 400][rng.below(4)]
+  start = rng.below(20)
+  period = [1, 6, 6, 7, 8][rng.below(5)]
+  Fault { name, percent, from: start.round_up(period), period }
 }
 
 // Returns the steps that weren't lost, each with its number.
 fn draw_run(seed: u32) -> List<(Int, List<Timing>)> {
   var rng = random.new(seed), steps = List<(Int, List<Timing>)>()
-  galaxy = Galaxy {
+  run = Run {
+    ..plain,
     steps: 60 + rng.below(140),
     machines: 4 + rng.below(20),
     workers_per_machine: 1 + rng.below(3),
@@ -158,19 +157,19 @@ fn draw_run(seed: u32) -> List<(Int, List<Timing>)> {
     moves_every: [1, 5, 20, 50, 1000][rng.below(5)],
     moves_by: 1 + rng.below(3),
     faults: List.filled_by(1 + rng.below(6), _ => draw_fault(edit rng)),
-    heavy_regions: ["r{rng.below(20)}"],
-    noise_percent: rng.below(11),
+    heavy: ["g{rng.below(20)}"],
+    jitter: :whole(rng.below(11)),
     seed,
   }
 
   replaced_from = rng.below(200)
-  for number, timings in galaxy.run() {
+  for number, timings in run.timings() {
     if rng.below(20) == 0 { continue }
     steps.push(
       (
         number,
         timings.map(each => {
-          if number >= replaced_from and each.machine == "n1" {
+          if number >= replaced_from and each.machine == "m1" {
             Timing { ..each, machine: "spare" }
           } else {
             each

@@ -1,37 +1,36 @@
-import ./galaxy { Fault, Galaxy }
-import ./made_up { verdicts_on }
+import ./made_up { Fault, Run, plain, verdicts_on }
 
 // Returns the savings in the run's last step, in which a usual worker takes 100 ms.
-fn savings_in(galaxy: Galaxy) -> Savings {
-  steps = galaxy.run()
+fn savings_in(run: Run) -> Savings {
+  steps = run.timings()
   last = steps.size - 1
   estimate(steps[last], verdicts_on(steps)[last])
 }
 
-fn ten_workers(faults: List<Fault>, heavy_regions: List<Text> = []) -> Galaxy {
-  Galaxy { machines: 10, moves_every: 10, faults, heavy_regions }
+fn ten_workers(faults: List<Fault>, heavy: List<Text> = []) -> Run {
+  Run { ..plain, machines: 10, moves_every: 10, faults, heavy }
 }
 
 test "rebalancing cures a heavy load or a costly region" {
   cured = Savings { rebalancing: 180_000, replacing: 0, both: 180_000, limit: 180_000 }
-  expect savings_in(ten_workers([], heavy_regions: ["r0"])) == cured
-  expect savings_in(ten_workers([Fault { name: "r0", percent: 300 }])) == cured
+  expect savings_in(ten_workers([], heavy: ["g0"])) == cured
+  expect savings_in(ten_workers([Fault { name: "g0", percent: 300 }])) == cured
 }
 
 test "even work doesn't cure a slow machine, and replacing it does" {
-  expect savings_in(ten_workers([Fault { name: "n0", percent: 150 }]))
+  expect savings_in(ten_workers([Fault { name: "m0", percent: 150 }]))
     == Savings { rebalancing: 0, replacing: 50_000, both: 50_000, limit: 45_000 }
 }
 
 // After rebalancing, everyone has 120 ms of work, which takes the slow machine 180 ms.
 test "a slow machine that's hidden behind a heavy load limits what rebalancing saves" {
-  expect savings_in(ten_workers([Fault { name: "n0", percent: 150 }], heavy_regions: ["r0"]))
+  expect savings_in(ten_workers([Fault { name: "m0", percent: 150 }], heavy: ["g0"]))
     == Savings { rebalancing: 120_000, replacing: 0, both: 180_000, limit: 175_000 }
 }
 
 test "nothing is promised for slowness that's undecided, or for noise" (seed: u32) {
-  undecided = Galaxy { faults: [Fault { name: "n0", percent: 150 }] }
-  found = savings_in(each(undecided, Galaxy { noise_percent: 3, seed }))
+  undecided = Run { ..plain, faults: [Fault { name: "m0", percent: 150 }] }
+  found = savings_in(each(undecided, Run { ..plain, jitter: :whole(3), seed }))
   expect found.rebalancing == 0 and found.replacing == 0 and found.both == 0
 }
 

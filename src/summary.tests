@@ -1,24 +1,23 @@
 import random
 import ./cluster { Cluster, Late }
 import ./fit { Fit }
-import ./galaxy { Fault, Galaxy }
-import ./made_up { reports_of, state_with }
+import ./made_up { Fault, Run, plain, reports_of, state_with }
 import ./replies { Reply, summary_of, whole_run }
 import ./report { Report }
 
-fn straggler_rows(galaxy: Galaxy) -> List<Text> { summary_of(reports_of(galaxy.run())).rows() }
+fn straggler_rows(run: Run) -> List<Text> { summary_of(run.reports()).rows() }
 
-const slow_n5: List<Fault> = [Fault { name: "n5", percent: 150 }]
+const slow_m5: List<Fault> = [Fault { name: "m5", percent: 150 }]
 
-// In each step, 11 workers wait 50 ms for n5.
+// In each step, 11 workers wait 50 ms for m5.
 test "a summary names a slow machine, and the waiting that it caused" {
-  expect summary_of(reports_of(Galaxy { moves_every: 10, faults: slow_n5 }.run())).lines == [
+  expect summary_of(Run { ..plain, moves_every: 10, faults: slow_m5 }.reports()).lines == [
     "Run m31, steps 0-39: 40 complete, 0 incomplete. Only complete steps count below.",
     "Usual cost: 10.00 us per particle + 0 s",
     "The steps took 6.00 s. Between them, the workers waited 22.00 s, or 30.6% of their time.",
     "",
     "straggler cause waiting share steps evidence",
-    "n5 slow machine 22.00 s 100.0% 40 1.50x usual time in 4 regions, confirmed",
+    "m5 slow machine 22.00 s 100.0% 40 1.50x usual time in 4 regions, confirmed",
     "",
     "all waiting, by cause waiting share",
     "slow machine 22.00 s 100.0%",
@@ -37,40 +36,44 @@ test "a summary names a slow machine, and the waiting that it caused" {
 }
 
 test "each kind of straggler has its own evidence" {
-  expect straggler_rows(Galaxy { heavy_regions: ["r3"] })
-    == ["r3 uneven load 1.47 min 100.0% 40 2.57x mean particles"]
-  expect straggler_rows(Galaxy { moves_every: 10, faults: [Fault { name: "r5", percent: 150 }] })
-    == ["r5 costly region 22.00 s 100.0% 40 1.50x usual time on 4 machines, confirmed"]
-  expect straggler_rows(Galaxy { faults: slow_n5 })
-    == ["n5 or r5 undecided 22.00 s 100.0% 40 1.50x usual time, from either or both"]
-  expect straggler_rows(Galaxy { workers_per_machine: 2, faults: slow_n5 })
-    == ["n5 slow machine 44.00 s 100.0% 40 1.50x usual time in 2 regions, unconfirmed"]
+  expect straggler_rows(Run { ..plain, heavy: ["g3"] })
+    == ["g3 uneven load 1.47 min 100.0% 40 2.57x mean particles"]
+  expect straggler_rows(Run {
+    ..plain,
+    moves_every: 10,
+    faults: [Fault { name: "g5", percent: 150 }],
+  }) == ["g5 costly region 22.00 s 100.0% 40 1.50x usual time on 4 machines, confirmed"]
+
+  expect straggler_rows(Run { ..plain, faults: slow_m5 })
+    == ["m5 or g5 undecided 22.00 s 100.0% 40 1.50x usual time, from either or both"]
+  expect straggler_rows(Run { ..plain, workers_per_machine: 2, faults: slow_m5 })
+    == ["m5 slow machine 44.00 s 100.0% 40 1.50x usual time in 2 regions, unconfirmed"]
 }
 
-// Machine n1 hosts r2 and r3. In each step, 22 workers wait 40 ms for both, and then 23 wait for r3
+// Machine m1 hosts g2 and g3. In each step, 22 workers wait 40 ms for both, and then 23 wait for g3
 // alone: 160 ms for its load, and 120 ms for its machine.
 test "an overloaded worker on a slow machine is charged to both, costliest first" {
-  faults = [Fault { name: "n1", percent: 140 }]
-  expect straggler_rows(Galaxy { workers_per_machine: 2, heavy_regions: ["r3"], faults }) == [
-    "r3 uneven load 2.75 min 56.3% 40 2.77x mean particles",
-    "n1 slow machine 2.13 min 43.7% 40 1.40x usual time in 2 regions, unconfirmed",
+  faults = [Fault { name: "m1", percent: 140 }]
+  expect straggler_rows(Run { ..plain, workers_per_machine: 2, heavy: ["g3"], faults }) == [
+    "g3 uneven load 2.75 min 56.3% 40 2.77x mean particles",
+    "m1 slow machine 2.13 min 43.7% 40 1.40x usual time in 2 regions, unconfirmed",
   ]
 }
 
-fn with_heavy_regions(count: Size) -> Galaxy {
-  Galaxy { steps: 1, machines: 500, heavy_regions: List.filled_by(count, i => "r{i}") }
+fn with_heavy_regions(count: Size) -> Run {
+  Run { ..plain, steps: 1, machines: 500, heavy: List.filled_by(count, i => "g{i}") }
 }
 
 test "the list leaves out trifling loads, and stops at twenty" {
-  expect summary_of(reports_of(with_heavy_regions(201).run())).lines.has("No straggler stands out.")
+  expect summary_of(with_heavy_regions(201).reports()).lines.has("No straggler stands out.")
 
   rows = straggler_rows(with_heavy_regions(22))
   expect rows.size == 21 and rows[20] == "and 2 more"
 }
 
 test "an incomplete or conflicting step adds nothing, however slow its workers were" {
-  good = reports_of(Galaxy { steps: 10 }.run())
-  slow = reports_of(Galaxy { steps: 20, moves_every: 1, faults: slow_n5 }.run(), first_step: 11)
+  good = Run { ..plain, steps: 10 }.reports()
+  slow = Run { ..plain, steps: 20, moves_every: 1, faults: slow_m5 }.reports(first_step: 11)
   contradictions = slow.filter(each => each.key.2 >= 21).map(each => Report { ..each, workers: 13 })
   reply =
     summary_of(good + slow.filter(each => each.key.2 >= 21 or each.rank != 0) + contradictions)
@@ -82,9 +85,9 @@ test "an incomplete or conflicting step adds nothing, however slow its workers w
 }
 
 test "an abandoned attempt's stragglers are only shown to someone who asks for it" {
-  faults = [Fault { name: "n5", percent: 150, from: 20 }]
-  reports = reports_of(Galaxy { moves_every: 5, faults }.run())
-    + reports_of(Galaxy { steps: 5 }.run(), attempt: 2, first_step: 20)
+  faults = [Fault { name: "m5", percent: 150, from: 20 }]
+  reports = Run { ..plain, moves_every: 5, faults }.reports()
+    + Run { ..plain, steps: 5 }.reports(attempt: 2, first_step: 20)
   reply = summary_of(reports)
   expect reply.lines[0].starts_with("Run m31, steps 0-24: 25 complete, 0 incomplete.")
   expect reply.lines[1] == "Steps abandoned by a restart, and left out: 20"
@@ -92,12 +95,21 @@ test "an abandoned attempt's stragglers are only shown to someone who asks for i
 
   abandoned = summary_of(reports, Scope { ..whole_run, attempt: 1 }).lines
   expect abandoned[1] == "Steps abandoned by a restart, and included: 20"
-  expect abandoned.any(line => line.starts_with("n5 slow machine 11.00 s"))
+  expect abandoned.any(line => line.starts_with("m5 slow machine 11.00 s"))
 }
 
 test "the order of the reports, and repeats of them, make no difference" (seed: u32) {
-  galaxy = Galaxy { steps: 8, machines: 6, moves_every: 2, faults: slow_n5, noise_percent: 9, seed }
-  reports = reports_of(galaxy.run()) + reports_of(galaxy.run(), attempt: 2, first_step: 5)
+  run = Run {
+    ..plain,
+    steps: 8,
+    machines: 6,
+    moves_every: 2,
+    faults: slow_m5,
+    jitter: :whole(9),
+    seed,
+  }
+
+  reports = run.reports() + run.reports(attempt: 2, first_step: 5)
   var rng = random.new(seed), jumbled = reports + reports[..30]
   rng.shuffle(edit jumbled)
   expect summarize(state_with(jumbled, batch_size: 1), whole_run)
@@ -175,57 +187,57 @@ test "a slow worker whose region has never moved passes for an unconfirmed costl
     == ["g8 costly region 12.40 min 100.0% 40 1.60x usual time on 1 machine, unconfirmed"]
 }
 
-// Returns the evidence against n1, which has the workers w8 to w15.
-fn evidence_against_n1(galaxy: Galaxy) -> Text {
-  rows = straggler_rows(Galaxy { ..galaxy, machines: 6, workers_per_machine: 8 })
-  row = rows.first_where(each => each.starts_with("n1 slow machine")) else panic("n1 isn't listed")
+// Returns the evidence against m1, which has the workers w8 to w15.
+fn evidence_against_m1(run: Run) -> Text {
+  rows = straggler_rows(Run { ..run, machines: 6, workers_per_machine: 8 })
+  row = rows.first_where(each => each.starts_with("m1 slow machine")) else panic("m1 isn't listed")
   row.cut_text("usual time ").1 else panic("the row has no evidence")
 }
 
-fn slow_workers_of_n1(count: Size) -> List<Fault> {
+fn slow_workers_of_m1(count: Size) -> List<Fault> {
   List.filled_by(count, at => Fault { name: "w{8 + at}", percent: 160 })
 }
 
 test "the count of slow workers leaves out one that only lags now and then" {
   count = each(1..8)
-  faults = slow_workers_of_n1(count) + [Fault { name: "w15", percent: 110, period: 4 }]
+  faults = slow_workers_of_m1(count) + [Fault { name: "w15", percent: 110, period: 4 }]
 
   // Its lagging is charged to the machine too, when that makes six workers that are behind.
   regions = if count >= 5 { 4 * count + 4 } else { 4 * count }
-  expect evidence_against_n1(Galaxy { moves_every: 10, faults })
+  expect evidence_against_m1(Run { ..plain, moves_every: 10, faults })
     == "on {count} of 8 workers in {regions} regions, confirmed"
 }
 
 test "slow workers are counted even if nothing moves, when they're most of their machine" {
-  expect evidence_against_n1(Galaxy { faults: slow_workers_of_n1(7) })
+  expect evidence_against_m1(Run { ..plain, faults: slow_workers_of_m1(7) })
     == "on 7 of 8 workers in 7 regions, unconfirmed"
 }
 
 test "a wholly slow machine has no count, even if a costly region hides one of its workers" {
-  faults = [Fault { name: "n1", percent: 160, from: 20 }, Fault { name: "r8", percent: 200 }]
-  expect evidence_against_n1(Galaxy { faults }) == "in 7 regions, unconfirmed"
+  faults = [Fault { name: "m1", percent: 160, from: 20 }, Fault { name: "g8", percent: 200 }]
+  expect evidence_against_m1(Run { ..plain, faults }) == "in 7 regions, unconfirmed"
 }
 
 test "a machine's healthy workers can confirm that another is slow" {
   faults = [Fault { name: "w12", percent: 160 }]
-  expect evidence_against_n1(Galaxy { moves_every: 10, moves_by: 1, faults })
+  expect evidence_against_m1(Run { ..plain, moves_every: 10, moves_by: 1, faults })
     == "on 1 of 8 workers in 4 regions, confirmed"
 }
 
 test "slow workers are found when several workers share a region" {
   (workers_per_region, regions) = each((2, 8), (4, 4), (8, 4))
-  expect evidence_against_n1(Galaxy {
+  expect evidence_against_m1(Run {
+    ..plain,
     workers_per_region,
     moves_every: 10,
-    faults: slow_workers_of_n1(4),
+    faults: slow_workers_of_m1(4),
   }) == "on 4 of 8 workers in {regions} regions, confirmed"
 }
 
 // Each step takes 310 ms, and its savings are as in savings.tests.
 test "each total and each estimate is printed in its own row" {
-  faults = [Fault { name: "n0", percent: 150 }]
-  var reports =
-    reports_of(Galaxy { machines: 10, moves_every: 10, faults, heavy_regions: ["r5"] }.run())
+  faults = [Fault { name: "m0", percent: 150 }]
+  var reports = Run { ..plain, machines: 10, moves_every: 10, faults, heavy: ["g5"] }.reports()
   for edit each in reports { each.timing.wait += 10_000 }
 
   reply = summary_of(reports)
@@ -249,16 +261,16 @@ test "each total and each estimate is printed in its own row" {
 }
 
 test "a worker with just the mean load isn't an uneven load" {
-  sent = ["0 3 n0 light 100 1000 2000", "1 3 n1 mean 200 2000 1000", "2 3 n2 heavy 300 3000 0"]
+  sent = ["0 3 m0 light 100 1000 2000", "1 3 m1 mean 200 2000 1000", "2 3 m2 heavy 300 3000 0"]
   reply = summary_of(sent.map(fields => report.parse("report m31 1 0 {fields}")))
   expect reply.rows() == ["heavy uneven load 2.50 ms 83.3% 1 1.50x mean particles"]
   expect reply.lines.has("noise 500.00 us 16.7%")
 }
 
 test "incomplete steps don't break up a spell" {
-  reports = reports_of(Galaxy { moves_every: 10, faults: slow_n5 }.run())
+  reports = Run { ..plain, moves_every: 10, faults: slow_m5 }.reports()
   expect summary_of(reports.filter(each => each.key.2 % 8 == 0 or each.rank != 0)).rows()
-    == ["n5 slow machine 2.75 s 100.0% 5 1.50x usual time in 4 regions, unconfirmed"]
+    == ["m5 slow machine 2.75 s 100.0% 5 1.50x usual time in 4 regions, unconfirmed"]
 }
 
 test "a rank that moves to another machine is another worker" {
@@ -272,11 +284,11 @@ test "a rank that moves to another machine is another worker" {
   expect summary_of(reports).lines.has("No straggler stands out.")
 }
 
-// n5 has ten times the particles, and the logarithm of 100,000 is 1.25 times that of 10,000.
+// m5 has ten times the particles, and the logarithm of 100,000 is 1.25 times that of 10,000.
 test "a heavy load whose cost grows as n log n isn't blamed on its machine" {
-  var reports = reports_of(Galaxy { moves_every: 10 }.run())
+  var reports = Run { ..plain, moves_every: 10 }.reports()
   for edit each in reports {
-    if each.timing.machine == "n5" {
+    if each.timing.machine == "m5" {
       each.timing.particles = 100_000
       each.timing.compute = 1_250_000
     } else {
@@ -290,60 +302,66 @@ test "a heavy load whose cost grows as n log n isn't blamed on its machine" {
   expect reply.lines.has("rebalancing the work 42.17 s 84.3%")
 }
 
-// The region r0 has the workers w0 to w23, and n1 has w8 to w15.
+// The region g0 has the workers w0 to w23, and m1 has w8 to w15.
 test "a slow worker is listed even if it shares a region that has never moved" {
-  galaxy = Galaxy {
+  run = Run {
+    ..plain,
     machines: 6,
     workers_per_machine: 8,
     workers_per_region: 24,
-    faults: slow_workers_of_n1(1),
+    faults: slow_workers_of_m1(1),
   }
 
-  expect straggler_rows(galaxy)
-    == ["n1 or r0 undecided 1.88 min 100.0% 40 1.60x usual time, from either or both"]
+  expect straggler_rows(run)
+    == ["m1 or g0 undecided 1.88 min 100.0% 40 1.60x usual time, from either or both"]
 }
 
-// n1 has a dense core on seven of its workers, and w15 shares a healthy region with n2.
+// m1 has a dense core on seven of its workers, and w15 shares a healthy region with m2.
 test "a healthy worker that lags once doesn't confirm the blame on its machine" {
-  lag = Fault { name: "w15", percent: 108, from: 20, until: 21 }
-  galaxy = Galaxy { machines: 6, workers_per_machine: 8, faults: slow_workers_of_n1(7) + [lag] }
-  var reports = reports_of(galaxy.run())
+  lag = Fault { name: "w15", percent: 108, from: 20, to: 20 }
+  run = Run { ..plain, machines: 6, workers_per_machine: 8, faults: slow_workers_of_m1(7) + [lag] }
+  var reports = run.reports()
   for edit each in reports {
     if 15 <= each.rank < 24 { each.timing.region = "disk" }
   }
 
   row = summary_of(reports).rows()[0]
-  expect row.starts_with("n1 slow machine") and row.ends_with(", unconfirmed")
+  expect row.starts_with("m1 slow machine") and row.ends_with(", unconfirmed")
 }
 
-// The region r0 has all of n0 and n1, which are slow, and the first two workers of n2.
+// The region g0 has all of m0 and m1, which are slow, and the first two workers of m2.
 test "nor does it confirm the blame on its region" {
-  lag = Fault { name: "w17", percent: 108, from: 20, until: 21 }
-  faults = [Fault { name: "n0", percent: 160 }, Fault { name: "n1", percent: 160 }, lag]
-  rows =
-    straggler_rows(Galaxy { machines: 6, workers_per_machine: 8, workers_per_region: 18, faults })
-  expect rows[0].starts_with("r0 costly region") and rows[0].ends_with(", unconfirmed")
+  lag = Fault { name: "w17", percent: 108, from: 20, to: 20 }
+  faults = [Fault { name: "m0", percent: 160 }, Fault { name: "m1", percent: 160 }, lag]
+  rows = straggler_rows(Run {
+    ..plain,
+    machines: 6,
+    workers_per_machine: 8,
+    workers_per_region: 18,
+    faults,
+  })
+
+  expect rows[0].starts_with("g0 costly region") and rows[0].ends_with(", unconfirmed")
 }
 
-// Most of n1 is slow in regions that never run anywhere else, so those may be the cause. Its other
+// Most of m1 is slow in regions that never run anywhere else, so those may be the cause. Its other
 // workers are healthy, with jitter and a hiccup. With the names swapped, the same goes for a
 // region.
 test "blame isn't confirmed while the slowness has never left its first partners" (seed: u32) {
   var rng = random.new(seed)
   count = 6 + rng.below(2)
   from = rng.below(40)
-  hiccup = Fault { name: "w15", percent: 105 + rng.below(200), from, until: from + rng.below(5) }
-  var reports = reports_of(
-    Galaxy {
-      machines: 6,
-      workers_per_machine: 8,
-      workers_per_region: 1 + rng.below(12),
-      moves_every: 1 + rng.below(40),
-      faults: slow_workers_of_n1(count) + [hiccup],
-      noise_percent: rng.below(10),
-      seed,
-    }.run()
-  )
+  hiccup = Fault { name: "w15", percent: 105 + rng.below(200), from, to: from + rng.below(5) - 1 }
+  var reports = Run {
+    ..plain,
+    machines: 6,
+    workers_per_machine: 8,
+    workers_per_region: 1 + rng.below(12),
+    moves_every: 1 + rng.below(40),
+    faults: slow_workers_of_m1(count) + [hiccup],
+    jitter: :whole(rng.below(10)),
+    seed,
+  }.reports()
 
   is_swapped = each(false, true)
   for edit each in reports {
@@ -352,7 +370,7 @@ test "blame isn't confirmed while the slowness has never left its first partners
   }
 
   rows = summary_of(reports).rows()
-  expect rows[0].words().has("n1") and not rows.any(row => row.ends_with(", confirmed"))
+  expect rows[0].words().has("m1") and not rows.any(row => row.ends_with(", confirmed"))
 
   // With six slow workers of eight, it may be undecided.
   expect count == 6 or rows[0].ends_with(", unconfirmed")
@@ -423,9 +441,9 @@ test "a machine can be confirmed though no region has five of its slow steps" {
 }
 
 // The fewest steps in which a machine or a region was behind, with any one partner left out.
-fn steps_beyond_any_partner(galaxy: Galaxy, name: Str) -> Int {
+fn steps_beyond_any_partner(run: Run, name: Str) -> Int {
   var behind = List<(Int, Text)>()
-  for step, timings in galaxy.run() {
+  for step, timings in run.timings() {
     fit = Fit.of(timings)
     for each in timings {
       if fit.pace(each) is :usual { continue }
@@ -443,17 +461,18 @@ fn steps_beyond_any_partner(galaxy: Galaxy, name: Str) -> Int {
 fn draw_brief_fault(edit rng: random.Rng) -> Fault {
   from = rng.below(15)
   Fault {
-    name: "{["w", "n", "r"][rng.below(3)]}{rng.below(4)}",
+    name: "{["w", "m", "g"][rng.below(3)]}{rng.below(4)}",
     percent: [120, 160, 300][rng.below(3)],
     from,
-    until: from + 5 + rng.below(10),
+    to: from + 4 + rng.below(10),
   }
 }
 
 test "a lone fault is confirmed just if it has five steps beyond any one partner" (seed: u32) {
   var rng = random.new(seed)
   workers_per_machine = [1, 2, 8][rng.below(3)]
-  galaxy = Galaxy {
+  run = Run {
+    ..plain,
     steps: 45,
     machines: 6,
     workers_per_machine,
@@ -462,17 +481,18 @@ test "a lone fault is confirmed just if it has five steps beyond any one partner
     faults: [draw_brief_fault(edit rng)],
   }
 
-  name = galaxy.faults[0].name
+  name = run.faults[0].name
   rank = name.strip_prefix("w")?.to_int()
-  culprit = if rank is some(slow) { "n{slow / workers_per_machine}" } else { name }
-  confirmed = straggler_rows(galaxy).filter(row => row.ends_with(", confirmed"))
+  culprit = if rank is some(slow) { "m{slow / workers_per_machine}" } else { name }
+  confirmed = straggler_rows(run).filter(row => row.ends_with(", confirmed"))
   expect confirmed.all(row => row.starts_with("{culprit} "))
-  expect confirmed.is_empty() == (steps_beyond_any_partner(galaxy, culprit) < 5)
+  expect confirmed.is_empty() == (steps_beyond_any_partner(run, culprit) < 5)
 }
 
 test "whatever goes wrong, nothing is confirmed on fewer steps than that" (seed: u32) {
   var rng = random.new(seed)
-  galaxy = Galaxy {
+  run = Run {
+    ..plain,
     steps: 30,
     machines: 8,
     workers_per_machine: [1, 2, 6][rng.below(3)],
@@ -480,12 +500,12 @@ test "whatever goes wrong, nothing is confirmed on fewer steps than that" (seed:
     moves_every: 1 + rng.below(20),
     moves_by: 1 + rng.below(6),
     faults: List.filled_by(1 + rng.below(3), _ => draw_brief_fault(edit rng)),
-    noise_percent: rng.below(10),
+    jitter: :whole(rng.below(10)),
     seed,
   }
 
-  for row in straggler_rows(galaxy) {
-    if row.ends_with(", confirmed") { expect steps_beyond_any_partner(galaxy, row.cut(' ').0) >= 5 }
+  for row in straggler_rows(run) {
+    if row.ends_with(", confirmed") { expect steps_beyond_any_partner(run, row.cut(' ').0) >= 5 }
   }
 }
 
@@ -543,14 +563,15 @@ test "each straggler is either listed or counted as more, and nothing else is" (
   costly: Several,
   trifling: Several,
 ) {
-  galaxy = Galaxy {
+  run = Run {
+    ..plain,
     steps: 5,
     machines: 30,
     workers_per_machine: 4,
-    faults: List.filled_by(costly, at => Fault { name: "r{4 * at}", percent: 300 }),
+    faults: List.filled_by(costly, at => Fault { name: "g{4 * at}", percent: 300 }),
   }
 
-  var reports = reports_of(galaxy.run())
+  var reports = run.reports()
   for edit each in reports {
     if each.rank % 4 != 2 or each.rank / 4 >= trifling { continue }
     each.timing.particles += 10

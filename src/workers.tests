@@ -2,8 +2,7 @@
 import random
 import ./analysis
 import ./fit { Fit }
-import ./galaxy { Fault, Galaxy }
-import ./made_up { step_reports, verdicts_on }
+import ./made_up { Fault, Run, plain, step_reports, verdicts_on }
 import ./replies { whole_run }
 import ./selection
 import ./state { State }
@@ -23,27 +22,25 @@ fn draw_patch(edit rng: random.Rng, prefix: Str) -> List<Fault> {
 }
 
 fn draw_fault(edit rng: random.Rng) -> Fault {
-  from = max(rng.below(step_count) - 15, 0)
-  Fault {
-    name: "",
-    percent: [110, 114, 116, 118, 125, 160, 300, 1000][rng.below(8)],
-    from,
-    until: from + 1 + rng.below(step_count),
-    period: [1, 1, 1, 2, 3][rng.below(5)],
-  }
+  start = max(rng.below(step_count) - 15, 0)
+  percent = [110, 114, 116, 118, 125, 160, 300, 1000][rng.below(8)]
+  to = start + rng.below(step_count)
+  period = [1, 1, 1, 2, 3][rng.below(5)]
+  Fault { name: "", percent, from: start.round_up(period), to, period }
 }
 
 // What was sent, and the steps of it that should count.
-data Trial { galaxy: Galaxy, state: State, counted: List<List<Timing>> }
+data Trial { run: Run, state: State, counted: List<List<Timing>> }
 
 fn Trial.draw(seed: u32, take faults: List<Fault> = []) -> Trial {
   var rng = random.new(seed)
   faults += draw_patch(edit rng, "w")
-  for prefix in ["w", "r"] {
+  for prefix in ["w", "g"] {
     if rng.below(2) == 0 { faults += draw_patch(edit rng, prefix) }
   }
 
-  galaxy = Galaxy {
+  run = Run {
+    ..plain,
     steps: step_count,
     machines: worker_count / 8,
     workers_per_machine: 8,
@@ -51,28 +48,24 @@ fn Trial.draw(seed: u32, take faults: List<Fault> = []) -> Trial {
     moves_every: 1 + rng.below(15),
     moves_by: [1, 1, 2, 3, 8][rng.below(5)],
     faults,
-    heavy_regions: ["r0"],
-    noise_percent: rng.below(4),
+    heavy: ["g0"],
+    jitter: :whole(rng.below(4)),
     seed,
   }
 
-  var trial = Trial { galaxy, state: State(), counted: [] }
+  var trial = Trial { run, state: State(), counted: [] }
   restart = rng.below(step_count)
   lost_percent = [0, 10, 40][rng.below(3)]
-  for step, timings in galaxy.run() {
+  for step, timings in run.timings() {
     lost_rank = if rng.below(100) < lost_percent { some(rng.below(worker_count)) } else { none }
     trial.send(if step < restart { 1 } else { 2 }, step, timings, lost_rank)
     if lost_rank is none { trial.counted.push(timings) }
   }
 
   // One region is only costly in the steps that the restart abandons.
-  abandoned = Galaxy {
-    ..galaxy,
-    steps: rng.below(10),
-    faults: [Fault { name: "r15", percent: 200 }],
-  }
+  abandoned = Run { ..run, steps: rng.below(10), faults: [Fault { name: "g15", percent: 200 }] }
 
-  for at, timings in abandoned.run() { trial.send(1, restart + at, timings, none) }
+  for at, timings in abandoned.timings() { trial.send(1, restart + at, timings, none) }
 
   trial
 }
@@ -140,29 +133,30 @@ test "nor is it in the drawn runs where one used to be" {
 }
 
 test "a region that's slow wherever it goes is costly, whatever else goes wrong" (seed: u32) {
-  always_slow = Fault { name: "r14", percent: [130, 160, 1000][seed % 3] }
-  expect Trial.draw(seed, [always_slow]).called_costly().has("r14")
+  always_slow = Fault { name: "g14", percent: [130, 160, 1000][seed % 3] }
+  expect Trial.draw(seed, [always_slow]).called_costly().has("g14")
 }
 
 // Any number of workers may share a machine or a region, and the regions may never move.
-fn draw_layout(seed: u32) -> Galaxy {
+fn draw_layout(seed: u32) -> Run {
   var rng = random.new(seed)
   workers_per_machine = [1, 2, 8][rng.below(3)]
-  Galaxy {
+  Run {
+    ..plain,
     steps: step_count,
     machines: worker_count / workers_per_machine,
     workers_per_machine,
     workers_per_region: [1, 2, 4, 16, 32][rng.below(5)],
     moves_every: [1, 4, 15, step_count][rng.below(4)],
     moves_by: [1, 3, 8][rng.below(3)],
-    faults: draw_patch(edit rng, "w") + draw_patch(edit rng, ["w", "r", "n"][rng.below(3)]),
-    noise_percent: rng.below(6),
+    faults: draw_patch(edit rng, "w") + draw_patch(edit rng, ["w", "g", "m"][rng.below(3)]),
+    jitter: :whole(rng.below(6)),
     seed,
   }
 }
 
 test "no worker has five slow steps close together that are all put down to noise" (seed: u32) {
-  steps = draw_layout(seed).run()
+  steps = draw_layout(seed).timings()
   verdicts = verdicts_on(steps)
   for rank, slow in slow_steps(steps) {
     unexplained = slow.filter(each => verdicts[each.0].causes[rank] is :noise)
