@@ -1,4 +1,4 @@
-import ./made_up { Fault, Run, plain, verdicts_on }
+import ./made_up { Fault, Run, plain, slow, verdicts_on }
 
 // Returns everything that's blamed in any step.
 fn blamed(run: Run) -> List<Text> {
@@ -192,10 +192,6 @@ test "a worker's slowness is its machine's, if its regions run normally elsewher
       expect (verdict.causes[rank] is :machine) == (paces[step][rank] is :slow)
     }
   }
-}
-
-fn slow(names: [Str], percent: Int = 160, from: Int = 0, period: Int = 1) -> List<Fault> {
-  names.map(name => Fault { name, percent, from, period })
 }
 
 // Machine m1 has the workers w8 to w15.

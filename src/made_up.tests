@@ -17,6 +17,10 @@ pub data Fault { name: Text, percent: Int, from: Int = 0, to: Int = whole_time, 
 
 fn Fault.applies(self, step: Int) -> Bool { @from <= step <= @to and (step - @from) % @period == 0 }
 
+pub fn slow(names: [Str], percent: Int = 160, from: Int = 0, period: Int = 1) -> List<Fault> {
+  names.map(name => Fault { name, percent, from, period })
+}
+
 // Each time is off by up to this many percent. Whole percents often tie, or land right on a limit.
 pub type Jitter = smooth(Int) | whole(Int)
 

@@ -1,19 +1,13 @@
 import random
-import ./cluster { Cluster, Late }
-import ./made_up { Fault, Run, plain, state_with, step_reports }
+import ./made_up { Fault, Job, Run, plain, state_with, step_reports }
 import ./noise_model
 import ./replies { noise_of, summary_of, whole_run }
 import ./report { Report, Timing }
 
 // At step 100, rank 8 hands g8 to rank 0, and takes g16.
-fn with_late(late: List<Late>) -> Cluster { Cluster { steps: 200, moves_every: 100, late } }
+fn with_one_move(faults: List<Fault>) -> Run { Run { steps: 200, moves_every: 100, faults } }
 
-fn flare(rank: Int) -> Late { Late { rank, ms: 4000, period: 10 } }
-
-// The same for this rank and the next seven.
-fn whole_machine(first: Late) -> List<Late> {
-  List.filled_by(8, at => Late { ..first, rank: first.rank + at })
-}
+fn flare(name: Str) -> Fault { Fault { name, percent: 400, period: 10 } }
 
 // Returns the rows of the table, and then the last line.
 fn rows_of(reports: [Report], scope: Scope = whole_run) -> List<Text> {
@@ -22,7 +16,7 @@ fn rows_of(reports: [Report], scope: Scope = whole_run) -> List<Text> {
 }
 
 test "a machine that flares in every tenth step is a suspect" {
-  expect explain(state_with(with_late(whole_machine(flare(8))).reports()), whole_run) == """
+  expect explain(state_with(with_one_move([flare("m1")]).reports()), whole_run) == """
     Run m31, steps 0-199: 200 complete, 0 incomplete. Only complete steps count below.
 
     suspect   kind       waiting   share  steps  first  last  every    saving
@@ -35,7 +29,7 @@ test "a machine that flares in every tenth step is a suspect" {
 }
 
 test "five flares make a suspect, and four don't" {
-  reports = with_late(whole_machine(flare(8))).reports()
+  reports = with_one_move([flare("m1")]).reports()
   expect rows_of(reports, Scope { ..whole_run, to: 39 })
     == ["the rest - 4.80 min 100.0%", "No suspect stands out."]
   expect rows_of(reports, Scope { ..whole_run, to: 40 })[..2]
@@ -43,25 +37,21 @@ test "five flares make a suspect, and four don't" {
 }
 
 test "a machine that steadily lags is a suspect, and one that's only 7% over isn't" {
-  expect rows_of(with_late(whole_machine(Late { rank: 8, ms: 1120, from: 50 })).reports())[..2]
+  expect rows_of(with_one_move([Fault { name: "m1", percent: 112, from: 50 }]).reports())[..2]
     == ["m1 machine 7.20 min 100.0% 150 50 199 1 18.00 s", "the rest - 0 s 0.0%"]
-  expect rows_of(with_late(whole_machine(Late { rank: 8, ms: 1070, from: 50 })).reports())
+  expect rows_of(with_one_move([Fault { name: "m1", percent: 107, from: 50 }]).reports())
     == ["the rest - 4.20 min 100.0%", "No suspect stands out."]
 }
 
 test "one worker's flares are its machine's, or are undecided if its region never moves" {
-  expect rows_of(with_late([flare(8)]).reports())[..2]
+  expect rows_of(with_one_move([flare("w8")]).reports())[..2]
     == ["m1 machine 31.00 min 100.0% 20 0 190 10 1.00 min", "the rest - 0 s 0.0%"]
-  expect rows_of(Cluster { ..with_late([flare(8)]), moves_every: 200 }.reports())[..2]
+  expect rows_of(Run { ..with_one_move([flare("w8")]), moves_every: 200 }.reports())[..2]
     == ["m1 or g8 undecided 31.00 min 100.0% 20 0 190 10 1.00 min", "the rest - 0 s 0.0%"]
 }
 
-fn region_flares(region: Int) -> List<Late> {
-  [Late { ..flare(region), to: 99 }, Late { ..flare(region - 8), from: 100 }]
-}
-
 test "flares that follow two regions are theirs, and only curing both saves time" {
-  expect rows_of(with_late(region_flares(8) + region_flares(9)).reports()) == [
+  expect rows_of(with_one_move([flare("g8"), flare("g9")]).reports()) == [
     "g8 region 15.00 min 50.0% 20 0 190 10 0 s",
     "g9 region 15.00 min 50.0% 20 0 190 10 0 s",
     "the rest - 0 s 0.0%",
@@ -70,28 +60,21 @@ test "flares that follow two regions are theirs, and only curing both saves time
 }
 
 test "a machine whose load flares with its time isn't a suspect" {
-  var reports = with_late(whole_machine(flare(8))).reports()
+  var reports = with_one_move([flare("m1")]).reports()
   for edit each in reports { each.timing.particles = each.timing.compute / 1000 }
 
   expect rows_of(reports) == ["the rest - 0 s 0.0%", "No suspect stands out."]
 }
 
 test "nor is any machine, if they all flare in turn" {
-  late = [0, 1, 2, 3].flat_map(k => whole_machine(Late {
-    rank: 8 * k,
-    ms: 4000,
-    from: 2 * k,
-    period: 8,
-  }))
-
-  expect rows_of(with_late(late).reports())
+  faults = [0, 1, 2, 3].map(at => Fault { name: "m{at}", percent: 400, from: 2 * at, period: 8 })
+  expect rows_of(with_one_move(faults).reports())
     == ["the rest - 2.00 h 100.0%", "No suspect stands out."]
 }
 
 test "incomplete and abandoned steps don't count" {
-  first =
-    with_late(whole_machine(flare(8))).reports().filter(each => each.key.2 != 50 or each.rank != 0)
-  var second = with_late([]).reports().filter(each => each.key.2 >= 150)
+  first = with_one_move([flare("m1")]).reports().filter(each => each.key.2 != 50 or each.rank != 0)
+  var second = with_one_move([]).reports().filter(each => each.key.2 >= 150)
   for edit each in second { each.key.1 = 2 }
 
   expect noise_of(first + second).lines[..2] == [
@@ -104,7 +87,7 @@ test "incomplete and abandoned steps don't count" {
 }
 
 test "a summary with no straggler points to the first suspect instead, if there is one" {
-  reports = with_late(whole_machine(flare(8))).reports()
+  reports = with_one_move([flare("m1")]).reports()
   lines = summary_of(reports).lines
   expect lines[3..6]
     == ["", "The noise hides suspects, led by m1 with 100.0% of the waiting. Ask noise.", ""]
@@ -114,8 +97,8 @@ test "a summary with no straggler points to the first suspect instead, if there 
 }
 
 test "a machine can be a straggler for its spell, and a suspect for its flares" {
-  spell = whole_machine(Late { rank: 8, ms: 2000, to: 49 })
-  reports = with_late(spell + whole_machine(Late { ..flare(8), from: 100 })).reports()
+  spell = [Fault { name: "m1", percent: 200, to: 49 }]
+  reports = with_one_move(spell + [Fault { ..flare("m1"), from: 100 }]).reports()
   lines = summary_of(reports).lines
   expect lines[5].starts_with("m1 slow machine 20.00 min ")
   expect lines[6..8]
@@ -125,10 +108,8 @@ test "a machine can be a straggler for its spell, and a suspect for its flares" 
 }
 
 test "the line about the noise follows the count of the stragglers that were cut" {
-  late = List.filled_by(22, at => Late { rank: 3 * at, ms: 2000 }) + [flare(1)]
-  expect summary_of(
-    Cluster { steps: 50, workers: 64, moves_every: 50, late }.reports()
-  ).lines[25..28]
+  faults = List.filled_by(22, at => Fault { name: "w{3 * at}", percent: 200 }) + [flare("w1")]
+  expect summary_of(Run { steps: 50, machines: 8, moves_every: 50, faults }.reports()).lines[25..28]
     == [
       "and 2 more",
       "The noise hides suspects, led by m0 or g1 with 23.4% of the waiting. Ask noise.",
@@ -204,10 +185,9 @@ test "any run gets the plain version's rows, and each name in them had excess in
 }
 
 test "twenty rows are listed, with ties by name, and the others stay uncured in the rest" {
-  late = List.filled_by(22, rank => flare(rank))
-  rows = rows_of(
-    Cluster { steps: 200, workers: 110, workers_per_machine: 1, moves_every: 200, late }.reports()
-  )
+  faults = List.filled_by(22, rank => flare("w{rank}"))
+  run = Run { steps: 200, machines: 110, workers_per_machine: 1, moves_every: 200, faults }
+  rows = rows_of(run.reports())
   expect rows[..3].map(row => row.cut(' ').0) == ["m0", "m1", "m10"]
   expect rows[19..] == [
     "m7 or g7 undecided 4.00 min 4.5% 20 0 190 10 0 s",
@@ -218,7 +198,7 @@ test "twenty rows are listed, with ties by name, and the others stay uncured in 
 
 // Rank 8 causes 31 min of waiting.
 test "a row is only listed if it caused some waiting, and at least 0.5% of it" {
-  var reports = with_late([flare(8)]).reports()
+  var reports = with_one_move([flare("w8")]).reports()
   reports[0].timing.wait += 199 * 31 * 60_000_000
   expect rows_of(reports)[0].starts_with("m1 machine 31.00 min 0.5% ")
 
@@ -232,7 +212,7 @@ test "a row is only listed if it caused some waiting, and at least 0.5% of it" {
 }
 
 test "a machine is listed before a region that ties with it, even in name" {
-  var reports = with_late(region_flares(8) + [flare(24)]).reports()
+  var reports = with_one_move([flare("g8"), flare("w24")]).reports()
   for edit each in reports {
     if each.timing.region == "g8" { each.timing.region = "m3" }
   }
@@ -243,14 +223,9 @@ test "a machine is listed before a region that ties with it, even in name" {
 
 // Rank 8 has g8 in every fortieth step.
 test "what a suspect machine shares with a suspect region is undecided" {
-  following_g8 = [1, 2, 3].map(turn => Late {
-    rank: (40 - 8 * turn) % 32,
-    ms: 4000,
-    from: 10 * turn,
-    period: 40,
-  })
-
-  expect rows_of(Cluster { steps: 160, late: following_g8 + [flare(8)] }.reports())[..4] == [
+  following_g8 =
+    [1, 2, 3].map(turn => Fault { name: "g8", percent: 400, from: 10 * turn, period: 40 })
+  expect rows_of(Run { steps: 160, faults: following_g8 + [flare("w8")] }.reports())[..4] == [
     "g8 region 9.00 min 37.2% 12 10 150 10 0 s",
     "m1 machine 9.00 min 37.2% 12 10 150 10 0 s",
     "m1 or g8 undecided 6.20 min 25.6% 4 0 120 40 12.00 s",
@@ -260,10 +235,15 @@ test "what a suspect machine shares with a suspect region is undecided" {
 
 test "a step is bad if it has a quarter of the fifth worst's excess, however bad the first four are" {
   (ms, columns) = each((1750, " 21 0 197 10 "), (1749, " 20 0 190 10 "))
-  late = [
-    Late { ..flare(8), ms: 90_000, to: 30 },
-    flare(8),
-    Late { rank: 8, ms, from: 197, to: 197 },
-  ]
-  expect rows_of(Cluster { steps: 200, late }.reports())[0].contains(columns)
+  run = Run {
+    steps: 200,
+    faults: [Fault { ..flare("w8"), percent: 9000, to: 30 }, Fault { ..flare("w8"), from: 40 }],
+  }
+
+  reports = run.reports_with((step, rank) => Job {
+    region: run.region_of(step, rank),
+    micros: 1000 * (if (step, rank) == (197, 8) { ms } else { 1000 }),
+  })
+
+  expect rows_of(reports)[0].contains(columns)
 }

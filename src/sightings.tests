@@ -1,7 +1,6 @@
 import random
-import ./cluster { Cluster }
 import ./listings
-import ./made_up { state_with }
+import ./made_up { Run, state_with }
 import ./questions
 import ./replies { whole_run }
 import ./report { Report }
@@ -9,7 +8,7 @@ import ./summary
 
 // Steps 0-199 of 32 workers. Both functions are given a step and a rank.
 fn run_on(machine: fn(Int, Int) -> Text, is_lost: fn(Int, Int) -> Bool) -> State {
-  var reports = Cluster { steps: 200, moves_every: 200 }.reports()
+  var reports = Run { steps: 200, moves_every: 200 }.reports()
   reports.retain(each => not is_lost(each.key.2, each.rank))
   for edit each in reports { each.timing.machine = machine(each.key.2, each.rank) }
 

@@ -1,7 +1,6 @@
 import random
-import ./cluster { Cluster, Late }
 import ./fit { Fit }
-import ./made_up { Fault, Run, plain, reports_of, state_with }
+import ./made_up { Fault, Run, plain, reports_of, slow, state_with }
 import ./replies { Reply, summary_of, whole_run }
 import ./report { Report }
 
@@ -73,10 +72,11 @@ test "the list leaves out trifling loads, and stops at twenty" {
 
 test "an incomplete or conflicting step adds nothing, however slow its workers were" {
   good = Run { ..plain, steps: 10 }.reports()
-  slow = Run { ..plain, steps: 20, moves_every: 1, faults: slow_m5 }.reports(first_step: 11)
-  contradictions = slow.filter(each => each.key.2 >= 21).map(each => Report { ..each, workers: 13 })
+  spoiled = Run { ..plain, steps: 20, moves_every: 1, faults: slow_m5 }.reports(first_step: 11)
+  contradictions =
+    spoiled.filter(each => each.key.2 >= 21).map(each => Report { ..each, workers: 13 })
   reply =
-    summary_of(good + slow.filter(each => each.key.2 >= 21 or each.rank != 0) + contradictions)
+    summary_of(good + spoiled.filter(each => each.key.2 >= 21 or each.rank != 0) + contradictions)
   expect reply.lines[0].starts_with(
     "Run m31, steps 0-30: 10 complete, 11 incomplete, 10 conflicting."
   )
@@ -129,7 +129,8 @@ test "any timings can be summarized, and the causes add up to all the waiting" (
 }
 
 test "a machine is to blame if only some of its workers are slow, however often regions move" {
-  reply = summary_of(Cluster { slow_ranks: [8, 9, 10, 11], moves_every: each(10, 2) }.reports())
+  reply =
+    summary_of(Run { faults: slow(["w8", "w9", "w10", "w11"]), moves_every: each(10, 2) }.reports())
   expect reply.rows() == [
     "m1 slow machine 11.20 min 100.0% 40 1.60x usual time on 4 of 8 workers in 16 regions, confirmed",
   ]
@@ -138,7 +139,7 @@ test "a machine is to blame if only some of its workers are slow, however often 
 }
 
 test "a machine is to blame for one slow worker" {
-  reply = summary_of(Cluster { slow_ranks: [8] }.reports())
+  reply = summary_of(Run { faults: slow(["w8"]) }.reports())
   expect reply.rows() == [
     "m1 slow machine 12.40 min 100.0% 40 1.60x usual time on 1 of 8 workers in 4 regions, confirmed",
   ]
@@ -147,15 +148,15 @@ test "a machine is to blame for one slow worker" {
 }
 
 test "a costly region that visits a slow worker's machine doesn't add to its slow workers" {
-  expect summary_of(Cluster { slow_ranks: [8], costly_region: 20 }.reports()).rows() == [
+  expect summary_of(Run { faults: slow(["w8", "g20"]) }.reports()).rows() == [
     "m1 slow machine 6.00 min 50.0% 40 1.60x usual time on 1 of 8 workers in 4 regions, confirmed",
     "g20 costly region 6.00 min 50.0% 40 1.60x usual time on 4 machines, confirmed",
   ]
 }
 
 test "a slow worker's machine is named even after a restart has replaced it" {
-  before = Cluster { slow_ranks: [8] }.reports().filter(each => each.key.2 < 20)
-  var after = Cluster {}.reports().filter(each => each.key.2 >= 20)
+  before = Run { faults: slow(["w8"]) }.reports().filter(each => each.key.2 < 20)
+  var after = Run {}.reports().filter(each => each.key.2 >= 20)
   for edit each in after {
     each.key.1 = 2
     if each.timing.machine == "m1" { each.timing.machine = "m4" }
@@ -169,21 +170,21 @@ test "a slow worker's machine is named even after a restart has replaced it" {
 }
 
 test "slowness that moves from worker to worker with a region is the region's" {
-  reply = summary_of(Cluster { costly_region: 8 }.reports())
+  reply = summary_of(Run { faults: slow(["g8"]) }.reports())
   expect reply.rows()
     == ["g8 costly region 12.40 min 100.0% 40 1.60x usual time on 4 machines, confirmed"]
   expect reply.lines.has("rebalancing the work 23.25 s 36.3%")
 }
 
 test "a worker that's always overloaded isn't blamed on its machine" {
-  reply = summary_of(Cluster { heavy_rank: 8 }.reports())
+  reply = summary_of(Run { heavy: ["w8"], heavy_percent: 160 }.reports())
   expect reply.rows()
     == [8, 16, 24, 0].map(region => "g{region} uneven load 3.10 min 25.0% 10 1.57x mean particles")
   expect reply.lines.has("slow machine 0 s 0.0%")
 }
 
 test "a slow worker whose region has never moved passes for an unconfirmed costly region" {
-  expect summary_of(Cluster { slow_ranks: [8], moves_every: 40 }.reports()).rows()
+  expect summary_of(Run { faults: slow(["w8"]), moves_every: 40 }.reports()).rows()
     == ["g8 costly region 12.40 min 100.0% 40 1.60x usual time on 1 machine, unconfirmed"]
 }
 
@@ -274,7 +275,8 @@ test "incomplete steps don't break up a spell" {
 }
 
 test "a rank that moves to another machine is another worker" {
-  var reports = Cluster { slow_ranks: [8], moves_every: 1 }.reports().filter(each => each.key.2 < 8)
+  var reports =
+    Run { faults: slow(["w8"]), moves_every: 1 }.reports().filter(each => each.key.2 < 8)
   expect summary_of(reports).rows()[0].starts_with("m1 slow machine")
 
   for edit each in reports {
@@ -378,7 +380,7 @@ test "blame isn't confirmed while the slowness has never left its first partners
 
 // w8 is slow, and w9 has three times the particles, in every step.
 test "a slow machine doesn't pay for another of its workers' load" {
-  var reports = Cluster { slow_ranks: [8] }.reports()
+  var reports = Run { faults: slow(["w8"]) }.reports()
   for edit each in reports {
     if each.rank == 9 {
       each.timing.particles = 3000
@@ -395,15 +397,19 @@ test "a slow machine doesn't pay for another of its workers' load" {
 }
 
 // At step 100, rank 8 hands g8 to rank 0, and takes g16.
-fn with_one_move(late: List<Late>) -> Cluster {
-  Cluster { steps: 200, moves_every: 100, late: [Late { rank: 8, ms: 3000, to: 99 }] + late }
+fn with_one_move(faults: List<Fault>) -> Run {
+  Run {
+    steps: 200,
+    moves_every: 100,
+    faults: [Fault { name: "w8", percent: 300, to: 99 }] + faults,
+  }
 }
 
-fn after_the_move(rank: Int, steps: Int) -> Late {
-  Late { rank, ms: 1200, from: 100, to: 99 + steps }
+fn after_the_move(rank: Int, steps: Int) -> Fault {
+  Fault { name: "w{rank}", percent: 120, from: 100, to: 99 + steps }
 }
 
-fn stray_step(rank: Int) -> Late { Late { rank, ms: 1200, from: 101, to: 101 } }
+fn stray_step(rank: Int) -> Fault { Fault { name: "w{rank}", percent: 120, from: 101, to: 101 } }
 
 test "one stray step doesn't confirm a machine" {
   reply = summary_of(with_one_move([stray_step(8)]).reports())
@@ -414,11 +420,17 @@ test "one stray step doesn't confirm a machine" {
 }
 
 test "nor does a stray step on each of two workers, or on a machine's only worker" {
-  two = with_one_move([stray_step(8), Late { rank: 9, ms: 3000, to: 99 }, stray_step(9)])
+  two = with_one_move([stray_step(8), Fault { name: "w9", percent: 300, to: 99 }, stray_step(9)])
   expect summary_of(two.reports()).only_row()
     == "m1 slow machine 1.67 h 100.0% 101 2.98x usual time on 2 of 8 workers in 4 regions, unconfirmed"
 
-  alone = Cluster { ..with_one_move([stray_step(8)]), workers_per_machine: 1 }
+  alone = Run {
+    ..with_one_move([stray_step(8)]),
+    machines: 32,
+    workers_per_machine: 1,
+    moves_by: 8,
+  }
+
   expect summary_of(alone.reports()).only_row()
     == "m8 slow machine 1.72 h 100.0% 101 2.98x usual time in 2 regions, unconfirmed"
 }
@@ -436,7 +448,7 @@ test "five steps with a second partner confirm blame, and four don't" {
 }
 
 test "a machine can be confirmed though no region has five of its slow steps" {
-  expect summary_of(Cluster { steps: 8, moves_every: 1, slow_ranks: [8] }.reports()).only_row()
+  expect summary_of(Run { steps: 8, moves_every: 1, faults: slow(["w8"]) }.reports()).only_row()
     == "m1 slow machine 2.48 min 100.0% 8 1.60x usual time on 1 of 8 workers in 4 regions, confirmed"
 }
 
@@ -483,7 +495,7 @@ test "a lone fault is confirmed just if it has five steps beyond any one partner
 
   name = run.faults[0].name
   rank = name.strip_prefix("w")?.to_int()
-  culprit = if rank is some(slow) { "m{slow / workers_per_machine}" } else { name }
+  culprit = if rank is some(at) { "m{at / workers_per_machine}" } else { name }
   confirmed = straggler_rows(run).filter(row => row.ends_with(", confirmed"))
   expect confirmed.all(row => row.starts_with("{culprit} "))
   expect confirmed.is_empty() == (steps_beyond_any_partner(run, culprit) < 5)
@@ -510,14 +522,14 @@ test "whatever goes wrong, nothing is confirmed on fewer steps than that" (seed:
 }
 
 test "two workers' steps aren't added up to confirm their machine" {
-  late = [after_the_move(8, 3), Late { rank: 9, ms: 3000, from: 97 }]
-  expect summary_of(with_one_move(late).reports())
+  faults = [after_the_move(8, 3), Fault { name: "w9", percent: 300, from: 97 }]
+  expect summary_of(with_one_move(faults).reports())
     .only_row()
     .ends_with("2 of 8 workers in 4 regions, unconfirmed")
 }
 
 test "a region is confirmed by a spell on each of two machines, however far apart" {
-  later = Late { rank: 0, ms: 3000, from: 150, to: 154 }
+  later = Fault { name: "w0", percent: 300, from: 150, to: 154 }
   expect summary_of(with_one_move([later]).reports()).only_row()
     == "g8 costly region 1.81 h 100.0% 105 3.00x usual time on 2 machines, confirmed"
 }
@@ -525,8 +537,14 @@ test "a region is confirmed by a spell on each of two machines, however far apar
 // The first fifty slow steps were with a partner that may be slow itself, for all anyone knows.
 test "a partner that has never run elsewhere doesn't help a stray step to confirm blame" {
   (rank, culprit) = each((8, "slow machine"), (0, "costly region"))
-  var reports =
-    Cluster { ..with_one_move([stray_step(rank)]), workers_per_machine: each(8, 1) }.reports()
+  (machines, workers_per_machine) = each((4, 8), (32, 1))
+  var reports = Run {
+    ..with_one_move([stray_step(rank)]),
+    machines,
+    workers_per_machine,
+    moves_by: 8,
+  }.reports()
+
   for edit each in reports {
     if each.rank != 8 or each.key.2 >= 50 { continue }
     if rank == 8 { each.timing.region = "core" } else { each.timing.machine = "spare" }
@@ -537,20 +555,20 @@ test "a partner that has never run elsewhere doesn't help a stray step to confir
 }
 
 test "loads that are too small to list aren't counted as more stragglers" {
-  trifling = Cluster { steps: 200, moves_every: 100, heavy_rank: 31, heavy_load: 1010 }
-  one = Cluster { ..trifling, late: List.filled_by(8, at => Late { rank: 8 + at, ms: 2000 }) }
+  trifling = Run { steps: 200, moves_every: 100, heavy: ["w31"], heavy_percent: 101 }
+  one = Run { ..trifling, faults: slow(["m1"], 200) }
   expect summary_of(one.reports()).only_row().starts_with("m1 slow machine")
 }
 
 test "nor do they add to the count of the rows that were cut" {
-  late = List.filled_by(22, at => Late { rank: 3 * at, ms: 2000 })
-  many = Cluster {
+  faults = List.filled_by(22, at => Fault { name: "w{3 * at}", percent: 200 })
+  many = Run {
     steps: 200,
-    workers: 64,
+    machines: 8,
     moves_every: 200,
-    heavy_rank: 31,
-    heavy_load: 1010,
-    late,
+    heavy: ["w31"],
+    heavy_percent: 101,
+    faults,
   }
 
   expect summary_of(many.reports()).rows()[20..] == ["and 2 more"]

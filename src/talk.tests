@@ -6,7 +6,7 @@ import server/rules
 import server/saved_state
 import server/saved_state_disk
 import server/scenarios { udp_connect_to, wait, write_bytes, write_file }
-import ./cluster { Cluster, Late }
+import ./made_up { Fault, Run }
 import ./main
 import ./report { Report }
 
@@ -25,11 +25,11 @@ fn save_to_files(reports: [Report]) {
   }
 }
 
-fn with_saved(cluster: Cluster, scenario: fn()) {
+fn with_saved(run: Run, scenario: fn()) {
   sim.allow_panics(100)  // That's how the store ends a read that has failed.
   settings = ["--reports", "127.0.0.1:8091", "--queries", "127.0.0.1:8090"]
   scenarios.run(() => {
-    save_to_files(cluster.reports()) catch e { panic("couldn't save the reports: {e}") }
+    save_to_files(run.reports()) catch e { panic("couldn't save the reports: {e}") }
     main.main()
   }, settings: settings, scenario)
 }
@@ -56,10 +56,13 @@ fn invert_files(from_percent: Int = 0, to_percent: Int = 100) {
   }
 }
 
-const stray_step: Cluster = Cluster {
+const stray_step: Run = Run {
   steps: 200,
   moves_every: 100,
-  late: [Late { rank: 8, ms: 3000, to: 99 }, Late { rank: 8, ms: 1200, from: 101, to: 101 }],
+  faults: [
+    Fault { name: "w8", percent: 300, to: 99 },
+    Fault { name: "w8", percent: 120, from: 101, to: 101 },
+  ],
 }
 
 test "a summary is given though reading its steps fails once" {
@@ -81,7 +84,7 @@ test "steps that stay unreadable are refused in time, and the server goes on col
 }
 
 // Its steps take several reads, so that one can fail partway through.
-const small_run: Cluster = Cluster { steps: 60, slow_ranks: [8] }
+const small_run: Run = Run { steps: 60, faults: [Fault { name: "w8", percent: 160 }] }
 
 test "whichever read fails or is held up, any question gets its usual reply" {
   question = each("runs", "summary m31", "noise m31", "steps m31", "step m31 50")
