@@ -1,39 +1,8 @@
 // Whether a summary points to the right cure, in runs where one cause could pass for another.
 import random
-import ./made_up { reports_of }
-import ./replies { Reply, noise_of, percent_in, summary_of }
-import ./report { Report, Timing }
-
-// What a worker does in one step.
-data Job { region: Int, micros: Int, particles: Int = 1000 }
-
-// With eight workers to a machine, m1 has ranks 8 to 15. Each time is off by up to `jitter`
-// percent.
-data Run {
-  workers: Int = 256,
-  per_machine: Int = 8,
-  steps: Int = 200,
-  jitter: Int = 0,
-  seed: u32 = 0,
-}
-
-// `job` is given a step and a rank.
-fn Run.reports(self, job: fn(Int, Int) -> Job) -> List<Report> {
-  var rng = random.new(@seed)
-  reports_of(List.filled_by(@steps, step => {
-    timings = List.filled_by(@workers, rank => {
-      Job { region, micros, particles } = job(step, rank)
-      reach = micros * @jitter / 100
-      compute = micros - reach + rng.below(2 * reach + 1)
-      Timing { machine: "m{rank / @per_machine}", region: "g{region}", particles, compute, wait: 0 }
-    })
-
-    slowest = timings.map(each => each.compute).max() else panic("there are workers")
-    timings.map(each => Timing { ..each, wait: slowest - each.compute })
-  }))
-}
-
-fn Run.summary(self, job: fn(Int, Int) -> Job) -> Reply { summary_of(@reports(job)) }
+import ./made_up { Job, Run, large }
+import ./replies { Reply, noise_of, percent_in, summary_of, summary_with }
+import ./report { Report }
 
 // g0 costs 1.2x, and is on m0 and m1 from the step `arrival` on. m0 takes 4x from `failure` on.
 fn shared_region(step: Int, rank: Int, arrival: Int, failure: Int) -> Job {
@@ -44,15 +13,15 @@ fn shared_region(step: Int, rank: Int, arrival: Int, failure: Int) -> Job {
 
 test "a machine that's 4x slow is named, though it shares a costly region" {
   (arrival, failure) = each((20, 50), (0, 0))
-  reply =
-    Run { jitter: each(0, 1) }.summary((step, rank) => shared_region(step, rank, arrival, failure))
+  run = Run { ..large, jitter: :smooth(each(0, 1)) }
+  reply = summary_with(run, (step, rank) => shared_region(step, rank, arrival, failure))
   expect reply.machines().keys() == ["m0"]
   expect reply.rows()[0].starts_with("m0 or g0 undecided") and percent_in(reply.rows()[0]) >= 93.0
   expect reply.share("rebalancing") <= 17.0
 }
 
 test "if that machine stays healthy, the region has all of the waiting" {
-  rows = Run {}.summary((step, rank) => shared_region(step, rank, 20, 200)).rows()
+  rows = summary_with(large, (step, rank) => shared_region(step, rank, 20, 200)).rows()
   expect rows == ["g0 costly region 2.67 h 100.0% 200 1.20x usual time on 4 machines, confirmed"]
 }
 
@@ -69,7 +38,8 @@ fn expect_slow_machine_named(seed: u32) {
   // A region that fits on m0 has to have run elsewhere, or nothing shows what it costs.
   arrival = if width == 8 { 6 + rng.below(10) } else { rng.below(2) * 10 }
   failure = rng.below(2) * rng.below(30)
-  reply = Run { workers: 96, steps: 40, jitter: rng.below(2), seed }.summary((step, rank) => {
+  run = Run { machines: 12, jitter: :smooth(rng.below(2)), seed }
+  reply = summary_with(run, (step, rank) => {
     region = (rank + (if step < arrival { 48 } else { 0 })) % 96 / width
     usual = 10_000 * (if region == 0 { cost } else { 100 })
     is_slow = rank < slow_workers and step >= failure
@@ -101,7 +71,8 @@ test "no machine is named for a region's own ups and downs, or for its uneven lo
   costs = List.filled_by(4, _ => pick(edit rng, [200, 300, 500]))
   loads = List.filled_by(3, _ => pick(edit rng, [600, 1000, 1000, 1400]))
   overhead = pick(edit rng, [0, 200_000])
-  reply = Run { workers: 96, steps: 40, jitter: 1, seed }.summary((step, rank) => {
+  run = Run { machines: 12, jitter: :smooth(1), seed }
+  reply = summary_with(run, (step, rank) => {
     place = (rank + (if step < arrival { 48 } else { 0 })) % 96
     (particles, cost) = if place < width {
       (loads[place / 8], costs[step / 10])
@@ -115,27 +86,21 @@ test "no machine is named for a region's own ups and downs, or for its uneven lo
   expect reply.machines().is_empty() and reply.share("g0 costly region") > 50.0
 }
 
-// Returns the region that one of 256 ranks holds. They move along by a machine every 25 steps.
-fn toured(step: Int, rank: Int) -> Int { (rank + 8 * (step / 25)) % 256 }
-
-// `ms` is given a step and a region.
-fn Run.touring(self, ms: fn(Int, Int) -> Int) -> List<Report> {
-  @reports((step, rank) => {
-    region = toured(step, rank)
-    Job { region, micros: 1000 * ms(step, region) }
-  })
-}
-
 fn regions_from(first: Int, count: Size) -> Set<Text> {
   Set.of(List.filled_by(count, at => "g{first + at}"))
 }
 
 // g0 to g5 cost 1.2x, and g6 takes `ms` in every `period`th step.
 fn flaring_beside_costly(jitter: Int, period: Int, ms: Int) -> List<Report> {
-  Run { jitter }.touring((step, region) => match region {
-    0..6 => 1200
-    6 if step % period == 0 => ms
-    else => 1000
+  Run { ..large, jitter: :smooth(jitter) }.reports_with((step, rank) => {
+    region = large.region_of(step, rank)
+    cost = match region {
+      0..6 => 1200
+      6 if step % period == 0 => ms
+      else => 1000
+    }
+
+    Job { region, micros: 1000 * cost }
   })
 }
 
@@ -169,8 +134,9 @@ test "if its flares are too rare for a spell, noise finds it" {
 
 // Six regions take 2 s, and begin on m1, whose rank 14 always takes `ms`.
 fn one_beside_six_costly(jitter: Int, ms: Int) -> Reply {
-  Run { workers: 32, steps: 40, jitter }.summary((step, rank) => {
-    region = (rank + 8 * (step / 10)) % 32
+  run = Run { jitter: :smooth(jitter) }
+  summary_with(run, (step, rank) => {
+    region = run.region_of(step, rank)
     Job {
       region,
       micros: 1000 * (if rank == 14 { ms } else if 8 <= region < 14 { 2000 } else { 1000 }),
@@ -194,11 +160,12 @@ test "workers in costly regions don't count as a machine's slow workers" {
 // any worker.
 fn draw_touring_core(seed: u32) -> (Reply, List<Bool>) {
   var rng = random.new(seed)
+  workers_per_machine = pick(edit rng, [1, 4, 8, 8])
   run = Run {
-    workers: 96,
-    per_machine: pick(edit rng, [1, 4, 8, 8]),
     steps: 60,
-    jitter: rng.below(2),
+    machines: 96 / workers_per_machine,
+    workers_per_machine,
+    jitter: :smooth(rng.below(2)),
     seed,
   }
 
@@ -207,8 +174,8 @@ fn draw_touring_core(seed: u32) -> (Reply, List<Bool>) {
   periods = costs.map(_ => pick(edit rng, [1, 1, 1, 1, 2, 3]))
   stay = pick(edit rng, [1, 6, 12])
   shift = pick(edit rng, [5, 8, 8, 11, 16])
-  var slow_steps = List.filled(run.workers, 0)
-  reply = run.summary((step, rank) => {
+  var slow_steps = List.filled(run.workers(), 0)
+  reply = summary_with(run, (step, rank) => {
     region = (rank + shift * (step / stay)) % 96 / width
     is_costly = region < costs.size and step % periods[region] == 0
     if is_costly { slow_steps[rank] += 1 }
@@ -228,7 +195,8 @@ test "whichever costly regions tour together, no healthy machine is charged" (se
 // g0 has all of m0 and most of m1. Rank 14 lags, or is slow too seldom for a spell.
 test "nor is one that a costly region mostly fills, and never leaves" {
   (ms, period) = each((1080, 1), (5000, 10))
-  reply = Run { workers: 64, steps: 60, jitter: each(0, 1) }.summary((step, rank) => {
+  run = Run { machines: 8, steps: 60, jitter: :smooth(each(0, 1)) }
+  reply = summary_with(run, (step, rank) => {
     if rank < 14 { return Job { region: 0, micros: 2_000_000 } }
     Job { region: rank, micros: 1000 * (if rank == 14 and step % period == 0 { ms } else { 1000 }) }
   })
@@ -251,7 +219,7 @@ test "any core that tours healthy machines is confirmed, and rebalancing is said
 
 // The core has eight workers, in regions of `width` each, and moves on after `stay` steps.
 fn dense_core(jitter: Int, width: Int, stay: Int) -> Reply {
-  Run { jitter }.summary((step, rank) => {
+  summary_with(Run { ..large, jitter: :smooth(jitter) }, (step, rank) => {
     place = (rank + 8 * (step / stay)) % 256
     Job { region: place / width, micros: if place < 8 { 2_000_000 } else { 1_000_000 } }
   })
@@ -275,8 +243,9 @@ test "until then, it passes for an unconfirmed slow machine" {
 }
 
 test "two slow machines that hand their regions on don't pass for a dense core" {
-  reply = Run { jitter: each(0, 1) }.summary((step, rank) => Job {
-    region: toured(step, rank),
+  run = Run { ..large, jitter: :smooth(each(0, 1)) }
+  reply = summary_with(run, (step, rank) => Job {
+    region: run.region_of(step, rank),
     micros: if 8 <= rank < 24 { 2_000_000 } else { 1_000_000 },
   })
 
@@ -288,8 +257,9 @@ test "two slow machines that hand their regions on don't pass for a dense core" 
 test "a slow machine with a heavy load is confirmed, though the other loads aren't quite equal" {
   var rng = random.new(5)
   is_drawn = each(false, true)
-  reply = Run { jitter: if is_drawn { 1 } else { 0 } }.summary((step, rank) => {
-    region = toured(step, rank)
+  run = Run { ..large, jitter: :smooth(if is_drawn { 1 } else { 0 }) }
+  reply = summary_with(run, (step, rank) => {
+    region = run.region_of(step, rank)
     if 8 <= rank < 16 { return Job { region, particles: 300_000, micros: 4_800_000 } }
     spread = if is_drawn { rng.below(201) - 100 } else { rank }
     micros = 1_000_000 + spread * (if is_drawn { 10 } else { 20 })
@@ -302,10 +272,11 @@ test "a slow machine with a heavy load is confirmed, though the other loads aren
 }
 
 test "a cost that follows the loads up faster than n log n is still just uneven load" {
-  reply = Run { jitter: each(0, 1) }.summary((step, rank) => {
+  run = Run { ..large, jitter: :smooth(each(0, 1)) }
+  reply = summary_with(run, (step, rank) => {
     particles = 1000 + 4 * rank
     micros = (1e6 * (F64(particles) / 1000.0).pow(1.5)).to_int() else panic("it's finite")
-    Job { region: toured(step, rank), particles, micros }
+    Job { region: run.region_of(step, rank), particles, micros }
   })
 
   expect reply.rows().all(row => row.contains("uneven load") or row.starts_with("and "))
@@ -315,14 +286,15 @@ test "a cost that follows the loads up faster than n log n is still just uneven 
 }
 
 test "a light worker's overhead doesn't wipe out the estimate for rebalancing" {
-  reply = Run { jitter: each(0, 1) }.summary((step, rank) => {
+  run = Run { ..large, jitter: :smooth(each(0, 1)) }
+  reply = summary_with(run, (step, rank) => {
     particles = match rank {
       0 => 200
       9 => 1800
       else => 1000
     }
 
-    Job { region: toured(step, rank), particles, micros: 500_000 + 500 * particles }
+    Job { region: run.region_of(step, rank), particles, micros: 500_000 + 500 * particles }
   })
 
   expect 26.0 <= reply.share("rebalancing") <= reply.share("a perfect balance")
@@ -338,7 +310,8 @@ test "whatever the overhead, rebalancing is said to save about what equal loads 
   for _ in 0..=rng.below(12) { loads[rng.below(128)] = max(rng.below(1100) - 100, 0) }
   for _ in 0..=rng.below(3) { loads[rng.below(128)] = 1500 + rng.below(3000) }
 
-  reply = Run { workers: 128, steps: 10, jitter: rng.below(2), seed }.summary((_, rank) => Job {
+  run = Run { machines: 16, steps: 10, jitter: :smooth(rng.below(2)), seed }
+  reply = summary_with(run, (_, rank) => Job {
     region: rank,
     particles: loads[rank],
     micros: overhead + micros_each * loads[rank],

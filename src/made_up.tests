@@ -63,14 +63,17 @@ pub const plain: Run = Run {
   micros_per_particle: 10,
 }
 
-fn Run.workers(self) -> Int { @machines * @workers_per_machine }
+// There are 256 workers, and each region visits eight machines.
+pub const large: Run = Run { steps: 200, machines: 32, moves_every: 25 }
+
+pub fn Run.workers(self) -> Int { @machines * @workers_per_machine }
 
 pub fn Run.region_of(self, step: Int, rank: Int) -> Int {
   shift = step / @moves_every * (@moves_by else @workers_per_machine)
   (rank + shift) % @workers() / @workers_per_region
 }
 
-pub fn Run.usual_job(self, step: Int, rank: Int) -> Job {
+fn Run.usual_job(self, step: Int, rank: Int) -> Job {
   region = @region_of(step, rank)
   is_heavy = @heavy.any(name => name == "g{region}" or name == "w{rank}")
   particles = if is_heavy { @particles * @heavy_percent / 100 } else { @particles }

@@ -1,5 +1,5 @@
 // Asks about a made-up run, and picks the reply apart.
-import ./made_up { state_with }
+import ./made_up { Job, Run, state_with }
 import ./noise
 import ./questions { Scope }
 import ./report { Report }
@@ -16,6 +16,11 @@ pub fn Reply.of(text: Str) -> Reply {
 
 pub fn summary_of(reports: [Report], scope: Scope = whole_run) -> Reply {
   Reply.of(summary.summarize(state_with(reports), scope))
+}
+
+// `job` is given a step and a rank.
+pub fn summary_with(run: Run, job: fn(Int, Int) -> Job) -> Reply {
+  summary_of(run.reports_with(job))
 }
 
 pub fn noise_of(reports: [Report], scope: Scope = whole_run) -> Reply {
