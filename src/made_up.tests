@@ -21,6 +21,13 @@ pub fn slow(names: [Str], percent: Int = 160, from: Int = 0, period: Int = 1) ->
   names.map(name => Fault { name, percent, from, period })
 }
 
+// This is for eight workers to a machine.
+pub fn slow_workers_of_m1(count: Size) -> List<Fault> {
+  List.filled_by(count, at => Fault { name: "w{8 + at}", percent: 160 })
+}
+
+pub fn pick(edit rng: random.Rng, choices: [Int]) -> Int { choices[rng.below(choices.size)] }
+
 // Each time is off by up to this many percent. Whole percents often tie, or land right on a limit.
 pub type Jitter = smooth(Int) | whole(Int)
 

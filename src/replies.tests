@@ -58,6 +58,10 @@ pub fn Reply.confirmed_regions(self) -> Set<Text> {
   Set.of(rows.map(row => "{row.cut(' ').0}"))
 }
 
+pub fn regions_from(first: Int, count: Size) -> Set<Text> {
+  Set.of(List.filled_by(count, at => "g{first + at}"))
+}
+
 pub fn percent_in(line: Str) -> F64 {
   word = line.words().first_where(each => each.ends_with("%")) else panic("the line has no share")
   word.trim_suffix("%").to_float() else panic("a share is a number")

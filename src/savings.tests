@@ -1,4 +1,6 @@
-import ./made_up { Fault, Run, plain, verdicts_on }
+import random
+import ./made_up { Fault, Job, Run, large, pick, plain, verdicts_on }
+import ./replies { summary_with }
 
 // Returns the savings in the run's last step, in which a usual worker takes 100 ms.
 fn savings_in(run: Run) -> Savings {
@@ -51,4 +53,46 @@ test "if time is in exact proportion to load, rebalancing brings the step down t
   saved = heaviest * micros_each - mean
   expect estimate(timings, verdicts_on([timings])[0])
     == Savings { rebalancing: saved, replacing: 0, both: saved, limit: saved }
+}
+
+test "a light worker's overhead doesn't wipe out the estimate for rebalancing" {
+  run = Run { ..large, jitter: :smooth(each(0, 1)) }
+  reply = summary_with(run, (step, rank) => {
+    particles = match rank {
+      0 => 200
+      9 => 1800
+      else => 1000
+    }
+
+    Job { region: run.region_of(step, rank), particles, micros: 500_000 + 500 * particles }
+  })
+
+  expect 26.0 <= reply.share("rebalancing") <= reply.share("a perfect balance")
+}
+
+// A few workers have light loads, or none, and a few have heavy ones. A typical load takes 1 s.
+test "whatever the overhead, rebalancing is said to save about what equal loads would" (seed: u32) {
+  var rng = random.new(seed)
+  micros_each = 100 + rng.below(901)
+  overhead = 1000 * (1000 - micros_each)
+  spread = pick(edit rng, [1, 5, 40, 300])
+  var loads = List.filled_by(128, _ => 1000 + rng.below(spread))
+  for _ in 0..=rng.below(12) { loads[rng.below(128)] = max(rng.below(1100) - 100, 0) }
+  for _ in 0..=rng.below(3) { loads[rng.below(128)] = 1500 + rng.below(3000) }
+
+  run = Run { machines: 16, steps: 10, jitter: :smooth(rng.below(2)), seed }
+  reply = summary_with(run, (_, rank) => Job {
+    region: rank,
+    particles: loads[rank],
+    micros: overhead + micros_each * loads[rank],
+  })
+
+  before = overhead + micros_each * (loads.max() else panic("there are workers"))
+  after = overhead + micros_each * loads.sum() / 128
+  saved = 100.0 * F64(before - after) / F64(before)
+
+  // A heavy load is always allowed time in proportion, so its work counts for more than it is.
+  median = loads.filter(load => load > 0).sorted()[loads.count(load => load > 0) / 2]
+  padding = loads.sum(load => overhead * max(load - median, 0) / median) / 128
+  expect saved - 2.0 - 100.0 * F64(padding) / F64(before) < reply.share("rebalancing") < saved + 0.1
 }

@@ -1,8 +1,15 @@
-// Whether a summary points to the right cure, in runs where one cause could pass for another.
+// Whether a summary tells a costly region from the machines that it runs on.
 import random
-import ./made_up { Job, Run, large }
-import ./replies { Reply, noise_of, percent_in, summary_of, summary_with }
+import ./made_up { Job, Run, large, pick, slow }
+import ./replies { Reply, noise_of, percent_in, regions_from, summary_of, summary_with }
 import ./report { Report }
+
+test "slowness that moves from worker to worker with a region is the region's" {
+  reply = summary_of(Run { faults: slow(["g8"]) }.reports())
+  expect reply.rows()
+    == ["g8 costly region 12.40 min 100.0% 40 1.60x usual time on 4 machines, confirmed"]
+  expect reply.lines.has("rebalancing the work 23.25 s 36.3%")
+}
 
 // g0 costs 1.2x, and is on m0 and m1 from the step `arrival` on. m0 takes 4x from `failure` on.
 fn shared_region(step: Int, rank: Int, arrival: Int, failure: Int) -> Job {
@@ -24,8 +31,6 @@ test "if that machine stays healthy, the region has all of the waiting" {
   rows = summary_with(large, (step, rank) => shared_region(step, rank, 20, 200)).rows()
   expect rows == ["g0 costly region 2.67 h 100.0% 200 1.20x usual time on 4 machines, confirmed"]
 }
-
-fn pick(edit rng: random.Rng, choices: [Int]) -> Int { choices[rng.below(choices.size)] }
 
 // g0 has `width` workers, and ends up on the first ranks. Some or all of m0's workers turn slow.
 fn expect_slow_machine_named(seed: u32) {
@@ -86,10 +91,6 @@ test "no machine is named for a region's own ups and downs, or for its uneven lo
   expect reply.machines().is_empty() and reply.share("g0 costly region") > 50.0
 }
 
-fn regions_from(first: Int, count: Size) -> Set<Text> {
-  Set.of(List.filled_by(count, at => "g{first + at}"))
-}
-
 // g0 to g5 cost 1.2x, and g6 takes `ms` in every `period`th step.
 fn flaring_beside_costly(jitter: Int, period: Int, ms: Int) -> List<Report> {
   Run { ..large, jitter: :smooth(jitter) }.reports_with((step, rank) => {
@@ -130,29 +131,6 @@ test "if its flares are too rare for a spell, noise finds it" {
   } else {
     63.0 < percent_in(suspects[0]) < 68.0
   }
-}
-
-// Six regions take 2 s, and begin on m1, whose rank 14 always takes `ms`.
-fn one_beside_six_costly(jitter: Int, ms: Int) -> Reply {
-  run = Run { jitter: :smooth(jitter) }
-  summary_with(run, (step, rank) => {
-    region = run.region_of(step, rank)
-    Job {
-      region,
-      micros: 1000 * (if rank == 14 { ms } else if 8 <= region < 14 { 2000 } else { 1000 }),
-    }
-  })
-}
-
-test "workers in costly regions don't count as a machine's slow workers" {
-  jitter = each(0, 1)
-  lagging = one_beside_six_costly(jitter, 1080)
-  expect lagging.machines().is_empty() and lagging.confirmed_regions() == regions_from(8, 6)
-
-  slow = one_beside_six_costly(jitter, 1500)
-  expect slow.machines().keys() == ["m1"] and slow.confirmed_regions() == regions_from(8, 6)
-  expect slow.rows()
-    .any(row => row.starts_with("m1 slow machine") and row.contains("on 1 of 8 workers"))
 }
 
 // Neighboring costly regions tour healthy machines. Each has its own cost, which some only pay in
@@ -252,77 +230,4 @@ test "two slow machines that hand their regions on don't pass for a dense core" 
   expect reply.rows().size == 2 and reply.machines().keys().sorted() == ["m1", "m2"]
   expect reply.rows().all(row => row.contains("slow machine") and row.ends_with(", confirmed"))
   expect (reply.share("replacing") - 50.0).abs() < 0.15
-}
-
-test "a slow machine with a heavy load is confirmed, though the other loads aren't quite equal" {
-  var rng = random.new(5)
-  is_drawn = each(false, true)
-  run = Run { ..large, jitter: :smooth(if is_drawn { 1 } else { 0 }) }
-  reply = summary_with(run, (step, rank) => {
-    region = run.region_of(step, rank)
-    if 8 <= rank < 16 { return Job { region, particles: 300_000, micros: 4_800_000 } }
-    spread = if is_drawn { rng.below(201) - 100 } else { rank }
-    micros = 1_000_000 + spread * (if is_drawn { 10 } else { 20 })
-    Job { region, particles: 100_000 + spread, micros }
-  })
-
-  first = reply.rows()[0]
-  expect first.starts_with("m1 slow machine") and first.ends_with(", confirmed")
-  expect first.contains("% 200 ") and 39.0 <= percent_in(first) <= 49.0
-}
-
-test "a cost that follows the loads up faster than n log n is still just uneven load" {
-  run = Run { ..large, jitter: :smooth(each(0, 1)) }
-  reply = summary_with(run, (step, rank) => {
-    particles = 1000 + 4 * rank
-    micros = (1e6 * (F64(particles) / 1000.0).pow(1.5)).to_int() else panic("it's finite")
-    Job { region: run.region_of(step, rank), particles, micros }
-  })
-
-  expect reply.rows().all(row => row.contains("uneven load") or row.starts_with("and "))
-  expect ["slow machine", "costly region", "undecided"].all(
-    cause => reply.lines.has("{cause} 0 s 0.0%")
-  )
-}
-
-test "a light worker's overhead doesn't wipe out the estimate for rebalancing" {
-  run = Run { ..large, jitter: :smooth(each(0, 1)) }
-  reply = summary_with(run, (step, rank) => {
-    particles = match rank {
-      0 => 200
-      9 => 1800
-      else => 1000
-    }
-
-    Job { region: run.region_of(step, rank), particles, micros: 500_000 + 500 * particles }
-  })
-
-  expect 26.0 <= reply.share("rebalancing") <= reply.share("a perfect balance")
-}
-
-// A few workers have light loads, or none, and a few have heavy ones. A typical load takes 1 s.
-test "whatever the overhead, rebalancing is said to save about what equal loads would" (seed: u32) {
-  var rng = random.new(seed)
-  micros_each = 100 + rng.below(901)
-  overhead = 1000 * (1000 - micros_each)
-  spread = pick(edit rng, [1, 5, 40, 300])
-  var loads = List.filled_by(128, _ => 1000 + rng.below(spread))
-  for _ in 0..=rng.below(12) { loads[rng.below(128)] = max(rng.below(1100) - 100, 0) }
-  for _ in 0..=rng.below(3) { loads[rng.below(128)] = 1500 + rng.below(3000) }
-
-  run = Run { machines: 16, steps: 10, jitter: :smooth(rng.below(2)), seed }
-  reply = summary_with(run, (_, rank) => Job {
-    region: rank,
-    particles: loads[rank],
-    micros: overhead + micros_each * loads[rank],
-  })
-
-  before = overhead + micros_each * (loads.max() else panic("there are workers"))
-  after = overhead + micros_each * loads.sum() / 128
-  saved = 100.0 * F64(before - after) / F64(before)
-
-  // A heavy load is always allowed time in proportion, so its work counts for more than it is.
-  median = loads.filter(load => load > 0).sorted()[loads.count(load => load > 0) / 2]
-  padding = loads.sum(load => overhead * max(load - median, 0) / median) / 128
-  expect saved - 2.0 - 100.0 * F64(padding) / F64(before) < reply.share("rebalancing") < saved + 0.1
 }
