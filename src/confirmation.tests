@@ -18,7 +18,7 @@ test "a healthy worker that lags once doesn't confirm the blame on its machine" 
 }
 
 // The region g0 has all of m0 and m1, which are slow, and the first two workers of m2.
-test "nor does it confirm the blame on its region" {
+test "a healthy worker that lags once doesn't confirm the blame on its region" {
   lag = Fault { name: "w17", percent: 108, from: 20, to: 20 }
   faults = [Fault { name: "m0", percent: 160 }, Fault { name: "m1", percent: 160 }, lag]
   rows = summary_of(
@@ -83,7 +83,7 @@ test "one stray step doesn't confirm a machine" {
   expect reply.lines.has("replacing the slow machines 3.34 min 50.0%")
 }
 
-test "nor does a stray step on each of two workers, or on a machine's only worker" {
+test "a stray step on each of two workers, or on its only worker, doesn't confirm a machine" {
   two = with_one_move([stray_step(8), Fault { name: "w9", percent: 300, to: 99 }, stray_step(9)])
   expect summary_of(two.reports()).only_row()
     == "m1 slow machine 1.67 h 100.0% 101 2.98x usual time on 2 of 8 workers in 4 regions, unconfirmed"
@@ -198,7 +198,9 @@ test "a lone fault is confirmed just if it has five steps beyond any one partner
   expect confirmed.is_empty() == (steps_beyond_any_partner(run, culprit) < 5)
 }
 
-test "whatever goes wrong, nothing is confirmed on fewer steps than that" (seed: u32) {
+test "whatever goes wrong, nothing is confirmed on under five steps beyond any one partner" (
+  seed: u32,
+) {
   var rng = random.new(seed)
   run = Run {
     ..plain,

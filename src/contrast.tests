@@ -42,7 +42,7 @@ test "five steps with excess can stand out, and four can't, however bad" {
 }
 
 // Half of the first worker's steps count, which is 30% of its computing. The other's share is 10%.
-test "the share has to be over three times the others'" {
+test "to stand out, reports need over three times the others' share of excess" {
   other = Sent { usual: 900, excess: 100 }
   expect not first_stands_out(List.filled(8, [Sent { usual: 400, excess: 600 }, other]))
   expect first_stands_out(List.filled(8, [Sent { usual: 399, excess: 600 }, other]))

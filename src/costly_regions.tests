@@ -27,7 +27,7 @@ test "a machine that's 4x slow is named, though it shares a costly region" {
   expect reply.share("rebalancing") <= 17.0
 }
 
-test "if that machine stays healthy, the region has all of the waiting" {
+test "a costly region that healthy machines share has all of the waiting" {
   rows = summary_with(large, (step, rank) => shared_region(step, rank, 20, 200)).rows()
   expect rows == ["g0 costly region 2.67 h 100.0% 200 1.20x usual time on 4 machines, confirmed"]
 }
@@ -118,7 +118,7 @@ test "healthy machines aren't charged for a region that visits them with costly 
   }
 }
 
-test "if its flares are too rare for a spell, noise finds it" {
+test "noise finds a region with costly neighbors, if its flares are too rare for a spell" {
   jitter = each(0, 1)
   reports = flaring_beside_costly(jitter, 10, 5000)
   reply = summary_of(reports)
@@ -171,7 +171,7 @@ test "whichever costly regions tour together, no healthy machine is charged" (se
 }
 
 // g0 has all of m0 and most of m1. Rank 14 lags, or is slow too seldom for a spell.
-test "nor is one that a costly region mostly fills, and never leaves" {
+test "a healthy machine isn't charged for a costly region that mostly fills it, and never leaves" {
   (ms, period) = each((1080, 1), (5000, 10))
   run = Run { machines: 8, steps: 60, jitter: :smooth(each(0, 1)) }
   reply = summary_with(run, (step, rank) => {
@@ -215,7 +215,7 @@ test "a dense core that fills a machine is found once it has moved" {
   }
 }
 
-test "until then, it passes for an unconfirmed slow machine" {
+test "a dense core that has never moved passes for an unconfirmed slow machine" {
   expect dense_core(0, 1, 200).rows()
     == ["m0 slow machine 13.78 h 100.0% 200 2.00x usual time in 8 regions, unconfirmed"]
 }

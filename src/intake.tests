@@ -42,7 +42,8 @@ fn save_attempts(count: Int) {
   })
 }
 
-test "so are those of an attempt that there's no room for" with Inbox = new_inbox() {
+test "reports of an attempt that there's no room for are counted as dropped"
+    with Inbox = new_inbox() {
   set_time_limit(120s)
   with saved_state.Store = saved_state_disk.open_in(database, "data") {
     save_attempts(100_000)

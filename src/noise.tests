@@ -66,13 +66,13 @@ test "a machine whose load flares with its time isn't a suspect" {
   expect rows_of(reports) == ["the rest - 0 s 0.0%", "No suspect stands out."]
 }
 
-test "nor is any machine, if they all flare in turn" {
+test "no machine is a suspect if they all flare in turn" {
   faults = [0, 1, 2, 3].map(at => Fault { name: "m{at}", percent: 400, from: 2 * at, period: 8 })
   expect rows_of(with_one_move(faults).reports())
     == ["the rest - 2.00 h 100.0%", "No suspect stands out."]
 }
 
-test "incomplete and abandoned steps don't count" {
+test "incomplete and abandoned steps don't count toward a suspect" {
   first = with_one_move([flare("m1")]).reports().filter(each => each.key.2 != 50 or each.rank != 0)
   var second = with_one_move([]).reports().filter(each => each.key.2 >= 150)
   for edit each in second { each.key.1 = 2 }

@@ -54,11 +54,11 @@ fn run_with_move(moved_at: Int) -> State {
   )
 }
 
-test "the latest report counts, even in an incomplete step" {
+test "a rank was last seen in its latest report, even if that step is incomplete" {
   expect ask(run_with_move(49), "step m31 50")[2..] == ["Last seen on m9: 8", "Last seen on m1: 9"]
 }
 
-test "later steps don't count" {
+test "later steps don't change where a rank was last seen" {
   expect ask(run_with_move(51), "step m31 50")[2..] == ["Last seen on m1: 8 9"]
 }
 
@@ -73,13 +73,13 @@ test "nothing was seen before step 0" {
   expect ask(state, "step m31 0")[2..] == ["Not seen lately: 8"]
 }
 
-test "steps that lost all of their reports are passed over" {
+test "the search for a missing rank passes over steps that lost all of their reports" {
   state = run_without((step, rank) => (step, rank) is (48 | 49, _) | (50, 8))
   expect ask(state, "step m31 50")[2..] == ["Last seen on m1: 8"]
   expect ask(state, "step m31 49") == ["Step 49 is incomplete. None of its reports arrived."]
 }
 
-test "every machine is listed" {
+test "every machine that a missing rank was last seen on is listed" {
   state = run_on((_, rank) => "n{rank}", (step, rank) => step == 50 and rank < 31)
   expect ask(state, "step m31 50")[2..]
     == List.filled_by(31, rank => "Last seen on n{rank}: {rank}")
@@ -89,7 +89,7 @@ fn sent(attempt: Int, step: Int, rank: Int, machine: Str, workers: Int = 2) -> R
   report.parse("report m31 {attempt} {step} {rank} {workers} {machine} core 100 900 5")
 }
 
-test "the 100 steps are step numbers, however few were reported" {
+test "a missing rank is sought in 100 step numbers, however few were reported" {
   last = each(101, 1_000_000_000_000_000)
   state =
     state_with([sent(1, last - 101, 1, "a"), sent(1, last - 1, 0, "b"), sent(1, last, 0, "b")])
@@ -154,7 +154,9 @@ fn plain_lines(reports: [Report], named: Int?, number: Int, missing: [Int]) -> L
 
 const drawn_steps: List<Int> = [0, 1, 2, 100, 101, 102]
 
-test "the new lines match a plain version, with moves, restarts and conflicts" (seed: u32) {
+test "where ranks were last seen matches a plain version, with moves, restarts and conflicts" (
+  seed: u32,
+) {
   var rng = random.new(seed), reports = List<Report>()
   for attempt in 0..3 {
     for step in drawn_steps[rng.below(drawn_steps.size)..] {

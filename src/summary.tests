@@ -139,7 +139,7 @@ fn with_heavy_regions(count: Size) -> Run {
   Run { ..plain, steps: 1, machines: 500, heavy: List.filled_by(count, i => "g{i}") }
 }
 
-test "the list leaves out trifling loads, and stops at twenty" {
+test "the list of stragglers leaves out trifling loads, and stops at twenty" {
   expect summary_of(with_heavy_regions(201).reports()).lines.has("No straggler stands out.")
 
   rows = summary_of(with_heavy_regions(22).reports()).rows()
@@ -152,7 +152,7 @@ test "loads that are too small to list aren't counted as more stragglers" {
   expect summary_of(one.reports()).only_row().starts_with("m1 slow machine")
 }
 
-test "nor do they add to the count of the rows that were cut" {
+test "loads that are too small to list don't add to the count of the rows that were cut" {
   faults = List.filled_by(22, at => Fault { name: "w{3 * at}", percent: 200 })
   many = Run {
     steps: 200,

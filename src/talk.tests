@@ -147,7 +147,7 @@ test "a report for a step that can't be read is dropped, and the server goes on 
   })
 }
 
-test "the reports that arrive along with it are saved" {
+test "reports are saved though they arrive along with one for a step that can't be read" {
   with_saved(small_run, () => {
     invert_files()
     send("""

@@ -128,7 +128,7 @@ test "a region isn't costly if its workers were just as slow without it, whateve
   expect_no_passing_region_costly(Trial.draw(seed))
 }
 
-test "nor is it in the drawn runs where one used to be" {
+test "a region isn't costly for passing through slow workers, in the runs where one used to be" {
   expect_no_passing_region_costly(Trial.draw(each(448, 1737, 13_820, 17_279, 19_339, 29_673)))
 }
 
