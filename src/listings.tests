@@ -1,5 +1,5 @@
 import random
-import ./made_up { state_with }
+import ./made_up { Fault, Run, state_with }
 import ./replies { Reply }
 import ./report { Report, Timing }
 import ./summary
@@ -51,6 +51,19 @@ test "reports that disagree about the number of workers are listed alike in eith
   other = report.parse("report m31 1 0 1 3 m0 g1 10 10 0")
   state = state_with(each([one, other], [other, one]), batch_size: 1)
   expect listed(state) == ["0 1 2/3 conflicting"]
+}
+
+test "a step lists its ten slowest workers with their paces, and ties by rank" {
+  faults = [
+    Fault { name: "w20", percent: 116 },
+    Fault { name: "w21", percent: 115 },
+    Fault { name: "w22", percent: 107 },
+  ]
+  state = state_with(Run { steps: 1, faults }.reports())
+  rows = Reply.of(step(state, Scope { run: "m31", from: 0, to: 0 })).lines[3..]
+  expect rows.map(row => row.cut(' ').0) == ["20", "21", "22", "0", "1", "2", "3", "4", "5", "6"]
+  expect rows[0].ends_with(" slow") and rows[1].ends_with(" lagging")
+  expect rows[2..].all(row => row.ends_with(" usual"))
 }
 
 type Tiny = Int where 0 <= it <= 2

@@ -41,6 +41,26 @@ test "a line that isn't a command closes the connection" {
   })
 }
 
+const no_runs = "run  attempt  kept  abandoned\n.\n"
+
+test "a blank line gets no reply, and a line may end in CR LF" {
+  with_server(() => {
+    expect write_bytes("reader", "\r\nruns\r\n", 1s).bytes().utf8_lossy() == no_runs
+    expect write_bytes("reader", "", 1s).bytes().is_empty()
+  })
+}
+
+test "a line of 512 bytes is answered, and a longer one closes the connection" {
+  with_server(() => {
+    longest = write_bytes("reader", "runs".pad_end(512) + "\n", 1s)
+    expect longest.bytes().utf8_lossy() == no_runs and not longest.is_closed()
+
+    too_long = write_bytes("reader", "runs".pad_end(513) + "\n", 1s)
+    expect too_long.bytes().utf8_lossy() == "error: that line is too long\n.\n"
+      and too_long.is_closed()
+  })
+}
+
 test "a shutdown doesn't wait for an idle reader" {
   with_server(() => {
     _ = ask("runs")

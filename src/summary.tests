@@ -1,7 +1,8 @@
 // What a summary prints, which steps it counts, and how many stragglers it lists.
 import random
-import ./made_up { Fault, Run, plain, reports_of, slow, state_with }
-import ./replies { summary_of, whole_run }
+import ./listings
+import ./made_up { Fault, Job, Run, plain, reports_of, slow, state_with }
+import ./replies { Reply, noise_of, summary_of, summary_with, whole_run }
 import ./report { Report }
 
 const slow_m5: List<Fault> = [Fault { name: "m5", percent: 150 }]
@@ -71,6 +72,32 @@ test "each total and each estimate is printed in its own row" {
   ]
 }
 
+test "a run that takes no time has no shares, and no suspect" {
+  reports = Run { steps: 6, machines: 1, workers_per_machine: 4, particles: 0 }.reports()
+  reply = summary_of(reports)
+  expect reply.lines[2]
+    == "The steps took 0 s. Between them, the workers waited 0 s, or - of their time."
+  (causes, estimates) = (reply.section(2), reply.section(3))
+  expect causes.size == 7 and estimates.size == 5
+  expect (causes[1..] + estimates[1..]).all(row => row.ends_with(" 0 s -"))
+
+  suspects = noise_of(reports)
+  expect suspects.rows() == ["the rest - 0 s -"]
+    and suspects.section(2) == ["No suspect stands out."]
+}
+
+test "a machine is over its usual time by no ratio, if the usual time is nothing" {
+  run = Run {}
+  reply = summary_with(run, (step, rank) => Job {
+    region: run.region_of(step, rank),
+    particles: 0,
+    micros: if 8 <= rank < 16 { 1_000_000 } else { 0 },
+  })
+
+  expect reply.rows()
+    == ["m1 slow machine 16.00 min 100.0% 40 over usual time in 32 regions, confirmed"]
+}
+
 test "an incomplete or conflicting step adds nothing, however slow its workers were" {
   good = Run { ..plain, steps: 10 }.reports()
   spoiled = Run { ..plain, steps: 20, moves_every: 1, faults: slow_m5 }.reports(first_step: 11)
@@ -103,6 +130,31 @@ test "an abandoned attempt's stragglers are only shown to someone who asks for i
   abandoned = summary_of(reports, Scope { ..whole_run, attempt: 1 }).lines
   expect abandoned[1] == "Steps abandoned by a restart, and included: 20"
   expect abandoned.any(line => line.starts_with("m5 slow machine 11.00 s"))
+}
+
+test "only the steps that were asked about are evidence" {
+  reports = Run { faults: slow(["m1"], 200) }.reports()
+  four_steps = summary_of(reports, Scope { ..whole_run, to: 3 }).lines
+  expect four_steps.has("No straggler stands out.") and four_steps.has("noise 1.60 min 100.0%")
+  expect summary_of(reports, Scope { ..whole_run, to: 4 }).rows()
+    == ["m1 slow machine 2.00 min 100.0% 5 2.00x usual time in 8 regions, unconfirmed"]
+  expect summary_of(reports, Scope { ..whole_run, from: 5, to: 14 }).rows()
+    == ["m1 slow machine 4.00 min 100.0% 10 2.00x usual time in 16 regions, confirmed"]
+}
+
+test "a slow machine is followed across a restart with twice as many workers" {
+  run = Run { faults: slow(["m1"], 200) }
+  repeated = Run { ..run, machines: 8 }.reports(attempt: 2).filter(each => each.key.2 >= 20)
+  reports = run.reports() + repeated
+  reply = summary_of(reports)
+  expect reply.lines[0].starts_with("Run m31, steps 0-39: 40 complete, 0 incomplete.")
+  expect reply.lines[1] == "Steps abandoned by a restart, and left out: 20"
+  expect reply.rows()
+    == ["m1 slow machine 26.67 min 100.0% 40 2.00x usual time in 32 regions, confirmed"]
+  expect reply.lines.has("replacing the slow machines 40.00 s 50.0%")
+
+  around_restart = listings.steps(state_with(reports), Scope { ..whole_run, from: 19, to: 20 })
+  expect Reply.of(around_restart).lines[1..] == ["19 1 32/32 complete", "20 2 64/64 complete"]
 }
 
 test "the order of the reports, and repeats of them, make no difference" (seed: u32) {
