@@ -35,7 +35,7 @@ pub type Analysis {
   // **Load is never a machine's fault.** A machine is only named, even as undecided, if one of its
   // workers was slow out of proportion to its load. It only pays for the steps in which one was.
   claim every name: Name {
-    if @ledger.names_machine(name) { @has_grounds_against(name) }
+    if @ledger.names_machine(name) { @was_ever_out_of_proportion(name) }
   }
   claim every name: Name {
     @ledger.owed_by(:machine(name))
@@ -43,13 +43,13 @@ pub type Analysis {
   }
   // Nor does any other machine have excess in the noise.
   claim every name: Name {
-    if has_excess(@excesses.on_machine(name)) { @has_grounds_against(name) }
+    if has_excess(@excesses.on_machine(name)) { @was_ever_out_of_proportion(name) }
   }
   // Nor is replacing machines credited with ending a step before a worker that's in proportion.
   claim @savings.replacing <= @counted.sum(step => time_out_of_proportion(step))
   // **A region isn't costly for passing through slow workers.**
   claim every name: Name {
-    if @ledger.charges.has(:region(name)) { @evidence.workers.has_grounds_against(name) }
+    if @ledger.charges.has(:region(name)) { @evidence.workers.has_slowness_of_its_own(name) }
   }
   // **Rebalancing never promises more than a perfect balance would save.**
   claim 0 <= @savings.rebalancing <= @savings.limit
@@ -67,7 +67,7 @@ pub spec fn time_out_of_proportion(step: [Timing]) -> Int {
   slowest_time(step) - savings.slowest_in_proportion(step)
 }
 
-pub spec fn Analysis.has_grounds_against(self, machine: Name) -> Bool {
+pub spec fn Analysis.was_ever_out_of_proportion(self, machine: Name) -> Bool {
   any step in @counted { is_out_of_proportion(machine, step) }
 }
 
@@ -202,7 +202,7 @@ pub fn Analysis.suspects(self) -> List<Row> {
   // **No row names a machine whose workers were only ever slow in proportion to their load.**
   claim every row in result {
     every name: Name {
-      if row.suspect.names_machine(name) { @has_grounds_against(name) }
+      if row.suspect.names_machine(name) { @was_ever_out_of_proportion(name) }
     }
   }
 

@@ -2,7 +2,7 @@
 import ./fit { Fit, is_in_proportion }
 import ./report { Name, Rank, Timing }
 import ./slowness
-import ./spells { Sighting, Spell, Trails }
+import ./spells { PacedReport, Spell, Trails }
 import ./workers { Finding, Findings, SlowReports }
 
 // `undecided` is for slowness that fits a machine and its region equally well, and `noise` is for
@@ -49,10 +49,14 @@ pub fn Observations.observe(edit self, position: Int, timings: [Timing]) {
 
   @steps = proof_only(@steps + [timings])
   fit = Fit.of(timings)
-  on_machines =
-    timings.map(each => Sighting { name: each.machine, partner: each.region, pace: fit.pace(each) })
+  on_machines = timings.map(each => PacedReport {
+    name: each.machine,
+    partner: each.region,
+    pace: fit.pace(each),
+  })
+
   @machines.observe(position, on_machines)
-  @regions.observe(position, on_machines.map(each => Sighting {
+  @regions.observe(position, on_machines.map(each => PacedReport {
     ..each,
     name: each.partner,
     partner: each.name,
@@ -101,7 +105,7 @@ pub fn Evidence.judge(self, position: Int, timings: [Timing]) -> Verdict {
   }
 
   claim every at, worker in timings {
-    if result.causes[at] is :region { @workers.has_grounds_against(worker.region) }
+    if result.causes[at] is :region { @workers.has_slowness_of_its_own(worker.region) }
   }
 
   fit = Fit.of(timings)
@@ -115,7 +119,7 @@ pub fn Evidence.judge(self, position: Int, timings: [Timing]) -> Verdict {
 }
 
 fn Evidence.explain(self, position: Int, rank: Rank, timing: Timing) -> Cause {
-  claim if result is :region { @workers.has_grounds_against(timing.region) }
+  claim if result is :region { @workers.has_slowness_of_its_own(timing.region) }
 
   (worker, standing) = @workers.about(position, rank)
   on_machine = if standing is :within_region {

@@ -22,27 +22,27 @@ pub data Charge {
 }
 
 // One report's part in a charge.
-data Entry { position: Int, waiting: Int, actual: i128, expected: i128, partner: Name? }
+data Debit { position: Int, waiting: Int, actual: i128, expected: i128, partner: Name? }
 
-fn Charge.add(edit self, entry: Entry) {
-  @waiting += entry.waiting
-  if @last_position != entry.position { @steps += 1 }
-  @last_position = entry.position
-  @actual += entry.actual
-  @expected += entry.expected
-  if entry.partner is some(name) { @partners.add(name) }
+fn Charge.add(edit self, debit: Debit) {
+  @waiting += debit.waiting
+  if @last_position != debit.position { @steps += 1 }
+  @last_position = debit.position
+  @actual += debit.actual
+  @expected += debit.expected
+  if debit.partner is some(name) { @partners.add(name) }
 }
 
 pub type Ledger {
   pub readonly charges: Map<Culprit, Charge> = Map(),
-  pub readonly noise: i128 = 0,  // waiting for workers with no lasting reason to be late
-  pub readonly other: i128 = 0,  // waiting that no worker's lateness explains
+  pub readonly noise: i128 = 0,          // waiting for workers with no lasting reason to be late
+  pub readonly communication: i128 = 0,  // waiting that no worker's lateness explains
 }
 
 pub fn Ledger.new() -> Ledger { Ledger {} }
 
 pub spec fn Ledger.total(self) -> Int {
-  @charges.values().sum(charge => charge.waiting) + @noise + @other
+  @charges.values().sum(charge => charge.waiting) + @noise + @communication
 }
 
 pub spec fn Ledger.owed_by(self, culprit: Culprit) -> Int { @charges.get(culprit)?.waiting else 0 }
@@ -111,11 +111,13 @@ pub fn Ledger.add_step(
 
   split = waiting.split(timings, verdict.fit)
   all_particles = timings.sum(each => i128(each.particles))
-  @other += split.other
+  @communication += split.communication
 
   for at, timing in timings {
     invariant @total()
-      == old @total() + split.other + split.shares[..at].sum(share => share.load + share.overrun)
+      == old @total()
+        + split.communication
+        + split.shares[..at].sum(share => share.load + share.overrun)
 
     invariant every name: Name {
       if verdict.is_fair_to(timings) and @names_machine(name) {
@@ -135,7 +137,7 @@ pub fn Ledger.add_step(
 
     // Scaling up the worker's particles keeps the mean exact.
     scaled = i128(timing.particles) * timings.size
-    @charge(if scaled > all_particles { :load(timing.region) } else { none }, Entry {
+    @charge(if scaled > all_particles { :load(timing.region) } else { none }, Debit {
       position,
       waiting: share.load,
       actual: scaled,
@@ -145,7 +147,7 @@ pub fn Ledger.add_step(
 
     (culprit, partner) = accused(timing, verdict.causes[at])
     usual = verdict.fit.usual_cost(timing.particles)
-    @charge(culprit, Entry {
+    @charge(culprit, Debit {
       position,
       waiting: share.overrun,
       actual: timing.compute,
@@ -167,20 +169,20 @@ fn accused(timing: Timing, cause: Cause) -> (Culprit?, Name?) {
   }
 }
 
-fn Ledger.charge(edit self, culprit: Culprit?, entry: Entry) {
-  claim @total() == old @total() + entry.waiting
+fn Ledger.charge(edit self, culprit: Culprit?, debit: Debit) {
+  claim @total() == old @total() + debit.waiting
   claim every bystander: Culprit {
     culprit == bystander or @owed_by(bystander) == old @owed_by(bystander)
   }
 
   claim every other: Culprit {
-    @owed_by(other) <= old @owed_by(other) + max(entry.waiting, 0)
+    @owed_by(other) <= old @owed_by(other) + max(debit.waiting, 0)
       and if @charges.has(other) { culprit == other or (old @charges).has(other) }
   }
 
-  if culprit is some(payer) and entry.waiting > 0 {
-    @charges.get_or_insert_by(payer, () => Charge {}).add(entry)
+  if culprit is some(payer) and debit.waiting > 0 {
+    @charges.get_or_insert_by(payer, () => Charge {}).add(debit)
   } else {
-    @noise += entry.waiting
+    @noise += debit.waiting
   }
 }

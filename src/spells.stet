@@ -25,43 +25,43 @@ pub fn spells_in(reports: [Int], time: fn(Int) -> Int) -> List<List<Int>> {
 }
 
 // One worker in one step.
-pub data Sighting { name: Str, partner: Str, pace: Pace }
+pub data PacedReport { name: Str, partner: Str, pace: Pace }
 
-// What a spell keeps of a sighting. `partner` is a position in its trail's `partners`.
-data Seen { position: u32, partner: u32, rank: u16, pace: Pace }
+// What a spell keeps of a report. `partner` is a position in its trail's `partners`.
+data Mark { position: u32, partner: u32, rank: u16, pace: Pace }
 
 // Counts reports, and those of them that weren't at the usual pace.
-data Tally { behind: Int = 0, total: Int = 0 }
+data PaceCount { behind: Int = 0, total: Int = 0 }
 
-fn Tally.count(edit self, pace: Pace) {
+fn PaceCount.count(edit self, pace: Pace) {
   @total += 1
   if pace is not :usual { @behind += 1 }
 }
 
-fn Tally.shows_slowness(self) -> Bool { @behind >= min_steps and is_most(@behind, @total) }
+fn PaceCount.shows_slowness(self) -> Bool { @behind >= min_steps and is_most(@behind, @total) }
 
 // Three quarters, so that a few dense regions on a machine don't implicate the whole of it.
 pub fn is_most(part: Int, whole: Int) -> Bool { 4 * part >= 3 * whole }
 
 // How each partner has fared, and all of them together.
-type Partners { each: Map<Text, Tally> = Map(), all: Tally = Tally {} }
+type Partners { each: Map<Text, PaceCount> = Map(), all: PaceCount = PaceCount {} }
 
 fn Partners.count(edit self, partner: Str, pace: Pace) {
-  @each.get_or_insert(partner, Tally {}).count(pace)
+  @each.get_or_insert(partner, PaceCount {}).count(pace)
   @all.count(pace)
 }
 
-fn Partners.other_than(self, partner: Str) -> Tally {
-  left_out = @each.get(partner) else Tally {}
-  Tally { behind: @all.behind - left_out.behind, total: @all.total - left_out.total }
+fn Partners.other_than(self, partner: Str) -> PaceCount {
+  left_out = @each.get(partner) else PaceCount {}
+  PaceCount { behind: @all.behind - left_out.behind, total: @all.total - left_out.total }
 }
 
-fn Partners.among(self, is_wanted: fn(Str) -> Bool) -> Tally {
-  var sum = Tally {}
-  for partner, tally in @each {
+fn Partners.among(self, is_wanted: fn(Str) -> Bool) -> PaceCount {
+  var sum = PaceCount {}
+  for partner, paces in @each {
     if not is_wanted(partner) { continue }
-    sum.behind += tally.behind
-    sum.total += tally.total
+    sum.behind += paces.behind
+    sum.total += paces.total
   }
 
   sum
@@ -71,7 +71,7 @@ fn Partners.among(self, is_wanted: fn(Str) -> Bool) -> Tally {
 pub type Spell {
   positions: List<Int>,
   partners: Partners = Partners {},
-  seen: List<Seen> = [],  // in the order of their positions, and then of their ranks
+  marks: List<Mark> = [],  // in the order of their positions, and then of their ranks
 } where not positions.is_empty()
 
 pub fn Spell.first(self) -> Int { @positions[0] }
@@ -105,7 +105,7 @@ pub fn Spell.is_steady(self) -> Bool { is_most(@positions.size, @last() - @first
 type Trail { spells: List<Spell> = [], partners: Partners = Partners {} }
 
 // A step is slow if one of its workers is slow, and most of them are behind.
-fn Trail.add_step_if_slow(edit self, workers: [Seen]) {
+fn Trail.add_step_if_slow(edit self, workers: [Mark]) {
   behind = workers.count(each => each.pace is not :usual)
   if not (workers.any(each => each.pace is :slow) and is_most(behind, workers.size)) { return }
 
@@ -122,7 +122,7 @@ fn Trail.add_step_if_slow(edit self, workers: [Seen]) {
     latest.partners.count(@partners.each.key_at(each.partner), each.pace)
   }
 
-  latest.seen.extend(workers)
+  latest.marks.extend(workers)
 }
 
 // What has been seen of every machine, or of every region.
@@ -130,28 +130,28 @@ pub type Trails { by_name: Map<Text, Trail> = Map() }
 
 pub fn Trails.new() -> Trails { Trails {} }
 
-// Call this once for each step, in order. The sightings are in the order of their ranks.
-pub fn Trails.observe(edit self, position: Int, sightings: [Sighting]) {
-  var suspects = Map<Text, List<Int>>()
-  for each in sightings {
+// Call this once for each step, in order. The reports are in the order of their ranks.
+pub fn Trails.observe(edit self, position: Int, reports: [PacedReport]) {
+  var with_slow_worker = Map<Text, List<Int>>()
+  for each in reports {
     @by_name.get_or_insert_by(each.name, () => Trail {}).partners.count(each.partner, each.pace)
-    if each.pace is :slow { suspects[each.name] = [] }
+    if each.pace is :slow { with_slow_worker[each.name] = [] }
   }
 
-  for rank, each in sightings {
-    if edit suspects.get(each.name) is some(ranks) { ranks.push(rank) }
+  for rank, each in reports {
+    if edit with_slow_worker.get(each.name) is some(ranks) { ranks.push(rank) }
   }
 
-  for name, ranks in suspects {
+  for name, ranks in with_slow_worker {
     edit trail = @by_name.get(name) else panic("every name was added above")
     workers = ranks.map(rank => {
       partner =
-        trail.partners.each.position(sightings[rank].partner) else panic("it was counted above")
-      Seen {
+        trail.partners.each.position(reports[rank].partner) else panic("it was counted above")
+      Mark {
         position: u32(position),
         partner: u32(partner),
         rank: u16(rank),
-        pace: sightings[rank].pace,
+        pace: reports[rank].pace,
       }
     })
 
@@ -163,21 +163,23 @@ pub fn Trails.observe(edit self, position: Int, sightings: [Sighting]) {
 // `find_spells_afresh`.
 pub fn Trails.excuse(edit self, name: Name, partner: Name, position: Int, rank: Rank) {
   edit trail = @by_name.get(name) else panic("the report was observed")
-  edit tally = trail.partners.each.get(partner) else panic("the report was observed")
-  tally.behind -= 1
+  edit paces = trail.partners.each.get(partner) else panic("the report was observed")
+  paces.behind -= 1
   trail.partners.all.behind -= 1
 
   edit spell =
     trail.spells.get(trail.spells.partition_point(each => each.last() < position)) else return
   wanted = (u32(position), u16(rank))
-  edit found = spell.seen[spell.seen.partition_point(each => (each.position, each.rank) < wanted)]
+  edit found = spell.marks[spell.marks.partition_point(each => (each.position, each.rank) < wanted)]
   if (found.position, found.rank) == wanted { found.pace = :usual }
 }
 
 pub fn Trails.find_spells_afresh(edit self) {
   for _, edit trail in @by_name {
     for spell in replace(edit trail.spells, []) {
-      for workers in spell.seen.chunks_by(each => each.position) { trail.add_step_if_slow(workers) }
+      for workers in spell.marks.chunks_by(each => each.position) {
+        trail.add_step_if_slow(workers)
+      }
     }
   }
 }
@@ -212,7 +214,7 @@ pub fn Trails.slowed_healthy_partners(self, name: Name, partners: Trails) -> Boo
   telling = trail.spells.flat_map(spell => {
     healthy = spell.partners.among(each => partners.is_usual_without(each, name))
     if spell.positions.size < min_steps or not healthy.shows_slowness() { return List<Witness>() }
-    spell.seen
+    spell.marks
       .filter(
         each => each.pace is not :usual
           and partners.is_usual_without(trail.partners.each.key_at(each.partner), name)

@@ -68,12 +68,12 @@ fn costliest(found: Analysis) -> List<MapEntry<Culprit, Charge>> {
   // **No row names a machine whose workers were only ever slow in proportion to their load.**
   claim every row in result {
     every name: report.Name {
-      if row.key.names_machine(name) { found.has_grounds_against(name) }
+      if row.key.names_machine(name) { found.was_ever_out_of_proportion(name) }
     }
   }
 
   claim every row in result {
-    if row.key is :region(name) { found.evidence.workers.has_grounds_against(name) }
+    if row.key is :region(name) { found.evidence.workers.has_slowness_of_its_own(name) }
   }
 
   var charges = found.ledger.charges.entry_list()
@@ -201,7 +201,7 @@ fn totals_by_cause(found: Analysis) -> List<(Text, i128)> {
   prove totals.sum(row => row.1)
     == found.ledger.charges.entry_list().sum(each => each.value.waiting)
   totals.push(("noise", found.ledger.noise))
-  totals.push(("communication", found.ledger.other))
+  totals.push(("communication", found.ledger.communication))
   totals
 }
 

@@ -183,7 +183,7 @@ test "any timings can be summarized, and the causes add up to all the waiting" (
   state = state_with(reports)
   expect summarize(state, whole_run).starts_with("Run m31, steps 0-5: 6 complete")
   totals = analyze(state, selection.select(state, whole_run)).ledger
-  expect totals.charges.values().sum(charge => charge.waiting) + totals.noise + totals.other
+  expect totals.charges.values().sum(charge => charge.waiting) + totals.noise + totals.communication
     == reports.sum(each => i128(each.timing.wait))
 }
 

@@ -7,16 +7,16 @@ import ./report { Timing }
 // up the usual cost of its particles, and `overrun` is the part from after.
 pub data Share { load: Int, overrun: Int }
 
-// `shares` is in the order of the timings. `other` is the waiting that's beyond any worker's
-// lateness, such as for the network.
-pub data Split { shares: List<Share>, other: Int }
+// `shares` is in the order of the timings. `communication` is the waiting that's beyond any
+// worker's lateness.
+pub data Split { shares: List<Share>, communication: Int }
 
 pub fn split(timings: [Timing], fit: Fit) -> Split {
   require not timings.is_empty()
   claim result.shares.size == timings.size
-  claim result.other >= 0
+  claim result.communication >= 0
     and every share in result.shares { share.load >= 0 and share.overrun >= 0 }
-  claim result.shares.sum(share => share.load + share.overrun) + result.other
+  claim result.shares.sum(share => share.load + share.overrun) + result.communication
     == timings.sum(each => each.wait)
 
   var finishes = timings.map(each => Int(each.compute))
@@ -25,9 +25,9 @@ pub fn split(timings: [Timing], fit: Fit) -> Split {
 
   // A worker can't have waited for a straggler for longer than it says that it waited.
   caused = timings.sum(each => min(each.wait, slowest - each.compute))
-  other = timings.sum(each => Int(each.wait)) - caused
+  communication = timings.sum(each => Int(each.wait)) - caused
   if caused == 0 {
-    return Split { shares: timings.map(_ => Share { load: 0, overrun: 0 }), other }
+    return Split { shares: timings.map(_ => Share { load: 0, overrun: 0 }), communication }
   }
 
   meter = Meter.new(finishes)
@@ -39,7 +39,7 @@ pub fn split(timings: [Timing], fit: Fit) -> Split {
     divide(amounts[at], meter.reading_at(usual_finish), weights[at])
   })
 
-  Split { shares, other }
+  Split { shares, communication }
 }
 
 // Gives `load` the fraction `part / whole` of an amount.

@@ -25,14 +25,15 @@ expect shares_of([(10, 100, 300), (20, 200, 200), (40, 400, 0)]) == [(0, 0), (50
 
 test "waiting that goes on after the slowest worker has finished is nobody's" {
   result = split_of([(10, 100, 230), (10, 100, 50), (10, 300, 30)])
-  expect result.shares[2].overrun == 250 and result.other == 60
+  expect result.shares[2].overrun == 250 and result.communication == 60
 }
 
 test "all the waiting is counted once, for any timings" (timings: List<Timing>) {
   if timings.is_empty() { return }
   result = split(timings, Fit.of(timings))
-  expect result.shares.all(share => share.load >= 0 and share.overrun >= 0) and result.other >= 0
-  expect result.shares.sum(share => share.load + share.overrun) + result.other
+  expect result.shares.all(share => share.load >= 0 and share.overrun >= 0)
+    and result.communication >= 0
+  expect result.shares.sum(share => share.load + share.overrun) + result.communication
     == timings.sum(each => Int(each.wait))
 }
 

@@ -83,7 +83,7 @@ pub type Findings {
   claim every region in @costly { not was_only_passing(region, @slow.reports, @costly) }
 
 // Whether a region was slow on a worker that wasn't just as slow with regions that aren't costly.
-pub spec fn Findings.has_grounds_against(self, region: Name) -> Bool {
+pub spec fn Findings.has_slowness_of_its_own(self, region: Name) -> Bool {
   @slow.regions.position(region) is some(at)
     and not was_only_passing(u32(at), @slow.reports, @costly)
 }
@@ -131,7 +131,7 @@ pub fn Findings.is_passing(self, region: Name, spell: Spell) -> Bool {
 }
 
 pub fn Findings.is_costly(self, region: Name) -> Bool {
-  claim if result { @has_grounds_against(region) }
+  claim if result { @has_slowness_of_its_own(region) }
 
   @slow.regions.position(region) is some(at) and @costly.has(u32(at))
 }
