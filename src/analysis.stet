@@ -2,9 +2,10 @@
 // restart needs no special handling. The steps are read twice, and only one is in memory at a time.
 import ./blame { Evidence, Observations, Verdict }
 import ./crews { Crews }
+import ./culprits { Culprit }
 import ./excess { ExcessLog, has_excess }
 import ./fit { is_out_of_proportion, upper_median }
-import ./ledger { Culprit, Ledger }
+import ./ledger { Ledger }
 import ./report { Name, Number, StepKey, Timing }
 import ./savings { Savings, slowest_time }
 import ./selection { Selection }

@@ -1,14 +1,9 @@
 // Adds up the waiting that each straggler causes. All times are in microseconds.
 import ./blame { Cause, Verdict }
+import ./culprits { Culprit }
 import ./fit { Fit, is_in_proportion, is_out_of_proportion }
 import ./report { Name, Timing }
 import ./waiting { Share }
-
-pub type Culprit =
-  | machine(Name)
-  | region(Name)  // Its particles take longer than other regions' do.
-  | load(Name)    // A region whose workers have more than their share of the particles.
-  | undecided(machine: Name, region: Name)
 
 pub data Charge {
   waiting: i128 = 0,
@@ -46,13 +41,6 @@ pub spec fn Ledger.total(self) -> Int {
 }
 
 pub spec fn Ledger.owed_by(self, culprit: Culprit) -> Int { @charges.get(culprit)?.waiting else 0 }
-
-pub spec fn Culprit.names_machine(self, name: Name) -> Bool {
-  match self {
-    :machine(machine) | :undecided(machine, _) => machine == name
-    :region(_) | :load(_) => false
-  }
-}
 
 pub spec fn Ledger.names_machine(self, name: Name) -> Bool {
   any culprit: Culprit { @charges.has(culprit) and culprit.names_machine(name) }

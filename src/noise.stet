@@ -25,7 +25,7 @@ fn suspect_table(found: Analysis, rows: [Row]) -> Text {
     bad = bad_steps(found.excesses, row)
     lines.push([
       row.suspect.title(),
-      row.suspect.kind(),
+      row.suspect.kind().name,
       micros(row.waiting),
       percent(row.waiting, found.waiting),
       "{bad.size}",

@@ -2,7 +2,8 @@
 import unicode
 import ./analysis { Analysis, analyze }
 import ./crews { Crew }
-import ./ledger { Charge, Culprit }
+import ./culprits { Culprit, Kind }
+import ./ledger { Charge }
 import ./questions { NotFound, Scope }
 import ./selection { Selection }
 import ./state { State }
@@ -93,8 +94,8 @@ fn stragglers(found: Analysis) -> Text {
   for each in charges.first_items(max_listed_stragglers) {
     (culprit, charge) = (each.key, each.value)
     rows.push([
-      name_of(culprit),
-      kind_of(culprit).title,
+      culprit.title(),
+      culprit.kind().title,
       micros(charge.waiting),
       percent(charge.waiting, found.waiting),
       "{charge.steps}",
@@ -114,29 +115,6 @@ fn noise_hint(found: Analysis) -> Text? {
   leader = try rows.first()
   share = percent(leader.waiting, found.waiting)
   "The noise hides suspects, led by {leader.suspect.title()} with {share} of the waiting. Ask noise.\n"
-}
-
-fn name_of(culprit: Culprit) -> Text {
-  match culprit {
-    :machine(name) | :region(name) | :load(name) => name
-    :undecided(machine, region) => "{machine} or {region}"
-  }
-}
-
-table Kind  | title: Str {
-  machine   | "slow machine"
-  load      | "uneven load"
-  region    | "costly region"
-  undecided | "undecided"
-}
-
-fn kind_of(culprit: Culprit) -> Kind {
-  match culprit {
-    :machine(_) => :machine
-    :load(_) => :load
-    :region(_) => :region
-    :undecided(_, _) => :undecided
-  }
 }
 
 fn evidence(found: Analysis, culprit: Culprit, charge: Charge) -> Text {
@@ -171,14 +149,14 @@ fn slow_part(crew: Crew) -> Text {
 
 spec fn charged_for(found: Analysis, kind: Kind) -> Int {
   found.ledger.charges.entry_list()
-    .sum(each => if kind_of(each.key) == kind { each.value.waiting } else { 0 })
+    .sum(each => if each.key.kind() == kind { each.value.waiting } else { 0 })
 }
 
 fn waiting_for(found: Analysis, kind: Kind) -> i128 {
   claim result == charged_for(found, kind)
 
   found.ledger.charges.entry_list()
-    .filter(each => kind_of(each.key) == kind)
+    .filter(each => each.key.kind() == kind)
     .sum(each => each.value.waiting)
 }
 

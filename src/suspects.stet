@@ -1,39 +1,16 @@
 // Finds the machines and regions that the noise gathers on, and gives each its reports with excess.
 import ./contrast { might_stand_out, stand_out, stand_out_beyond_any }
+import ./culprits { Culprit }
 import ./excess { Entry, ExcessLog, Tally, steps_with_excess }
-import ./report { Name }
-
-pub type Suspect = machine(Name) | region(Name) | undecided(machine: Name, region: Name)
-
-pub fn Suspect.title(self) -> Text {
-  match self {
-    :machine(name) | :region(name) => name
-    :undecided(machine, region) => "{machine} or {region}"
-  }
-}
-
-pub fn Suspect.kind(self) -> Str {
-  match self {
-    :machine(_) => "machine"
-    :region(_) => "region"
-    :undecided(_, _) => "undecided"
-  }
-}
-
-pub spec fn Suspect.names_machine(self, name: Name) -> Bool {
-  match self {
-    :machine(machine) | :undecided(machine, _) => machine == name
-    :region(_) => false
-  }
-}
 
 // Whether each machine or region that it names had excess in at least five steps.
-pub spec fn Suspect.has_enough_steps(self, log: ExcessLog) -> Bool {
-  match self {
+pub spec fn has_enough_steps(suspect: Culprit, log: ExcessLog) -> Bool {
+  match suspect {
     :machine(name) => spans_five_steps(log.on_machine(name))
     :region(name) => spans_five_steps(log.in_region(name))
     :undecided(machine, region) =>
       spans_five_steps(log.on_machine(machine)) and spans_five_steps(log.in_region(region))
+    :load(_) => false  // A load is never a suspect.
   }
 }
 
@@ -47,7 +24,7 @@ proof fn more_reports_span_no_fewer(fewer: [Entry], more: [Entry]) {
 }
 
 // Each of its reports has excess, and `waiting` is the microseconds that they caused with it.
-pub data Row { suspect: Suspect, reports: List<Entry> = [], waiting: i128 = 0 }
+pub data Row { suspect: Culprit, reports: List<Entry> = [], waiting: i128 = 0 }
 
 fn Row.add(edit self, entries: [Entry]) {
   @reports.append(entries.filter(each => each.excess > 0))
@@ -60,29 +37,29 @@ const min_listed_share = 5  // thousandths of all the waiting
 // Returns the rows that are worth listing, from the costliest.
 pub fn listed(log: ExcessLog, all_waiting: i128) -> List<Row> {
   // **Nothing is named that had excess in fewer than five steps.**
-  claim every row in result { row.suspect.has_enough_steps(log) }
+  claim every row in result { has_enough_steps(row.suspect, log) }
 
   var rows = all_rows(log)
   rows.retain(row => row.waiting > 0 and row.waiting * 1000 >= all_waiting * min_listed_share)
-  rows.sort_by(row => (-row.waiting, row.suspect.title(), row.suspect.kind()))
+  rows.sort_by(row => (-row.waiting, row.suspect.title(), row.suspect.kind().name))
   rows.truncate(max_listed)
   rows
 }
 
 fn all_rows(log: ExcessLog) -> List<Row> {
-  claim every row in result { row.suspect.has_enough_steps(log) }
+  claim every row in result { has_enough_steps(row.suspect, log) }
 
   regions = suspect_regions(log)
-  var rows = Map<Suspect, Row>()
+  var rows = Map<Culprit, Row>()
   for machine, own in log.machines {
-    invariant every _, row in rows { row.suspect.has_enough_steps(log) }
+    invariant every _, row in rows { has_enough_steps(row.suspect, log) }
 
     is_suspect = is_machine_suspect(own.entries, regions, log.total)
     for region, shared in own.entries.group_by(each => each.region) {
-      invariant every _, row in rows { row.suspect.has_enough_steps(log) }
+      invariant every _, row in rows { has_enough_steps(row.suspect, log) }
 
       name = log.regions.key_at(region)
-      suspect: Suspect = match (is_suspect, regions.has(region)) {
+      suspect: Culprit = match (is_suspect, regions.has(region)) {
         (true, false) => :machine(machine)
         (false, true) => :region(name)
         (false, false) if not stand_out(shared, log.total) => continue
@@ -91,7 +68,7 @@ fn all_rows(log: ExcessLog) -> List<Row> {
 
       proof more_reports_span_no_fewer(shared, log.on_machine(machine))
       proof more_reports_span_no_fewer(shared, log.in_region(name))
-      prove suspect.has_enough_steps(log)
+      prove has_enough_steps(suspect, log)
       rows.get_or_insert_by(suspect, () => Row { suspect }).add(shared)
     }
   }
