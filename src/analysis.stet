@@ -189,7 +189,7 @@ pub fn Analysis.is_confirmed(self, culprit: Culprit, partners: [Name]) -> Bool {
     :machine(name) => {
       // A worker isn't found at fault until its regions have run normally on other workers.
       has_control = @crews.of_machine(name).is_partly_slow()
-        or partners.any(region => @evidence.regions.is_usual_without(region, name))
+        or partners.any(region => @evidence.regions.is_shown_healthy_without(region, name))
       (@evidence.workers.is_borne_out(name) and has_control)
         or @evidence.machines.slowed_healthy_partners(name, @evidence.regions)
     }

@@ -2,7 +2,7 @@
 import ./fit { Fit, is_in_proportion }
 import ./report { Name, Rank, Timing }
 import ./slowness
-import ./spells { PacedReport, Spell, Trails }
+import ./trails { PacedReport, Spell, TrailLog, Trails }
 import ./workers { Finding, Findings, SlowReports }
 
 // `undecided` is for slowness that fits a machine and its region equally well, and `noise` is for
@@ -36,8 +36,8 @@ fn weigh(machine: Case, region: Case) -> Cause {
 }
 
 pub type Observations {
-  machines: Trails = Trails(),
-  regions: Trails = Trails(),
+  machines: TrailLog = TrailLog(),
+  regions: TrailLog = TrailLog(),
   slow: SlowReports = SlowReports(),
   pub readonly steps: ProofOnly<List<List<Timing>>> = proof_only([]),
 }
@@ -80,7 +80,8 @@ pub type Evidence {
 pub fn Evidence.of(take observed: Observations) -> Evidence {
   claim result.steps == old observed.steps
 
-  Observations { machines, regions, slow, steps } = take observed
+  Observations { machines: machine_log, regions: region_log, slow, steps } = take observed
+  (machines, regions) = (Trails.of(machine_log), Trails.of(region_log))
   findings = Findings.of(slow, machines, regions)
   Evidence { machines: findings.excusing(machines), regions, workers: findings, steps }
 }

@@ -49,14 +49,14 @@ fn SlowReports.standings(
 // Takes what the regions account for out of the evidence against machines. Otherwise a few costly
 // regions side by side would give a spell to each machine that they visit.
 pub fn Findings.excusing(self, take machines: Trails) -> Trails {
+  var log = machines.into_log()
   for id, each in @slow.reports {
     if @standings[id] is not :within_region { continue }
     worker = @slow.worker_of(id)
-    machines.excuse(worker.machine, @slow.region_of(id), each.position, worker.rank)
+    log.excuse(worker.machine, @slow.region_of(id), each.position, worker.rank)
   }
 
-  machines.find_spells_afresh()
-  machines
+  Trails.of(log)
 }
 
 // A report doesn't if its worker or its machine was slow anyway.

@@ -7,7 +7,8 @@ part alibis, standings
 import ./fit { Pace, is_slow_beside }
 import ./report { Name, Rank, Timing }
 import ./slowness { Slowness }
-import ./spells { Spell, Trails, is_most, max_gap, min_steps, spells_in }
+import ./spells { is_most, max_gap, min_steps, spells_in }
+import ./trails { Spell, Trails }
 import ./witnesses { Witness }
 
 data Worker { machine: Name, rank: Rank }
@@ -282,7 +283,7 @@ fn SlowReports.telling_among(self, ids: [Int], regions: Trails, excused: [Int]) 
   own = @spells_among(ids.filter(id => not @reports[id].is_region_costly))
   own.flat_map(
     spell => spell.filter(
-      id => regions.is_usual_apart_from(@region_of(id), excused[@reports[id].region])
+      id => not regions.may_be_slow_itself(@region_of(id), excused[@reports[id].region])
     )
   )
 }
