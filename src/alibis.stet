@@ -90,38 +90,44 @@ proof fn streak_follows(
   }
 }
 
-// Clears each of the accused regions whose workers were all just as slow with regions that aren't
-// costly. One that's cleared may in turn clear others.
-fn still_costly(reports: [SlowReport], take accused: Set<u32>) -> Set<u32> {
+// Returns the costly regions, as positions in the slow reports' `regions`. They're those that kept
+// a spell, less each one whose workers were all just as slow with regions that aren't costly. One
+// that's cleared may in turn clear others.
+fn costly_regions(reports: [SlowReport], contest: Contest) -> Set<u32> {
   claim every region in result { not was_only_passing(region, reports, result) }
 
-  while not accused.is_empty() {
-    upheld = without_alibi(reports, accused)
-    if upheld.has_all(accused) { break }
-    accused = upheld
+  var costly = Set<u32>()
+  for id, each in reports {
+    if contest.is_in_kept_spell(id) { costly.add(each.region) }
   }
 
-  accused
+  while not costly.is_empty() {
+    upheld = without_alibi(reports, contest, costly)
+    if upheld.has_all(costly) { break }
+    costly = upheld
+  }
+
+  costly
 }
 
-fn without_alibi(reports: [SlowReport], accused: Set<u32>) -> Set<u32> {
+fn without_alibi(reports: [SlowReport], contest: Contest, costly: Set<u32>) -> Set<u32> {
   claim every region in result {
-    accused.has(region) and not was_only_passing(region, reports, accused)
+    costly.has(region) and not was_only_passing(region, reports, costly)
   }
 
-  streaks = streaks_outside(reports, accused)
+  streaks = streaks_outside(reports, costly)
   var upheld = Set<u32>(), shared_steps = Map<(u32, u32), Int>()
   for at, each in reports {
     // One worker without an alibi is enough, so a region that has been upheld stays so.
     invariant every region in upheld {
-      accused.has(region) and not was_only_passing(region, reports, accused)
+      costly.has(region) and not was_only_passing(region, reports, costly)
     }
 
     invariant every pair: (u32, u32) {
       (shared_steps.get(pair) else 0) <= steps_together(pair.0, pair.1, reports[..at])
     }
 
-    if not each.is_region_costly or upheld.has(each.region) or not accused.has(each.region) {
+    if not contest.is_in_kept_spell(at) or upheld.has(each.region) or not costly.has(each.region) {
       continue
     }
 
@@ -134,11 +140,11 @@ fn without_alibi(reports: [SlowReport], accused: Set<u32>) -> Set<u32> {
   upheld
 }
 
-// Returns each worker's streak with the regions that aren't accused.
-fn streaks_outside(reports: [SlowReport], accused: Set<u32>) -> Map<u32, Streak> {
+// Returns each worker's streak with the regions that aren't costly.
+fn streaks_outside(reports: [SlowReport], costly: Set<u32>) -> Map<u32, Streak> {
   claim every worker: u32 {
     not has_spell_outside(
-      accused,
+      costly,
       reports_of(worker, reports),
       (result.get(worker)?.alibi else 0) + 1,
     )
@@ -147,12 +153,12 @@ fn streaks_outside(reports: [SlowReport], accused: Set<u32>) -> Map<u32, Streak>
   var streaks = Map<u32, Streak>()
   for at, each in reports {
     invariant every worker: u32 {
-      (streaks.get(worker) else Streak {}).has_followed(reports_of(worker, reports[..at]), accused)
+      (streaks.get(worker) else Streak {}).has_followed(reports_of(worker, reports[..at]), costly)
     }
 
     before = streaks.get(each.worker) else Streak {}
-    after = before.with_step(each.position, not accused.has(each.region))
-    proof streak_follows(before, after, reports_of(each.worker, reports[..at]), each, accused)
+    after = before.with_step(each.position, not costly.has(each.region))
+    proof streak_follows(before, after, reports_of(each.worker, reports[..at]), each, costly)
 
     streaks[each.worker] = after
   }

@@ -1,9 +1,10 @@
 // Decides why a worker took longer than the usual cost of its load.
 import ./fit { Fit, is_in_proportion }
 import ./report { Name, Rank, Timing }
+import ./slow_reports { SlowReports }
 import ./slowness
 import ./trails { PacedReport, Spell, TrailLog, Trails }
-import ./workers { Finding, Findings, SlowReports }
+import ./workers { Finding, Findings }
 
 // `undecided` is for slowness that fits a machine and its region equally well, and `noise` is for
 // an overrun that's small or doesn't last.

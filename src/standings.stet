@@ -9,36 +9,37 @@ pub type Standing =
   | beyond_region  // Its worker had a spell of being slow even for its region.
 
 // Returns one for each report, in order.
-fn SlowReports.standings(
-  self,
+fn standings_of(
+  slow: SlowReports,
+  contest: Contest,
   costly: Set<u32>,
   machines: Trails,
   regions: Trails,
 ) -> List<Standing> {
-  var standings = List.filled(@reports.size, Standing.unknown), beyond = Ids()
-  for ids in @grouped_by(each => if each.is_region_costly { each.region } else { none }) {
-    if not costly.has(@reports[ids[0]].region) { continue }
+  var standings = List.filled(slow.reports.size, Standing.unknown), beyond = Ids()
+  for ids in slow.by_region(id => contest.is_in_kept_spell(id)) {
+    if not costly.has(slow.reports[ids[0]].region) { continue }
 
-    telling = ids.filter(id => @shows_regions_cost(id, machines, regions))
-    over_usual = @peaks(telling, each => each.over_usual)
-    over_region = @peaks(telling, each => each.over_region)
-    for _, own in ids.group_by(id => @worker_of(id).machine) {
-      stay = own.map(id => @reports[id].position)
+    telling = ids.filter(id => shows_regions_cost(slow, contest, id, machines, regions))
+    over_usual = peaks_of(slow, telling, each => each.over_usual)
+    over_region = peaks_of(slow, telling, each => each.over_region)
+    for _, own in ids.group_by(id => slow.worker_of(id).machine) {
+      stay = own.map(id => slow.reports[id].position)
       elsewhere = Elsewhere {
         over_usual: reached_outside(stay, over_usual),
         over_region: max(reached_outside(stay, over_region) else 1.0, 1.0),
       }
 
       for id in own {
-        standing = @standing_of(id, elsewhere, machines, regions)
+        standing = standing_of(slow, id, elsewhere, machines, regions)
         if standing is :beyond_region { beyond.push(id) } else { standings[id] = standing }
       }
     }
   }
 
   // As anywhere else, it takes a spell to raise suspicion.
-  for _, ids in beyond.sorted().group_by(id => @reports[id].worker) {
-    for spell in @spells_among(ids) {
+  for _, ids in beyond.sorted().group_by(id => slow.reports[id].worker) {
+    for spell in slow.spells_among(ids) {
       for id in spell { standings[id] = :beyond_region }
     }
   }
@@ -60,10 +61,17 @@ pub fn Findings.excusing(self, take machines: Trails) -> Trails {
 }
 
 // A report doesn't if its worker or its machine was slow anyway.
-fn SlowReports.shows_regions_cost(self, id: Int, machines: Trails, regions: Trails) -> Bool {
-  if @reports[id].taken_by == :worker { return false }
-  on_machine = machines.spell_at(@worker_of(id).machine, @reports[id].position) else return true
-  @region_spell(id, regions) is some(spell) and not on_machine.outlasts(spell)
+fn shows_regions_cost(
+  slow: SlowReports,
+  contest: Contest,
+  id: Int,
+  machines: Trails,
+  regions: Trails,
+) -> Bool {
+  if contest.is_taken_by_worker(id) { return false }
+  on_machine =
+    machines.spell_at(slow.worker_of(id).machine, slow.reports[id].position) else return true
+  slow.region_spell(id, regions) is some(spell) and not on_machine.outlasts(spell)
 }
 
 // How slow a region got while it was away from some machine.
@@ -71,17 +79,17 @@ data Elsewhere { over_usual: F32?, over_region: F32 }
 
 // A region's cost may change, so other machines in the same step are the best guide to it. With
 // none, other steps are believed if the whole machine is slow.
-fn SlowReports.standing_of(
-  self,
+fn standing_of(
+  slow: SlowReports,
   id: Int,
   elsewhere: Elsewhere,
   machines: Trails,
   regions: Trails,
 ) -> Standing {
-  (own, machine) = (@reports[id].slowness, @worker_of(id).machine)
+  (own, machine) = (slow.reports[id].slowness, slow.worker_of(id).machine)
   if is_slow_beside(own.over_region, elsewhere.over_region) { return :beyond_region }
 
-  on_machine = machines.spell_at(machine, @reports[id].position)
+  on_machine = machines.spell_at(machine, slow.reports[id].position)
   if elsewhere.over_usual is some(reached) {
     if own.is_shared or not is_slow_beside(own.over_usual, reached) { return :within_region }
     return if on_machine is none { :unknown } else { :beyond_region }
@@ -89,9 +97,9 @@ fn SlowReports.standing_of(
 
   // It has hardly left this machine, so it may just be spread over several slow ones.
   narrower = on_machine else return :unknown
-  wider = @region_spell(id, regions) else panic("a costly region's report is in a spell")
+  wider = slow.region_spell(id, regions) else panic("a costly region's report is in a spell")
   is_just_the_region = wider.goes_beyond(machine)
-    and not narrower.goes_beyond(@region_of(id))
+    and not narrower.goes_beyond(slow.region_of(id))
     and not narrower.outlasts(wider)
   if is_just_the_region { :within_region } else { :unknown }
 }
@@ -100,10 +108,10 @@ fn SlowReports.standing_of(
 data Peak { position: Int, ratio: F32 }
 
 // Returns them from the highest.
-fn SlowReports.peaks(self, ids: [Int], ratio: fn(Slowness) -> F32) -> List<Peak> {
+fn peaks_of(slow: SlowReports, ids: [Int], ratio: fn(Slowness) -> F32) -> List<Peak> {
   var peaks = List<Peak>()
   for id in ids {
-    next = Peak { position: @reports[id].position, ratio: ratio(@reports[id].slowness) }
+    next = Peak { position: slow.reports[id].position, ratio: ratio(slow.reports[id].slowness) }
     if edit peaks.last() is some(last) and last.position == next.position {
       last.ratio = max(last.ratio, next.ratio)
     } else {

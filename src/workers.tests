@@ -4,6 +4,7 @@ import ./analysis
 import ./fit { Fit }
 import ./made_up { Fault, Run, plain, step_reports, verdicts_on }
 import ./replies { whole_run }
+import ./report { Name, Timing }
 import ./selection
 import ./state { State }
 
