@@ -1,10 +1,12 @@
 // The last word on which regions are costly. Spells are weighed one against another, so a worker's
 // slowness at another time goes unnoticed there, and so does slowness that several workers share.
-part of workers
+import ./contest { Contest }
+import ./slow_reports { SlowReport }
+import ./spells { max_gap, min_steps }
 
 // Whether each worker that a region was slow on had a spell with at least as many slow steps in
 // regions that aren't costly.
-spec fn was_only_passing(region: u32, reports: [SlowReport], costly: Set<u32>) -> Bool {
+pub spec fn was_only_passing(region: u32, reports: [SlowReport], costly: Set<u32>) -> Bool {
   every each in reports {
     if each.region == region {
       has_spell_outside(
@@ -44,6 +46,7 @@ spec fn count_cleared(own: [SlowReport], costly: Set<u32>) -> Int {
 
 // Follows one worker's slow steps. Its alibi is the most that any one spell had with cleared
 // regions. Spells aren't added up, or in a long and noisy run every worker would have an alibi.
+// It counts a step at a time, and not by `spells_in`, so that it can be proved to match `is_spell`.
 data Streak { last_position: Int = 0, length: Int = 0, with_cleared: Int = 0, alibi: Int = 0 }
 
 fn Streak.with_step(self, position: Int, is_cleared: Bool) -> Streak {
@@ -93,7 +96,7 @@ proof fn streak_follows(
 // Returns the costly regions, as positions in the slow reports' `regions`. They're those that kept
 // a spell, less each one whose workers were all just as slow with regions that aren't costly. One
 // that's cleared may in turn clear others.
-fn costly_regions(reports: [SlowReport], contest: Contest) -> Set<u32> {
+pub fn costly_regions(reports: [SlowReport], contest: Contest) -> Set<u32> {
   claim every region in result { not was_only_passing(region, reports, result) }
 
   var costly = Set<u32>()

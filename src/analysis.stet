@@ -1,8 +1,9 @@
 // Works out everything in a summary from the saved steps. Nothing is cached, so a late report or a
 // restart needs no special handling. The steps are read twice, and only one is in memory at a time.
-import ./blame { Evidence, Observations, Verdict }
+import ./blame { Verdict }
 import ./crews { Crews }
 import ./culprits { Culprit }
+import ./evidence { Evidence, Observations }
 import ./excess { ExcessLog, has_excess }
 import ./fit { is_out_of_proportion, upper_median }
 import ./ledger { Ledger }
@@ -50,7 +51,7 @@ pub type Analysis {
   claim @savings.replacing <= @counted.sum(step => time_out_of_proportion(step))
   // **A region isn't costly for passing through slow workers.**
   claim every name: Name {
-    if @ledger.charges.has(:region(name)) { @evidence.workers.has_slowness_of_its_own(name) }
+    if @ledger.charges.has(:region(name)) { @evidence.has_slowness_of_its_own(name) }
   }
   // **Rebalancing never promises more than a perfect balance would save.**
   claim 0 <= @savings.rebalancing <= @savings.limit
@@ -152,7 +153,7 @@ fn Analysis.add_step(edit self, number: Number, timings: [Timing]) {
   prove (@counted + [timings]).sum(step => time_out_of_proportion(step))
     == allowed + time_out_of_proportion(timings)
   position = @complete
-  verdict = @evidence.judge(position, timings)
+  verdict = blame.judge(@evidence, position, timings)
   shares = @ledger.add_step(position, timings, verdict)
   @excesses.add_step(number, timings, verdict, shares)
   @crews.add_step(position, timings, verdict, @evidence)

@@ -1,10 +1,9 @@
 // Decides why a worker took longer than the usual cost of its load.
+import ./evidence { Clues, Evidence }
 import ./fit { Fit, is_in_proportion }
 import ./report { Name, Rank, Timing }
-import ./slow_reports { SlowReports }
-import ./slowness
-import ./trails { PacedReport, Spell, TrailLog, Trails }
-import ./workers { Finding, Findings }
+import ./trails { Spell }
+import ./workers { WorkerFinding }
 
 // `undecided` is for slowness that fits a machine and its region equally well, and `noise` is for
 // an overrun that's small or doesn't last.
@@ -25,7 +24,7 @@ fn case_against(spell: read Spell?, partner: Name, partners_spell: read Spell?) 
 }
 
 // A machine answers for any one of its workers.
-fn with_worker(machine: Case, worker: Finding) -> Case {
+fn with_worker(machine: Case, worker: WorkerFinding) -> Case {
   :slow(is_steady) = worker else return machine
   if is_steady or machine is :steady { :steady } else { :intermittent }
 }
@@ -34,57 +33,6 @@ fn weigh(machine: Case, region: Case) -> Cause {
   if machine.strength > region.strength { return :machine }
   if region.strength > machine.strength { return :region }
   if machine is :no_spell { :noise } else { :undecided }
-}
-
-pub type Observations {
-  machines: TrailLog = TrailLog(),
-  regions: TrailLog = TrailLog(),
-  slow: SlowReports = SlowReports(),
-  pub readonly steps: ProofOnly<List<List<Timing>>> = proof_only([]),
-}
-
-pub fn Observations.new() -> Observations { Observations {} }
-
-pub fn Observations.observe(edit self, position: Int, timings: [Timing]) {
-  claim @steps == old @steps + [timings]
-
-  @steps = proof_only(@steps + [timings])
-  fit = Fit.of(timings)
-  on_machines = timings.map(each => PacedReport {
-    name: each.machine,
-    partner: each.region,
-    pace: fit.pace(each),
-  })
-
-  @machines.observe(position, on_machines)
-  @regions.observe(position, on_machines.map(each => PacedReport {
-    ..each,
-    name: each.partner,
-    partner: each.name,
-  }))
-
-  paces = on_machines.map(each => each.pace)
-  measured = slowness.measure(timings, paces, fit)
-  for rank, timing in timings {
-    @slow.observe(position, rank, timing, paces[rank], measured[rank])
-  }
-}
-
-pub type Evidence {
-  pub readonly machines: Trails,
-  pub readonly regions: Trails,
-  pub readonly workers: Findings,
-  pub readonly steps: ProofOnly<List<List<Timing>>>,  // all that it was drawn from
-}
-
-// Observe every step first, since a later one can explain an earlier one.
-pub fn Evidence.of(take observed: Observations) -> Evidence {
-  claim result.steps == old observed.steps
-
-  Observations { machines: machine_log, regions: region_log, slow, steps } = take observed
-  (machines, regions) = (Trails.of(machine_log), Trails.of(region_log))
-  findings = Findings.of(slow, machines, regions)
-  Evidence { machines: findings.excusing(machines), regions, workers: findings, steps }
 }
 
 // `causes` is in the order of the timings.
@@ -100,37 +48,33 @@ pub spec fn Verdict.is_fair_to(self, timings: [Timing]) -> Bool {
   }
 }
 
-pub fn Evidence.judge(self, position: Int, timings: [Timing]) -> Verdict {
+pub fn judge(evidence: Evidence, position: Int, timings: [Timing]) -> Verdict {
   claim result.is_fair_to(timings)
   claim every worker in timings {
     if is_in_proportion(worker, timings) { result.fit.pace(worker) is :usual }
   }
 
   claim every at, worker in timings {
-    if result.causes[at] is :region { @workers.has_slowness_of_its_own(worker.region) }
+    if result.causes[at] is :region { evidence.has_slowness_of_its_own(worker.region) }
   }
 
   fit = Fit.of(timings)
   causes = List.filled_by(timings.size, rank => if fit.pace(timings[rank]) is :usual {
     Cause.noise
   } else {
-    @explain(position, rank, timings[rank])
+    explain(evidence, position, rank, timings[rank])
   })
 
   Verdict { fit, causes }
 }
 
-fn Evidence.explain(self, position: Int, rank: Rank, timing: Timing) -> Cause {
-  claim if result is :region { @workers.has_slowness_of_its_own(timing.region) }
+fn explain(evidence: Evidence, position: Int, rank: Rank, timing: Timing) -> Cause {
+  claim if result is :region { evidence.has_slowness_of_its_own(timing.region) }
 
-  (worker, standing) = @workers.about(position, rank)
-  on_machine = if standing is :within_region {
-    none
-  } else {
-    @machines.spell_at(timing.machine, position)
-  }
-
-  in_region = @regions.spell_at(timing.region, position)
+  Clues { worker, standing, machine_spell: on_machine } =
+    evidence.clues(position, rank, timing.machine)
+  in_region = evidence.regions.spell_at(timing.region, position)
+  region = evidence.region_finding(timing.region, in_region)
   cause = weigh(
     with_worker(case_against(on_machine, timing.region, in_region), worker),
     case_against(in_region, timing.machine, on_machine),
@@ -138,10 +82,9 @@ fn Evidence.explain(self, position: Int, rank: Rank, timing: Timing) -> Cause {
 
   if cause is :noise and worker is :lasting {
     :undecided
-  } else if in_region is some(spell) and @workers.is_passing(timing.region, spell) {
+  } else if region is :passing {
     sparing_region(worker, cause)
-  } else if cause is :region
-      and (standing is :beyond_region or not @workers.is_costly(timing.region)) {
+  } else if cause is :region and (standing is :beyond_region or region is not :costly) {
     :undecided
   } else {
     cause
@@ -149,7 +92,7 @@ fn Evidence.explain(self, position: Int, rank: Rank, timing: Timing) -> Cause {
 }
 
 // The cause for a report whose region was only passing through slow workers.
-table sparing_region(worker: Finding, cause: Cause) -> Cause {
+table sparing_region(worker: WorkerFinding, cause: Cause) -> Cause {
   :slow(_)               | _       => :machine
   :suspected or :lasting | :region => :undecided
   :nothing               | :region => :noise

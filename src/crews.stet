@@ -1,5 +1,6 @@
 // Counts how many of a slow machine's workers are slow, over the steps in which it was blamed.
-import ./blame { Evidence, Verdict }
+import ./blame { Verdict }
+import ./evidence { Evidence }
 import ./report { Name, Rank, Timing }
 
 data Member {
@@ -43,12 +44,9 @@ pub fn Crews.add_step(
     member.steps += 1
     if cause is :noise { continue }
 
-    (finding, standing) = evidence.workers.about(position, rank)
-    if cause is :machine and finding is :slow(_) { member.is_at_fault = true }
-    if standing is not :within_region
-        and evidence.machines.spell_at(timing.machine, position) is not none {
-      member.shared_steps += 1
-    }
+    clues = evidence.clues(position, rank, timing.machine)
+    if cause is :machine and clues.worker is :slow(_) { member.is_at_fault = true }
+    if clues.machine_spell is not none { member.shared_steps += 1 }
   }
 }
 

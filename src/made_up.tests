@@ -4,7 +4,8 @@
 // Some tests pin a seed that once showed a bug. So a change here has to leave each seed's run as it
 // is, down to the order in which numbers are drawn.
 import random
-import ./blame { Evidence, Observations, Verdict }
+import ./blame { Verdict }
+import ./evidence { Evidence, Observations }
 import ./report { Report, Timing }
 import ./state { State }
 
@@ -158,5 +159,5 @@ pub fn verdicts_on(steps: [List<Timing>]) -> List<Verdict> {
   for position, timings in steps { observed.observe(position, timings) }
 
   evidence = Evidence.of(observed)
-  List.filled_by(steps.size, position => evidence.judge(position, steps[position]))
+  List.filled_by(steps.size, position => blame.judge(evidence, position, steps[position]))
 }

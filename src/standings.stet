@@ -1,6 +1,11 @@
 // How much slowness a costly region accounts for. Spells only show that it was slow, so this
 // compares how slow it was on each machine.
-part of workers
+import ./contest { Contest }
+import ./fit { is_slow_beside }
+import ./slow_reports { Ids, SlowReports }
+import ./slowness { Slowness }
+import ./spells { min_steps }
+import ./trails { Trails }
 
 // How a slow report compares with what its region costs on other machines.
 pub type Standing =
@@ -8,8 +13,8 @@ pub type Standing =
   | within_region  // Its region accounts for it, so it's no evidence against its machine.
   | beyond_region  // Its worker had a spell of being slow even for its region.
 
-// Returns one for each report, in order.
-fn standings_of(
+// Returns one for each slow report, by id.
+pub fn of_reports(
   slow: SlowReports,
   contest: Contest,
   costly: Set<u32>,
@@ -49,12 +54,12 @@ fn standings_of(
 
 // Takes what the regions account for out of the evidence against machines. Otherwise a few costly
 // regions side by side would give a spell to each machine that they visit.
-pub fn Findings.excusing(self, take machines: Trails) -> Trails {
+pub fn excusing(take machines: Trails, slow: SlowReports, standings: [Standing]) -> Trails {
   var log = machines.into_log()
-  for id, each in @slow.reports {
-    if @standings[id] is not :within_region { continue }
-    worker = @slow.worker_of(id)
-    log.excuse(worker.machine, @slow.region_of(id), each.position, worker.rank)
+  for id, each in slow.reports {
+    if standings[id] is not :within_region { continue }
+    worker = slow.worker_of(id)
+    log.excuse(worker.machine, slow.region_of(id), each.position, worker.rank)
   }
 
   Trails.of(log)

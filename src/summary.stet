@@ -74,7 +74,7 @@ fn costliest(found: Analysis) -> List<MapEntry<Culprit, Charge>> {
   }
 
   claim every row in result {
-    if row.key is :region(name) { found.evidence.workers.has_slowness_of_its_own(name) }
+    if row.key is :region(name) { found.evidence.has_slowness_of_its_own(name) }
   }
 
   var charges = found.ledger.charges.entry_list()

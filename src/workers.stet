@@ -1,88 +1,46 @@
 // Follows the slowness of single workers, which a machine's own spells miss unless most of its
 // workers share it.
-part alibis, standings
-
 import ./contest { Contest }
-import ./fit { is_slow_beside }
-import ./report { Name, Rank }
+import ./report { Name }
 import ./slow_reports { Ids, SlowReport, SlowReports }
-import ./slowness { Slowness }
-import ./spells { max_gap, min_steps }
-import ./trails { Spell, Trails }
+import ./spells { min_steps }
+import ./trails { Trails }
 import ./witnesses { Witness }
 
 // What a report shows about its worker.
-pub type Finding =
+pub type WorkerFinding =
   | nothing
   | suspected  // It was just as slow with other regions, but the fault may yet be theirs.
   | lasting    // It had a spell outside any costly region's, but the fault may not be its own.
   | slow(is_steady: Bool)
 
-pub type Findings {
-  slow: SlowReports,
-  contest: Contest,
-  findings: List<Finding>,    // by id
-  costly: Set<u32>,           // positions in `slow.regions`
-  borne_out: Set<Name>,       // the machines that have a worker at fault, with enough witnesses
-  standings: List<Standing>,  // in the order of `slow.reports`
-}
-  claim every region in @costly { not was_only_passing(region, @slow.reports, @costly) }
-
-// Whether a region was slow on a worker that wasn't just as slow with regions that aren't costly.
-pub spec fn Findings.has_slowness_of_its_own(self, region: Name) -> Bool {
-  @slow.regions.position(region) is some(at)
-    and not was_only_passing(u32(at), @slow.reports, @costly)
+pub type WorkerFindings {
+  findings: List<WorkerFinding>,  // by id
+  borne_out: Set<Name>,           // the machines that have a worker at fault, with enough witnesses
 }
 
-pub fn Findings.of(take slow: SlowReports, machines: Trails, regions: Trails) -> Findings {
-  contest = Contest.of(slow, regions)
-  (findings, borne_out) = judge_workers(slow, contest, regions)
-  costly = costly_regions(slow.reports, contest)
-  standings = standings_of(slow, contest, costly, machines, regions)
-  Findings { slow, contest, findings, costly, borne_out, standings }
-}
-
-pub fn Findings.about(self, position: Int, rank: Rank) -> (Finding, Standing) {
-  id = @slow.find(position, rank) else return (:nothing, :unknown)
-  (@findings[id], @standings[id])
-}
-
-// Whether a region only had this spell because it was passing through slow workers.
-pub fn Findings.is_passing(self, region: Name, spell: Spell) -> Bool {
-  @slow.regions.position(region) is some(at) and @contest.is_passing(u32(at), spell)
-}
-
-pub fn Findings.is_costly(self, region: Name) -> Bool {
-  claim if result { @has_slowness_of_its_own(region) }
-
-  @slow.regions.position(region) is some(at) and @costly.has(u32(at))
-}
+pub fn WorkerFindings.of_report(self, id: Int) -> WorkerFinding { @findings[id] }
 
 // Whether one of a machine's workers is at fault, on enough steps of its own to confirm that.
-pub fn Findings.is_borne_out(self, machine: Name) -> Bool { @borne_out.has(machine) }
+pub fn WorkerFindings.is_borne_out(self, machine: Name) -> Bool { @borne_out.has(machine) }
 
 // The strongest finding that applies to a report is the one that it gets.
-table finding_for(of_fault: Finding?, is_lasting: Bool, is_taken: Bool) -> Finding {
+table finding_for(of_fault: WorkerFinding?, is_lasting: Bool, is_taken: Bool) -> WorkerFinding {
   some(found) | _     | _     => found
   none        | true  | _     => :lasting
   none        | false | true  => :suspected
   none        | false | false => :nothing
 }
 
-// Returns each report's finding, and the machines that have a worker at fault with enough
-// witnesses.
-fn judge_workers(
-  slow: SlowReports,
-  contest: Contest,
-  regions: Trails,
-) -> (List<Finding>, Set<Name>) {
+pub fn WorkerFindings.of(slow: SlowReports, contest: Contest, regions: Trails) -> WorkerFindings {
   excused = taken_from_each_region(slow, contest)
-  var of_faults: List<Finding?> = List.filled(slow.reports.size, none), borne_out = Set<Name>()
+  var of_faults: List<WorkerFinding?> = List.filled(slow.reports.size, none)
+  var borne_out = Set<Name>()
   for taken in slow.by_worker(id => contest.is_taken_by_worker(id)) {
     telling = telling_among(taken, slow, contest, regions, excused)
     if not is_at_fault(telling, slow, regions) { continue }
     for spell in slow.spells_among(taken) {
-      finding = Finding.slow(slow.is_steady(spell))
+      finding = WorkerFinding.slow(slow.is_steady(spell))
       for id in spell { of_faults[id] = finding }
     }
 
@@ -96,7 +54,7 @@ fn judge_workers(
     slow.reports.size,
     id => finding_for(of_faults[id], lasting[id], contest.is_taken_by_worker(id)),
   )
-  (findings, borne_out)
+  WorkerFindings { findings, borne_out }
 }
 
 // Returns whether each report is in a spell that its worker had outside the regions' kept spells.
