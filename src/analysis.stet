@@ -2,7 +2,6 @@
 // restart needs no special handling. The steps are read twice, and only one is in memory at a time.
 import ./blame { Verdict }
 import ./crews { Crews }
-import ./culprits { Culprit }
 import ./evidence { Evidence, Observations }
 import ./excess { ExcessLog, has_excess }
 import ./fit { is_out_of_proportion, upper_median }
@@ -180,23 +179,6 @@ pub fn Analysis.usual_line(self) -> (i128, i128) {
   require not @lines.is_empty()
 
   (upper_median(@lines.map(line => line.0)), upper_median(@lines.map(line => line.1)))
-}
-
-// Blame is confirmed if the slowness showed with partners that have kept the usual pace elsewhere,
-// for five steps beyond any one of them. Until then, a machine may just have been given all of a
-// dense core.
-pub fn Analysis.is_confirmed(self, culprit: Culprit, partners: [Name]) -> Bool {
-  partners.size > 1 and match culprit {
-    :machine(name) => {
-      // A worker isn't found at fault until its regions have run normally on other workers.
-      has_control = @crews.of_machine(name).is_partly_slow()
-        or partners.any(region => @evidence.regions.is_shown_healthy_without(region, name))
-      (@evidence.workers.is_borne_out(name) and has_control)
-        or @evidence.machines.slowed_healthy_partners(name, @evidence.regions)
-    }
-    :region(name) => @evidence.regions.slowed_healthy_partners(name, @evidence.machines)
-    :load(_) | :undecided(_, _) => false
-  }
 }
 
 // Returns the rows that `noise` lists.

@@ -1,6 +1,7 @@
 // The reply that names the costliest stragglers, and says what could be saved.
 import unicode
 import ./analysis { Analysis, analyze }
+import ./confirmation
 import ./crews { Crew }
 import ./culprits { Culprit, Kind }
 import ./ledger { Charge }
@@ -126,12 +127,9 @@ fn evidence(found: Analysis, culprit: Culprit, charge: Charge) -> Text {
   }
 
   count = charge.partners.size
-  certainty = if found.is_confirmed(culprit, charge.partners.keys()) {
-    "confirmed"
-  } else {
-    "unconfirmed"
-  }
-
+  is_confirmed =
+    confirmation.is_confirmed(culprit, charge.partners.keys(), found.evidence, found.crews)
+  certainty = if is_confirmed { "confirmed" } else { "unconfirmed" }
   match culprit {
     :machine(name) => {
       workers = slow_part(found.crews.of_machine(name))

@@ -214,12 +214,12 @@ pub fn Trails.may_be_slow_itself(self, name: Name, excused: Int) -> Bool {
   is_most(all.behind - excused, all.total - excused)
 }
 
-// Whether `name` had spells that took in those of its partners that run normally elsewhere, and for
-// enough steps. They're counted together, since any one of them may have stayed for just a step,
-// and lagged by chance.
-pub fn Trails.slowed_healthy_partners(self, name: Name, partners: Trails) -> Bool {
-  trail = @by_name.get(name) else return false
-  telling = trail.spells.flat_map(spell => {
+// Returns the reports in which `name` was behind with partners that run normally elsewhere, from
+// the spells that took in those partners. They're counted together, since any one of them may have
+// stayed for just a step, and lagged by chance.
+pub fn Trails.witnesses_against(self, name: Name, partners: Trails) -> List<Witness> {
+  trail = @by_name.get(name) else return []
+  trail.spells.flat_map(spell => {
     healthy = spell.partners.among(each => partners.is_shown_healthy_without(each, name))
     if not healthy.shows_slowness() { return List<Witness>() }
     spell.marks
@@ -229,6 +229,4 @@ pub fn Trails.slowed_healthy_partners(self, name: Name, partners: Trails) -> Boo
       )
       .map(each => Witness { position: each.position, partner: each.partner })
   })
-
-  witnesses.are_enough(telling)
 }
