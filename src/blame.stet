@@ -1,7 +1,9 @@
-// Decides why a worker took longer than the usual cost of its load.
-import ./evidence { Clues, Evidence }
+// Decides why a worker took longer than the usual cost of its load. evidence.stet lists the stages
+// that come before this one.
+import ./evidence { Evidence, RegionFinding }
 import ./fit { Fit, is_in_proportion }
 import ./report { Name, Rank, Timing }
+import ./standings { Standing }
 import ./trails { Spell }
 import ./workers { WorkerFinding }
 
@@ -29,10 +31,36 @@ fn with_worker(machine: Case, worker: WorkerFinding) -> Case {
   if is_steady or machine is :steady { :steady } else { :intermittent }
 }
 
-fn weigh(machine: Case, region: Case) -> Cause {
+// Which of the two has the stronger case against it. With `neither`, there's no case at all.
+type Lead = machine | region | both | neither
+
+fn weigh(machine: Case, region: Case) -> Lead {
   if machine.strength > region.strength { return :machine }
   if region.strength > machine.strength { return :region }
-  if machine is :no_spell { :noise } else { :undecided }
+  if machine is :no_spell { :neither } else { :both }
+}
+
+// The first row that fits gives the cause.
+table cause_for(
+  lead: Lead,
+  worker: WorkerFinding,
+  region: RegionFinding,
+  standing: Standing,
+) -> Cause {
+  // A passing spell was the doing of slow workers, so it can't outweigh one of them.
+  _        | :slow(_) | :passing | _              => :machine
+  :machine | _        | _        | _              => :machine
+  :both    | _        | _        | _              => :undecided
+  // A costly region doesn't answer for a worker that's slow even for that region.
+  :region  | _        | :costly  | :beyond_region => :undecided
+  :region  | _        | :costly  | _              => :region
+  // Without the passing spell, nothing at all points to this report.
+  :region  | :nothing | :passing | _              => :noise
+  // The region can't be called costly, but its worker hasn't been shown to be at fault either.
+  :region  | _        | _        | _              => :undecided
+  // A worker's spell is too long for noise, even if nothing shows whose fault it is.
+  :neither | :lasting | _        | _              => :undecided
+  :neither | _        | _        | _              => :noise
 }
 
 // `causes` is in the order of the timings.
@@ -71,30 +99,13 @@ pub fn judge(evidence: Evidence, position: Int, timings: [Timing]) -> Verdict {
 fn explain(evidence: Evidence, position: Int, rank: Rank, timing: Timing) -> Cause {
   claim if result is :region { evidence.has_slowness_of_its_own(timing.region) }
 
-  Clues { worker, standing, machine_spell: on_machine } =
-    evidence.clues(position, rank, timing.machine)
-  in_region = evidence.regions.spell_at(timing.region, position)
-  region = evidence.region_finding(timing.region, in_region)
-  cause = weigh(
-    with_worker(case_against(on_machine, timing.region, in_region), worker),
-    case_against(in_region, timing.machine, on_machine),
+  clues = evidence.clues(position, rank, timing.machine)
+  region_spell = evidence.regions.spell_at(timing.region, position)
+  lead = weigh(
+    with_worker(case_against(clues.machine_spell, timing.region, region_spell), clues.worker),
+    case_against(region_spell, timing.machine, clues.machine_spell),
   )
 
-  if cause is :noise and worker is :lasting {
-    :undecided
-  } else if region is :passing {
-    sparing_region(worker, cause)
-  } else if cause is :region and (standing is :beyond_region or region is not :costly) {
-    :undecided
-  } else {
-    cause
-  }
-}
-
-// The cause for a report whose region was only passing through slow workers.
-table sparing_region(worker: WorkerFinding, cause: Cause) -> Cause {
-  :slow(_)               | _       => :machine
-  :suspected or :lasting | :region => :undecided
-  :nothing               | :region => :noise
-  _                      | _       => cause
+  region = evidence.region_finding(timing.region, region_spell)
+  cause_for(lead, clues.worker, region, clues.standing)
 }
