@@ -100,6 +100,9 @@ fn try_to_save(batch: [MapEntry<StepKey, List<Report>>]) -> Int {
   tasks.isolated(count_frozen: false, () => database.change(rules.no_caller(), (state, _) => {
     var recorded = 0
     for step in batch {
+      // `record` checks that each report is for this step, which guards the saved data. That's one
+      // comparison for each report, and it goes through them all anyway to add them.
+      // allow(slow-guard): it costs little beside saving the same reports
       if state.record(step.key, step.value) { recorded += step.value.size }
     }
 
