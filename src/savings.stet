@@ -50,63 +50,73 @@ pub fn estimate(timings: [Timing], verdict: Verdict) -> Savings {
   claim result.rebalancing == end - end_after_rebalancing(timings, verdict, false)
   claim result.both == end - end_after_rebalancing(timings, verdict, true)
 
-  var slowest = i128(0), computing = i128(0), all_work = i128(0)
-  for at, timing in timings {
-    invariant computing == timings[..at].sum(each => each.compute) and computing <= slowest * at
-    invariant if at == 0 {
-      slowest == 0
-    } else {
-      timings[..at].any(each => each.compute == slowest)
-    }
+  proof replacing_is_bounded(timings, verdict)
+  proof uneven_work_ends_at_mean(timings, verdict)
+  proof mean_is_bounded(timings)
 
-    invariant every each in timings[..at] { each.compute <= slowest }
-    invariant all_work == range_list(0, at).sum(rank => movable_work(timings, verdict, rank))
-
-    slowest = max(slowest, timing.compute)
-    computing += timing.compute
-    all_work += work(timing, verdict.causes[at], verdict.fit)
+  works = movable_works(timings, verdict)
+  actual = ends_of(timings, verdict, works, is_replaced: false)
+  replaced = ends_of(timings, verdict, works, is_replaced: true)
+  Savings {
+    rebalancing: actual.slowest - actual.rebalanced,
+    replacing: actual.slowest - replaced.slowest,
+    both: actual.slowest - replaced.rebalanced,
+    limit: actual.slowest - actual.mean,
   }
+}
 
-  fair_share = all_work / timings.size
-  var repaired_computing = i128(0)
-  var rebalanced = i128(0), replaced = i128(0), with_both = i128(0)
-  spec share = even_share(timings, verdict)
-  spec repaired_times = times(timings, verdict, true)
-  spec rebalanced_times = times_with(share, timings, verdict, false)
-  spec times_with_both = times_with(share, timings, verdict, true)
-  prove fair_share == share and slowest == slowest_time(timings)
-  for at, timing in timings {
-    invariant repaired_computing == repaired_times[..at].sum()
-    invariant replaced == longest(repaired_times[..at])
-    invariant rebalanced == longest(rebalanced_times[..at])
-    invariant with_both == longest(times_with_both[..at])
+// When a step's slowest worker finishes, when they'd all finish together, and when the slowest
+// would if each had a fair share of the work.
+data Ends { slowest: i128, mean: i128, rebalanced: i128 }
 
-    cause = verdict.causes[at]
-    own_work = work(timing, cause, verdict.fit)
-    rebalanced = max(rebalanced, time_for(fair_share, own_work, timing.compute, cause))
-    repaired = if cause is :machine {
-      verdict.fit.usual_cost(timing.particles)
+fn ends_of(timings: [Timing], verdict: Verdict, works: [i128], is_replaced: Bool) -> Ends {
+  proved require not timings.is_empty() and are_movable_works(works, timings, verdict)
+  claim result.slowest == longest(times(timings, verdict, is_replaced))
+  claim result.mean == mean_of(times(timings, verdict, is_replaced))
+  claim result.rebalanced == end_after_rebalancing(timings, verdict, is_replaced)
+
+  finishes = List.filled_by(
+    timings.size,
+    rank => if is_replaced and verdict.causes[rank] is :machine {
+      verdict.fit.usual_cost(timings[rank].particles)
     } else {
-      i128(timing.compute)
-    }
+      i128(timings[rank].compute)
+    },
+  )
 
-    replaced = max(replaced, repaired)
-    with_both = max(with_both, time_for(fair_share, own_work, repaired, cause))
-    repaired_computing += repaired
-  }
+  fair_share = works.sum() / works.size
+  with_fair_share = List.filled_by(
+    timings.size,
+    rank => time_for(fair_share, works[rank], finishes[rank], verdict.causes[rank]),
+  )
+  prove exact(finishes) == times(timings, verdict, is_replaced)
+  prove fair_share == even_share(timings, verdict)
+  prove exact(with_fair_share) == times_with(fair_share, timings, verdict, is_replaced)
 
   // Rebalancing only moves work around, so it's never credited with beating the mean. Nor would
   // anyone keep it if it made the step longer.
-  mean = (computing + timings.size - 1) / timings.size
-  repaired_mean = (repaired_computing + timings.size - 1) / timings.size
-  proof replacing_is_bounded(timings, verdict)
-  proof uneven_work_ends_at_mean(timings, verdict)
-  Savings {
-    rebalancing: slowest - min(max(rebalanced, mean), slowest),
-    replacing: slowest - replaced,
-    both: slowest - min(max(with_both, repaired_mean), replaced),
-    limit: slowest - mean,
+  slowest = latest(finishes)
+  mean = (finishes.sum() + finishes.size - 1) / finishes.size
+  Ends { slowest, mean, rebalanced: min(max(latest(with_fair_share), mean), slowest) }
+}
+
+fn latest(finishes: [i128]) -> i128 {
+  claim result == longest(exact(finishes))
+
+  var last = i128(0)
+  for at, finish in finishes {
+    invariant last == longest(exact(finishes)[..at])
+
+    last = max(last, finish)
   }
+
+  last
+}
+
+fn movable_works(timings: [Timing], verdict: Verdict) -> List<i128> {
+  claim are_movable_works(result, timings, verdict)
+
+  List.filled_by(timings.size, rank => work(timings[rank], verdict.causes[rank], verdict.fit))
 }
 
 // Returns the part of a worker's time that rebalancing would swap for a fair share.

@@ -9,6 +9,8 @@ pub spec fn longest(times: [Int]) -> Int {
   max(longest(times[..times.size - 1]), last)
 }
 
+spec fn exact(times: [i128]) -> [Int] { times.map(each => Int(each)) }
+
 // This rounds up.
 spec fn mean_of(times: [Int]) -> Int {
   if times.size == 0 { 0 } else { (times.sum() + times.size - 1) / times.size }
@@ -72,6 +74,10 @@ spec fn movable_work(timings: [Timing], verdict: Verdict, rank: Int) -> Int {
   if has_overhead { max(usual, with_overhead) } else { usual }
 }
 
+spec fn are_movable_works(works: [i128], timings: [Timing], verdict: Verdict) -> Bool {
+  exact(works) == range_list(0, timings.size).map(rank => movable_work(timings, verdict, rank))
+}
+
 spec fn even_share(timings: [Timing], verdict: Verdict) -> Int {
   if timings.size == 0 { return 0 }
   range_list(0, timings.size).sum(rank => movable_work(timings, verdict, rank)) / timings.size
@@ -95,6 +101,15 @@ spec fn time_with(
   if may_stretch and own_work > 0 { share * time / own_work } else { time - own_work + share }
 }
 
+proof fn mean_is_bounded(timings: [Timing]) {
+  require timings.size > 0
+  claim mean_time(timings) <= slowest_time(timings)
+  claim mean_time(timings) * timings.size >= timings.sum(each => each.compute)
+  claim any each in timings { each.compute == slowest_time(timings) }
+
+  prove timings.sum(each => each.compute) <= slowest_time(timings) * timings.size
+}
+
 proof fn replacing_is_bounded(timings: [Timing], verdict: Verdict) {
   require verdict.is_fair_to(timings)
   claim times(timings, verdict, false) == timings.map(each => Int(each.compute))
@@ -108,6 +123,8 @@ proof fn replacing_is_bounded(timings: [Timing], verdict: Verdict) {
   claim every worker in timings {
     if is_in_proportion(worker, timings) { end_after_replacing(timings, verdict) >= worker.compute }
   }
+
+  claim end_after_replacing(timings, verdict) >= slowest_in_proportion(timings)
 
   prove every rank, worker in timings {
     times(timings, verdict, true)[rank] <= times(timings, verdict, false)[rank]
