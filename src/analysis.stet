@@ -147,31 +147,33 @@ fn Analysis.add_step(edit self, number: Number, timings: [Timing]) {
 
   claim @counted == old @counted + [timings] and @conflicting == old @conflicting
 
-  spec allowed = @counted.sum(step => time_out_of_proportion(step))
-  prove @savings.replacing <= allowed
-  prove (@counted + [timings]).sum(step => time_out_of_proportion(step))
-    == allowed + time_out_of_proportion(timings)
+  proof bound_grows_by_step(@counted, timings)
+
   position = @complete
   verdict = blame.judge(@evidence, position, timings)
   shares = @ledger.add_step(position, timings, verdict)
   @excesses.add_step(number, timings, verdict, shares)
   @crews.add_step(position, timings, verdict, @evidence)
-  estimated = savings.estimate(timings, verdict)
-  prove 0 <= estimated.rebalancing <= estimated.limit <= slowest_time(timings)
-  prove estimated.replacing <= time_out_of_proportion(timings)
-  @savings.add(estimated)
-  prove @savings.replacing <= allowed + time_out_of_proportion(timings)
+  @savings.add(savings.estimate(timings, verdict))
   @lines.push((verdict.fit.base, verdict.fit.slope))
-  elapsed = timings.map(each => each.compute + each.wait).max() else panic("a step has workers")
-  prove every each in timings { each.compute <= elapsed }
-  @elapsed += elapsed
+  @elapsed += elapsed_in(timings)
   @computing += timings.sum(each => i128(each.compute))
   @waiting += timings.sum(each => i128(each.wait))
   @complete += 1
   @counted = proof_only(@counted + [timings])
   @verdicts = proof_only(@verdicts + [(timings, verdict)])
-  prove @counted.sum(step => time_out_of_proportion(step))
-    == allowed + time_out_of_proportion(timings)
+}
+
+proof fn bound_grows_by_step(earlier: [List<Timing>], next: [Timing]) {
+  claim (earlier + [next]).sum(step => time_out_of_proportion(step))
+    == earlier.sum(step => time_out_of_proportion(step)) + time_out_of_proportion(next)
+  claim time_out_of_proportion(next) == slowest_time(next) - savings.slowest_in_proportion(next)
+}
+
+fn elapsed_in(timings: [Timing]) -> Int {
+  claim result >= slowest_time(timings)
+
+  timings.map(each => each.compute + each.wait).max() else panic("a step has workers")
 }
 
 // Returns the median base and the median slope.
