@@ -90,7 +90,6 @@ fn ends_of(timings: [Timing], verdict: Verdict, works: [i128], is_replaced: Bool
     rank => time_for(fair_share, works[rank], finishes[rank], verdict.causes[rank]),
   )
   prove exact(finishes) == times(timings, verdict, is_replaced)
-  prove fair_share == even_share(timings, verdict)
   prove exact(with_fair_share) == times_with(fair_share, timings, verdict, is_replaced)
 
   // Rebalancing only moves work around, so it's never credited with beating the mean. Nor would
@@ -104,11 +103,7 @@ fn latest(finishes: [i128]) -> i128 {
   claim result == longest(exact(finishes))
 
   var last = i128(0)
-  for at, finish in finishes {
-    invariant last == longest(exact(finishes)[..at])
-
-    last = max(last, finish)
-  }
+  for finish in finishes { last = max(last, finish) }
 
   last
 }

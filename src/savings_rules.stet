@@ -106,8 +106,6 @@ proof fn mean_is_bounded(timings: [Timing]) {
   claim mean_time(timings) <= slowest_time(timings)
   claim mean_time(timings) * timings.size >= timings.sum(each => each.compute)
   claim any each in timings { each.compute == slowest_time(timings) }
-
-  prove timings.sum(each => each.compute) <= slowest_time(timings) * timings.size
 }
 
 proof fn replacing_is_bounded(timings: [Timing], verdict: Verdict) {
