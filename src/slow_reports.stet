@@ -14,6 +14,7 @@ data Clock { stopped_steps: Int = 0 }
 
 pub data SlowReport {
   position: Int,
+  rank: u16,
   worker: u32,       // its position in `workers`
   region: u32,       // its position in `regions`
   worker_time: Int,  // the position by its worker's clock
@@ -51,6 +52,7 @@ pub fn SlowReports.observe(
   @regions.add(timing.region)
   @reports.push(SlowReport {
     position,
+    rank: u16(rank),
     worker: u32(worker),
     region: u32(@regions.position(timing.region) else panic("it was just added")),
     worker_time: position - @workers.value_at(worker).stopped_steps,
@@ -60,11 +62,10 @@ pub fn SlowReports.observe(
 
 // Returns a report's id, or none if it wasn't slow.
 pub fn SlowReports.find(self, position: Int, rank: Rank) -> Int? {
-  id = @reports.partition_point(
-    each => (each.position, @workers.key_at(each.worker).rank) < (position, rank)
-  )
+  wanted = (position, u16(rank))
+  id = @reports.partition_point(each => (each.position, each.rank) < wanted)
   found = try @reports.get(id)
-  if found.position == position and @worker_of(id).rank == rank { id } else { none }
+  if (found.position, found.rank) == wanted { id } else { none }
 }
 
 pub fn SlowReports.worker_of(self, id: Int) -> read Worker { @workers.key_at(@reports[id].worker) }

@@ -143,6 +143,7 @@ fn Notes.spells(self) -> List<Spell> {
   slow_steps = @marks.chunks_by(each => each.position).filter(step => is_slow_step(step))
   spells_in(slow_steps, step => step[0].position).map(steps => {
     var spell = Spell { positions: steps.map(step => Int(step[0].position)) }
+    spell.marks.reserve(steps.sum(step => step.size))
     for step in steps { spell.marks.extend(step) }
 
     for each in spell.marks {
