@@ -75,37 +75,27 @@ fn ends_of(timings: [Timing], verdict: Verdict, works: [i128], is_replaced: Bool
   claim result.mean == mean_of(times(timings, verdict, is_replaced))
   claim result.rebalanced == end_after_rebalancing(timings, verdict, is_replaced)
 
-  finishes = List.filled_by(
-    timings.size,
-    rank => if is_replaced and verdict.causes[rank] is :machine {
-      verdict.fit.usual_cost(timings[rank].particles)
-    } else {
-      i128(timings[rank].compute)
-    },
-  )
-
   fair_share = works.sum() / works.size
-  with_fair_share = List.filled_by(
-    timings.size,
-    rank => time_for(fair_share, works[rank], finishes[rank], verdict.causes[rank]),
-  )
-  prove exact(finishes) == times(timings, verdict, is_replaced)
-  prove exact(with_fair_share) == times_with(fair_share, timings, verdict, is_replaced)
+  spec before = times(timings, verdict, is_replaced)
+  spec after = times_with(even_share(timings, verdict), timings, verdict, is_replaced)
+  prove fair_share == even_share(timings, verdict)
+  var computing = i128(0), slowest = i128(0), slowest_after = i128(0)
+  for rank, timing in timings {
+    invariant computing == before[..rank].sum()
+    invariant slowest == longest(before[..rank]) and slowest_after == longest(after[..rank])
+
+    cause = verdict.causes[rank]
+    is_cured = is_replaced and cause is :machine
+    time = if is_cured { verdict.fit.usual_cost(timing.particles) } else { i128(timing.compute) }
+    computing += time
+    slowest = max(slowest, time)
+    slowest_after = max(slowest_after, time_for(fair_share, works[rank], time, cause))
+  }
 
   // Rebalancing only moves work around, so it's never credited with beating the mean. Nor would
   // anyone keep it if it made the step longer.
-  slowest = latest(finishes)
-  mean = (finishes.sum() + finishes.size - 1) / finishes.size
-  Ends { slowest, mean, rebalanced: min(max(latest(with_fair_share), mean), slowest) }
-}
-
-fn latest(finishes: [i128]) -> i128 {
-  claim result == longest(exact(finishes))
-
-  var last = i128(0)
-  for finish in finishes { last = max(last, finish) }
-
-  last
+  mean = (computing + timings.size - 1) / timings.size
+  Ends { slowest, mean, rebalanced: min(max(slowest_after, mean), slowest) }
 }
 
 fn movable_works(timings: [Timing], verdict: Verdict) -> List<i128> {

@@ -9,8 +9,6 @@ pub spec fn longest(times: [Int]) -> Int {
   max(longest(times[..times.size - 1]), last)
 }
 
-spec fn exact(times: [i128]) -> [Int] { times.map(each => Int(each)) }
-
 // This rounds up.
 spec fn mean_of(times: [Int]) -> Int {
   if times.size == 0 { 0 } else { (times.sum() + times.size - 1) / times.size }
@@ -75,7 +73,8 @@ spec fn movable_work(timings: [Timing], verdict: Verdict, rank: Int) -> Int {
 }
 
 spec fn are_movable_works(works: [i128], timings: [Timing], verdict: Verdict) -> Bool {
-  exact(works) == range_list(0, timings.size).map(rank => movable_work(timings, verdict, rank))
+  works.map(each => Int(each))
+    == range_list(0, timings.size).map(rank => movable_work(timings, verdict, rank))
 }
 
 spec fn even_share(timings: [Timing], verdict: Verdict) -> Int {

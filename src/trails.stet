@@ -161,6 +161,7 @@ pub type Trails { by_name: Map<Text, Trail> }
 
 pub fn Trails.of(take log: TrailLog) -> Trails {
   var by_name = Map<Text, Trail>()
+  by_name.reserve(log.by_name.size)
   for (name, notes) in take log.by_name.into_list() {
     spells = notes.spells()
     by_name.put(name, Trail { partners: take notes.partners, spells })

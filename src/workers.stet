@@ -11,7 +11,7 @@ import ./witnesses { Witness }
 pub type WorkerFinding =
   | nothing
   | suspected  // It was just as slow with other regions, but the fault may yet be theirs.
-  | lasting    // It had a spell outside any costly region's, but the fault may not be its own.
+  | lasting    // It had a spell outside the regions' kept ones, but the fault may not be its own.
   | slow(is_steady: Bool)
 
 pub type WorkerFindings {
